@@ -1,0 +1,57 @@
+// One input of a formula, with the values of it that are to be checked.
+
+// The most items that a list can hold.
+pub const max_points = 1 << 48
+
+pub type Positive = Int where it >= 1
+
+pub type GridError = empty_axis(Text) | repeated_axis(Text) | too_many_points
+
+pub GridError is Shown {
+  fn text(self) -> Text {
+    match self {
+      :empty_axis(name) => "the axis \"{name}\" has no values"
+      :repeated_axis(name) => "two axes are named \"{name}\""
+      :too_many_points => "the grid has more points than a list can hold"
+    }
+  }
+}
+
+pub type Axis { pub readonly name: Text, pub readonly values: List<Int> }
+  claim @values.size >= 1 and is_ascending(@values)
+
+pub spec fn is_ascending(values: [Int]) -> Bool {
+  every j in 0..values.size {
+    every i in 0..j { values[i] < values[j] }
+  }
+}
+
+// Makes an axis of the given values, which may be in any order and unevenly spaced.
+pub fn Axis.of(name: Str, values: [Int]) -> Axis fails GridError {
+  claim fails == values.is_empty()
+  claim if succeeds {
+    result.name == name and every value: Int { result.values.has(value) == values.has(value) }
+  }
+
+  if values.is_empty() { fail :empty_axis(name) }
+  var distinct = values.sorted()
+  distinct.dedup()
+  Axis { name, values: distinct }
+}
+
+// Makes an axis of first, first + step and so on, up to last. It has last if a step lands on it.
+pub fn Axis.range(name: Str, first: Int, last: Int, step: Positive = 1) -> Axis fails GridError {
+  if last < first { fail :empty_axis(name) }
+  count = (i128(last) - first) / step + 1
+  if count > max_points { fail :too_many_points }
+  Axis.of(name, List.filled_by(Int(count), i => Int(i128(i) * step + first)))
+}
+
+// Returns where a value is among the axis's values.
+pub fn Axis.position_of(self, value: Int) -> Size? {
+  claim (result is not none) == @values.has(value)
+  claim if result is some(position) { position < @values.size and @values[position] == value }
+
+  position = @values.partition_point(each => each < value)
+  if @values.get(position) == value { position } else { none }
+}

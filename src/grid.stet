@@ -1,0 +1,78 @@
+// Every combination of the axes' values. Inside the package, a point is a number from 0 up to the
+// grid's size. Points are in the order of nested loops, with the last axis innermost.
+
+part proofs/grid
+
+import ./axis { Axis, GridError, max_points }
+
+// blocks[a] is the number of points that axis a and those after it make.
+pub type Grid { pub readonly axes: List<Axis>, blocks: List<Int> }
+  claim are_blocks(@axes, @blocks)
+
+spec fn are_blocks(axes: [Axis], blocks: [Int]) -> Bool {
+  blocks.size == axes.size + 1
+    and blocks[axes.size] == 1
+    and (every block in blocks { 1 <= block <= max_points })
+    and every a in 0..axes.size { blocks[a] == axes[a].values.size * blocks[a + 1] }
+}
+
+// A formula gets its inputs in the order of these axes.
+pub fn Grid.of(take axes: List<Axis>) -> Grid fails GridError {
+  claim if succeeds { identical(result.axes, old axes) }
+
+  var names = Set<Text>()
+  for axis in axes {
+    if not names.add(axis.name) { fail :repeated_axis(axis.name) }
+  }
+
+  var blocks = List.filled(axes.size + 1, 1)
+  for a in reverse 0..axes.size {
+    invariant blocks.size == axes.size + 1 and blocks[axes.size] == 1
+    invariant every block in blocks { 1 <= block <= max_points }
+    invariant every b in a..axes.size { blocks[b] == axes[b].values.size * blocks[b + 1] }
+
+    block = i128(axes[a].values.size) * blocks[a + 1]
+    if block > max_points { fail :too_many_points }
+    blocks[a] = Int(block)
+  }
+
+  Grid { axes, blocks }
+}
+
+// The number of points.
+pub fn Grid.size(self) -> Size { @blocks[0] }
+
+// How far apart two points' numbers are when they're neighbors along an axis.
+pub fn Grid.stride(self, axis: Size) -> Size {
+  require axis < @axes.size
+  claim result >= 1
+
+  @blocks[axis + 1]
+}
+
+// Which of an axis's values a point has.
+pub fn Grid.position(self, point: Size, axis: Size) -> Size {
+  require axis < @axes.size
+  claim result < @axes[axis].values.size
+
+  point / @stride(axis) % @axes[axis].values.size
+}
+
+pub fn Grid.inputs_at(self, point: Size) -> List<Int> {
+  claim result.size == @axes.size
+  claim every axis in 0..@axes.size { result[axis] == @axes[axis].values[@position(point, axis)] }
+
+  List.filled_by(@axes.size, axis => @axes[axis].values[@position(point, axis)])
+}
+
+// Returns the point that has another position on one axis, and is the same on the others.
+pub fn Grid.moved(self, point: Size, axis: Size, position: Size) -> Size {
+  proved require point < @size() and axis < @axes.size and position < @axes[axis].values.size
+  claim result < @size() and @position(result, axis) == position
+  claim every other in 0..@axes.size {
+    other == axis or @position(result, other) == @position(point, other)
+  }
+
+  proof moving_changes_one_position(self, point, axis, position)
+  point + (position - @position(point, axis)) * @stride(axis)
+}

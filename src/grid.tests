@@ -1,0 +1,21 @@
+fn small_grid() -> Grid { Grid.of([Axis.of("a", [1, 2]), Axis.of("b", [10, 20, 50])]) }
+
+test "points are in the order of nested loops" {
+  grid = small_grid()
+  points = List.filled_by(grid.size(), point => grid.inputs_at(point))
+  expect points == [[1, 10], [1, 20], [1, 50], [2, 10], [2, 20], [2, 50]]
+}
+
+test "moving along an axis changes just that input" {
+  grid = small_grid()
+  expect grid.inputs_at(grid.moved(1, 0, 1)) == [2, 20]
+  expect grid.inputs_at(grid.moved(5, 1, 0)) == [2, 10]
+}
+
+test "two axes can't have one name" {
+  expect Grid.of([Axis.of("a", [1]), Axis.of("a", [2])]) fails :repeated_axis("a")
+}
+
+test "a grid whose points can't be counted is refused" {
+  expect Grid.of(List.filled_by(70, i => Axis.of("flag {i}", [0, 1]))) fails :too_many_points
+}
