@@ -76,3 +76,34 @@ pub fn Grid.moved(self, point: Size, axis: Size, position: Size) -> Size {
   proof moving_changes_one_position(self, point, axis, position)
   point + (position - @position(point, axis)) * @stride(axis)
 }
+
+// Whether each input is one of its axis's values.
+pub spec fn Grid.contains(self, inputs: [Int]) -> Bool {
+  inputs.size == @axes.size and every a in 0..@axes.size { @axes[a].values.has(inputs[a]) }
+}
+
+pub fn Grid.point_of(self, inputs: [Int]) -> Size? {
+  claim (result is not none) == @contains(inputs)
+  claim if result is some(point) { point < @size() and @inputs_at(point) == inputs }
+
+  if inputs.size != @axes.size { return none }
+  var point: Size = 0
+  for axis, input in inputs {
+    invariant point < @size()
+    invariant every a in 0..axis { @axes[a].values[@position(point, a)] == inputs[a] }
+
+    point = @moved(point, axis, try @axes[axis].position_of(input))
+  }
+
+  point
+}
+
+// No two points have the same inputs.
+pub proof fn inputs_are_distinct(grid: Grid, a: Size, b: Size) {
+  require a < grid.size(), b < grid.size()
+  claim if grid.inputs_at(a) == grid.inputs_at(b) { a == b }
+
+  if every axis in 0..grid.axes.size { grid.position(a, axis) == grid.position(b, axis) } {
+    same_positions(grid, a, b, grid.axes.size)
+  }
+}

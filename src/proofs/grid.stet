@@ -72,3 +72,16 @@ proof fn moving_changes_one_position(grid: Grid, point: Size, axis: Size, positi
   prove moved / grid.blocks[0] == 0
   same_below(grid, point, moved, axis + 1)
 }
+
+proof fn same_positions(grid: Grid, n: Size, m: Size, axis: Int) {
+  require n < grid.size(), m < grid.size(), 0 <= axis <= grid.axes.size
+  require every a in 0..axis { grid.position(n, a) == grid.position(m, a) }
+  claim n / grid.blocks[axis] == m / grid.blocks[axis]
+  decreases axis
+
+  if axis > 0 {
+    same_positions(grid, n, m, axis - 1)
+    divided_twice(n, grid.blocks[axis], grid.axes[axis - 1].values.size)
+    divided_twice(m, grid.blocks[axis], grid.axes[axis - 1].values.size)
+  }
+}

@@ -1,0 +1,39 @@
+// A formula's result at every point of a grid.
+
+import ./grid { Grid, inputs_are_distinct }
+
+// A point's inputs, in the order of the grid's axes, and the result there.
+pub data Sample { inputs: List<Int>, result: Int }
+
+// The results are in the order of nested loops over the axes, with the last axis innermost.
+pub type Table { pub readonly grid: Grid, pub readonly results: List<Int> }
+  claim @results.size == @grid.size()
+
+// Calls the formula once for each point of the grid. If it fails, this stops and fails with it.
+pub fn Table.of<E>(take grid: Grid, formula: fn([Int]) -> Int fails E) -> Table fails E {
+  claim if succeeds { identical(result.grid, old grid) }
+
+  results = List.filled_by(grid.size(), point => formula(grid.inputs_at(point)))
+  Table { grid, results }
+}
+
+// Returns the result for some inputs, or none if they aren't a point of the grid.
+pub fn Table.get(self, inputs: [Int]) -> Int? {
+  claim (result is not none) == @grid.contains(inputs)
+
+  @results[try @grid.point_of(inputs)]
+}
+
+// Whether a sample is a point of the grid, with the table's exact result there.
+pub spec fn Table.has(self, sample: Sample) -> Bool { @get(sample.inputs) == sample.result }
+
+pub fn Table.sample(self, point: Size) -> Sample {
+  require point < @grid.size()
+  claim @has(result)
+  claim result.inputs == @grid.inputs_at(point) and result.result == @results[point]
+
+  inputs = @grid.inputs_at(point)
+  prove @grid.contains(inputs)
+  proof inputs_are_distinct(@grid, point, @grid.point_of(inputs) else 0)
+  Sample { inputs, result: @results[point] }
+}
