@@ -1,0 +1,42 @@
+import ./helpers { at, line }
+import ./promise { Rate, Rule }
+
+const least = Int.min_value()
+const most = Int.max_value()
+
+fn found_in(pairs: [(Int, Int)], rule: Rule) -> List<Violation> {
+  violations(line(pairs), Promise("x", rule), 0).values()
+}
+
+fn excesses(pairs: [(Int, Int)], rule: Rule) -> List<i128> {
+  found_in(pairs, rule).map(found => found.excess)
+}
+
+test "a reversal lists the two neighbors, and a tie isn't one" {
+  pairs = [(1, 10), (2, 10), (5, 7), (6, 9)]
+  expect found_in(pairs, :never_decreases).map(v => v.evidence) == [:step(at(2, 10), at(5, 7))]
+  expect excesses(pairs, :never_decreases) == [3]
+  expect found_in(pairs, :never_increases).map(v => v.evidence) == [:step(at(5, 7), at(6, 9))]
+  expect excesses(pairs, :never_increases) == [2]
+}
+
+test "a cliff is a rise or a fall that's too steep for the distance" {
+  expect excesses([(0, 0), (1, 5), (11, 55), (12, 61), (14, 40)], :no_cliffs(Rate { change: 5 }))
+    == [1, 11]
+}
+
+test "a rate can be a fraction" {
+  rule: Rule = :no_cliffs(Rate { change: 55, per: 100 })
+  expect excesses([(0, 0), (10, 5), (20, 11), (40, 22)], rule) == [1]
+}
+
+test "steps are exact at the ends of the integers" {
+  pairs = [(least, most), (most, least)]
+  expect excesses(pairs, :never_decreases) == [i128(most) - least]
+  expect excesses(pairs, :no_cliffs(Rate { change: most, per: most })) == []
+  expect excesses(pairs, :no_cliffs(Rate { change: most - 1, per: most })) == [3]
+}
+
+test "a single point breaks nothing" {
+  expect found_in([(1, -5)], each(:never_decreases, :never_increases)) == []
+}
