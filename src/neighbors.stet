@@ -1,24 +1,15 @@
 // The rules that are checked by comparing a point with its neighbors along an axis.
 
-import ./promise { Promise, Rate, Rule }
+import ./promise { Promise, Rate }
 import ./tables { Table }
-import ./violation { Evidence, Violation, shows_broken }
+import ./violation { Evidence, Violation, is_broken_at }
 
 // Returns the violation in the step that leads up to a point, if there is one.
 pub fn step_violation(values: Table, promise: Promise, axis: Size, point: Size) -> Violation? {
   require axis < values.grid.axes.size, point < values.grid.size()
-  spec at = values.grid.position(point, axis)
-  claim (result is not none)
-    == (at > 0
-      and shows_broken(
-        values,
-        axis,
-        promise.rule,
-        :step(values.sample(values.grid.moved(point, axis, at - 1)), values.sample(point)),
-      ))
-  claim if result is some(found) {
-    found.promise == promise and shows_broken(values, axis, promise.rule, found.evidence)
-  }
+  proved require promise.rule is :never_decreases | :never_increases | :no_cliffs(_)
+  claim (result is not none) == is_broken_at(values, axis, promise.rule, point)
+  claim if result is some(found) { found.is_true_of(values, promise, axis) }
 
   position = values.grid.position(point, axis)
   if position == 0 { return none }
@@ -29,9 +20,52 @@ pub fn step_violation(values: Table, promise: Promise, axis: Size, point: Size) 
   excess = match promise.rule {
     :never_decreases => -rise
     :never_increases => rise
-    :no_cliffs(rate) => rise.abs() - run * rate.change / rate.per
+    :no_cliffs(rate) => cliff_height(rise.abs(), run, rate)
+    else => panic("only these rules are about one step")
   }
 
   if excess <= 0 { return none }
   Violation { promise, evidence: :step(values.sample(before), values.sample(point)), excess }
+}
+
+// How much of a change is beyond what a rate allows for the distance, rounded up.
+fn cliff_height(change: i128, distance: i128, rate: Rate) -> i128 {
+  require change >= 0, 0 < distance <= u64.max_value()
+  claim (result > 0) == (change * rate.per > rate.change * distance)
+
+  change - distance * rate.change / rate.per
+}
+
+// Returns the violation if the step after a point is steeper than the step before it.
+pub fn bend_violation(values: Table, promise: Promise, axis: Size, point: Size) -> Violation? {
+  require axis < values.grid.axes.size, point < values.grid.size()
+  proved require promise.rule is :diminishing_increments
+  claim (result is not none) == is_broken_at(values, axis, promise.rule, point)
+  claim if result is some(found) { found.is_true_of(values, promise, axis) }
+
+  position = values.grid.position(point, axis)
+  inputs = values.grid.axes[axis].values
+  if position == 0 or position == inputs.size - 1 { return none }
+  before = values.grid.moved(point, axis, position - 1)
+  after = values.grid.moved(point, axis, position + 1)
+  excess = sag(
+    (inputs[position - 1], values.results[before]),
+    (inputs[position], values.results[point]),
+    (inputs[position + 1], values.results[after]),
+  )
+
+  if excess <= 0 { return none }
+  evidence = Evidence.bend(values.sample(before), values.sample(point), values.sample(after))
+  Violation { promise, evidence, excess }
+}
+
+// How far b is below the straight line from a to c, rounded up. Each is an input and its result.
+// Cross-multiplying the two slopes would be simpler, but could overflow even an i128.
+fn sag(a: (Int, Int), b: (Int, Int), c: (Int, Int)) -> i128 {
+  require a.0 < b.0 < c.0
+  claim (result > 0) == ((c.1 - b.1) * (b.0 - a.0) > (b.1 - a.1) * (c.0 - b.0))
+
+  straight_rise = (i128(c.1) - a.1).mul_div(i128(b.0) - a.0, i128(c.0) - a.0, :ceiling)
+    else panic("a part of the whole rise is no larger than the whole")
+  straight_rise - (i128(b.1) - a.1)
 }

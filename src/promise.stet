@@ -12,6 +12,8 @@ pub type Rule =
   | never_increases
   // Between neighbors, the result doesn't rise or fall faster than this.
   | no_cliffs(Rate)
+  // The increase for each unit of the axis never grows from one step to the next.
+  | diminishing_increments
 
 // A promise that a rule holds as one input grows, whatever the others are held at.
 pub data Promise { axis: Text, rule: Rule }

@@ -40,3 +40,22 @@ test "steps are exact at the ends of the integers" {
 test "a single point breaks nothing" {
   expect found_in([(1, -5)], each(:never_decreases, :never_increases)) == []
 }
+
+test "increments are compared for each unit, on an uneven axis" {
+  expect excesses([(0, 0), (1, 10), (11, 110), (111, 610)], :diminishing_increments) == []
+  pairs = [(0, 0), (10, 20), (11, 25), (12, 30)]
+  bends = found_in(pairs, :diminishing_increments).map(found => found.evidence)
+  expect bends == [:bend(at(0, 0), at(10, 20), at(11, 25))]
+  expect excesses(pairs, :diminishing_increments) == [3]
+}
+
+test "a bend of less than 1 still counts, as rounding makes" {
+  expect excesses([(1, 0), (2, 0), (3, 1)], :diminishing_increments) == [1]
+}
+
+test "bends are exact at the ends of the integers" {
+  expect excesses([(least, least), (most - 1, most - 1), (most, most)], :diminishing_increments)
+    == []
+  expect excesses([(least, least), (most - 1, least), (most, most)], :diminishing_increments)
+    == [i128(most) - 1 - least]
+}

@@ -7,9 +7,34 @@ import ./tables { Sample, Table }
 pub type Evidence =
   // A reversal or a cliff, between two neighbors.
   | step(Sample, Sample)
+  // Three neighbors, where the second step is steeper than the first.
+  | bend(Sample, Sample, Sample)
 
 // The excess is how far one result would have to move to mend this violation, so it's at least 1.
 pub data Violation { promise: Promise, evidence: Evidence, excess: i128 }
+
+pub spec fn Violation.is_true_of(self, values: Table, promise: Promise, axis: Size) -> Bool {
+  @promise == promise and @excess >= 1 and shows_broken(values, axis, promise.rule, @evidence)
+}
+
+// Whether there's a violation to be found at a point.
+pub spec fn is_broken_at(values: Table, axis: Size, rule: Rule, point: Size) -> Bool {
+  require axis < values.grid.axes.size, point < values.grid.size()
+
+  position = values.grid.position(point, axis)
+  if position == 0 { return false }
+  before = values.sample(values.grid.moved(point, axis, position - 1))
+  here = values.sample(point)
+  match rule {
+    :never_decreases | :never_increases | :no_cliffs(_) =>
+      shows_broken(values, axis, rule, :step(before, here))
+    :diminishing_increments => {
+      if position + 1 == values.grid.axes[axis].values.size { return false }
+      after = values.sample(values.grid.moved(point, axis, position + 1))
+      shows_broken(values, axis, rule, :bend(before, here, after))
+    }
+  }
+}
 
 // Whether the evidence is made of the table's exact results, and they break the rule.
 pub spec fn shows_broken(values: Table, axis: Size, rule: Rule, evidence: Evidence) -> Bool {
@@ -19,7 +44,16 @@ pub spec fn shows_broken(values: Table, axis: Size, rule: Rule, evidence: Eviden
       :never_increases => b.result > a.result
       :no_cliffs(rate) => max(b.result - a.result, a.result - b.result) * rate.per
         > rate.change * (b.inputs[axis] - a.inputs[axis])
+      else => false
     }
+    :bend(a, b, c) => rule is :diminishing_increments
+      and values.has(a)
+      and values.has(b)
+      and values.has(c)
+      and precedes(a, b, axis)
+      and precedes(b, c, axis)
+      and (c.result - b.result) * (b.inputs[axis] - a.inputs[axis])
+        > (b.result - a.result) * (c.inputs[axis] - b.inputs[axis])
   }
 }
 
