@@ -102,6 +102,11 @@ pub fn Cheapest.cost(self, total: Size) -> i128? {
 pub fn Cheapest.picks(self, total: Size) -> List<Pick> {
   proved require total <= @largest() and @cost(total) is not none
   claim every pick in result { pick.item < @items.size }
+  claim every pick in result {
+    @items[pick.item].size < total
+      or (@items[pick.item].size == total and @cost(total) == @items[pick.item].price)
+  }
+
   claim result.sum(pick => @size_of(pick)) == total
   claim @cost(total) is some(cost) and result.sum(pick => @price_of(pick)) == cost
 

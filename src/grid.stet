@@ -107,3 +107,14 @@ pub proof fn inputs_are_distinct(grid: Grid, a: Size, b: Size) {
     same_positions(grid, a, b, grid.axes.size)
   }
 }
+
+// Each line along an axis starts at one point, whose position is 0, and has one point for each
+// position.
+pub proof fn line_from(grid: Grid, start: Size, axis: Size) {
+  require start < grid.size(), axis < grid.axes.size
+  claim every point in 0..grid.size() {
+    (grid.moved(point, axis, 0) == start)
+      == (grid.position(start, axis) == 0
+        and grid.moved(start, axis, grid.position(point, axis)) == point)
+  }
+}

@@ -14,6 +14,8 @@ pub type Rule =
   | no_cliffs(Rate)
   // The increase for each unit of the axis never grows from one step to the next.
   | diminishing_increments
+  // No positive quantity costs more than smaller positive quantities that add up to it.
+  | no_gain_from_splitting
 
 // A promise that a rule holds as one input grows, whatever the others are held at.
 pub data Promise { axis: Text, rule: Rule }

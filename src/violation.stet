@@ -1,20 +1,29 @@
 // The evidence that a promise is broken, and what makes that evidence true.
 
+import ./axis { Positive }
 import ./promise { Promise, Rule }
 import ./tables { Sample, Table }
 
-// The samples differ only in the promised axis, and are in ascending order of it.
+// The samples differ only in the promised axis. Neighbors are in ascending order of it.
 pub type Evidence =
   // A reversal or a cliff, between two neighbors.
   | step(Sample, Sample)
   // Three neighbors, where the second step is steeper than the first.
   | bend(Sample, Sample, Sample)
+  // A whole quantity, and the cheapest parts that add up to it, largest first.
+  | split(Sample, List<Part>)
+
+// A smaller order, and how many times it's placed.
+pub data Part { sample: Sample, count: Positive }
 
 // The excess is how far one result would have to move to mend this violation, so it's at least 1.
 pub data Violation { promise: Promise, evidence: Evidence, excess: i128 }
 
 pub spec fn Violation.is_true_of(self, values: Table, promise: Promise, axis: Size) -> Bool {
-  @promise == promise and @excess >= 1 and shows_broken(values, axis, promise.rule, @evidence)
+  @promise == promise
+    and @excess >= 1
+    and shows_broken(values, axis, promise.rule, @evidence)
+    and is_cheapest(values, axis, @evidence)
 }
 
 // Whether there's a violation to be found at a point.
@@ -32,6 +41,9 @@ pub spec fn is_broken_at(values: Table, axis: Size, rule: Rule, point: Size) -> 
       if position + 1 == values.grid.axes[axis].values.size { return false }
       after = values.sample(values.grid.moved(point, axis, position + 1))
       shows_broken(values, axis, rule, :bend(before, here, after))
+    }
+    :no_gain_from_splitting => any parts: List<Part> {
+      is_split(values, axis, here, parts) and cost(parts) < here.result
     }
   }
 }
@@ -54,6 +66,36 @@ pub spec fn shows_broken(values: Table, axis: Size, rule: Rule, evidence: Eviden
       and precedes(b, c, axis)
       and (c.result - b.result) * (b.inputs[axis] - a.inputs[axis])
         > (b.result - a.result) * (c.inputs[axis] - b.inputs[axis])
+    :split(whole, parts) => rule is :no_gain_from_splitting
+      and values.has(whole)
+      and is_split(values, axis, whole, parts)
+      and cost(parts) < whole.result
+  }
+}
+
+// Whether the parts are smaller, positive quantities of the grid that add up to the whole.
+pub spec fn is_split(values: Table, axis: Size, whole: Sample, parts: [Part]) -> Bool {
+  parts.size > 0
+    and axis < whole.inputs.size
+    and quantity(parts, axis) == whole.inputs[axis]
+    and every each in parts { is_smaller_order(values, axis, whole, each.sample) }
+}
+
+pub spec fn is_smaller_order(values: Table, axis: Size, whole: Sample, order: Sample) -> Bool {
+  values.has(order) and precedes(order, whole, axis) and order.inputs[axis] > 0
+}
+
+pub spec fn quantity(parts: [Part], axis: Size) -> Int {
+  parts.sum(each => each.count * (each.sample.inputs.get(axis) else 0))
+}
+
+pub spec fn cost(parts: [Part]) -> Int { parts.sum(each => each.count * each.sample.result) }
+
+// Whether, if the evidence is a split, no other split of the same whole costs less.
+pub spec fn is_cheapest(values: Table, axis: Size, evidence: Evidence) -> Bool {
+  :split(whole, parts) = evidence else return true
+  every others: List<Part> {
+    if is_split(values, axis, whole, others) { cost(parts) <= cost(others) }
   }
 }
 

@@ -1,0 +1,81 @@
+// Ties the search over a line's items to the samples that a caller sees.
+
+part of splits
+
+proof fn divides_too(small: Int, middle: Int, large: Int) {
+  require small > 0, middle > 0, large > 0, middle % small == 0, large % middle == 0
+  claim large % small == 0
+
+  prove large == large / middle * (middle / small) * small
+}
+
+// A smaller order with the same other inputs is one of the line's items, which this returns.
+spec fn Line.item_for(self, values: Table, order: Sample) -> Int {
+  require @is_of(values)
+
+  values.grid.position(values.grid.point_of(order.inputs) else 0, @axis) - @scale.first
+}
+
+proof fn order_is_an_item(line: Line, values: Table, whole: Size, order: Sample) {
+  require line.is_of(values), whole < line.scale.sizes.size
+  require is_smaller_order(values, line.axis, values.sample(line.point(values, whole)), order)
+
+  spec item = line.item_for(values, order)
+  claim 0 <= item < line.cheapest.items.size
+  claim line.cheapest.items[item].size * line.scale.unit == order.inputs[line.axis]
+  claim line.cheapest.items[item].price == order.result
+
+  point = values.grid.point_of(order.inputs) else 0
+  prove values.grid.inputs_at(point) == order.inputs
+  prove item >= 0
+  prove values.grid.inputs_at(line.point(values, item)) == order.inputs
+  inputs_are_distinct(values.grid, point, line.point(values, item))
+}
+
+// The parts' quantity, in the line's units.
+spec fn Line.units_in(self, values: Table, parts: [Part]) -> Int {
+  require @is_of(values)
+  claim result >= 0
+
+  last = parts.last() else return 0
+  size = @cheapest.items.get(@item_for(values, last.sample))?.size else 0
+  @units_in(values, parts[..parts.size - 1]) + last.count * size
+}
+
+proof fn parts_cost_no_less(line: Line, values: Table, whole: Size, parts: [Part]) {
+  require line.is_of(values), whole < line.scale.sizes.size
+  require every each in parts {
+    is_smaller_order(values, line.axis, values.sample(line.point(values, whole)), each.sample)
+  }
+
+  spec units = line.units_in(values, parts)
+  claim quantity(parts, line.axis) == units * line.scale.unit
+  claim if units <= line.cheapest.largest() {
+    line.cheapest.cost(units) is some(least) and least <= cost(parts)
+  }
+
+  decreases parts.size
+
+  if parts.last() is some(last) {
+    rest = parts[..parts.size - 1]
+    parts_cost_no_less(line, values, whole, rest)
+    order_is_an_item(line, values, whole, last.sample)
+    item = line.cheapest.items[line.item_for(values, last.sample)]
+    prove units == line.units_in(values, rest) + last.count * item.size
+    prove quantity(parts, line.axis)
+      == quantity(rest, line.axis) + last.count * last.sample.inputs[line.axis]
+    prove cost(parts) == cost(rest) + last.count * item.price
+    if units <= line.cheapest.largest() {
+      adding_is_no_cheaper(line.cheapest, line.units_in(values, rest), item, last.count)
+    }
+  }
+}
+
+proof fn no_split_is_cheaper(line: Line, values: Table, whole: Size, parts: [Part]) {
+  require line.is_of(values), whole < line.scale.sizes.size
+  require is_split(values, line.axis, values.sample(line.point(values, whole)), parts)
+  claim line.cheapest.cost(line.scale.sizes[whole]) is some(least) and least <= cost(parts)
+
+  parts_cost_no_less(line, values, whole, parts)
+  prove line.units_in(values, parts) == line.scale.sizes[whole]
+}

@@ -1,0 +1,203 @@
+// Finds the quantities that are cheaper when they're split.
+//
+// A running total of parts needn't be on the grid, even though each part and the whole are. So the
+// search covers every multiple of the quantities' greatest common divisor, up to the largest.
+
+part proofs/splits
+
+import ./axis { Positive, is_ascending, max_points }
+import ./cheapest { Cheapest, Item, Pick, adding_is_no_cheaper }
+import ./grid { inputs_are_distinct, line_from }
+import ./promise { Promise }
+import ./tables { Sample, Table }
+import ./violation { Part, Violation, cost, is_broken_at, is_smaller_order, is_split, quantity }
+
+// An axis's positive quantities start at the position `first`, and are these sizes times the unit.
+type Scale { first: Size, unit: Positive, sizes: List<Positive> }
+
+spec fn Scale.measures(self, quantities: [Int]) -> Bool {
+  @first + @sizes.size == quantities.size
+    and (every i in 0..@first { quantities[i] <= 0 })
+    and (every i in 0..@sizes.size { @sizes[i] * @unit == quantities[@first + i] })
+    and every j in 0..@sizes.size {
+      every i in 0..j { @sizes[i] < @sizes[j] }
+    }
+}
+
+fn Scale.of(quantities: [Int]) -> Scale {
+  proved require is_ascending(quantities)
+  claim result.measures(quantities)
+
+  first = quantities.find_where(each => each > 0) else quantities.size
+  positive = quantities[first..]
+  unit = common_divisor(positive)
+  Scale { first, unit, sizes: positive.map(each => each / unit) }
+}
+
+fn common_divisor(numbers: [Int]) -> Positive {
+  proved require every number in numbers { number > 0 }
+  claim every number in numbers { number % result == 0 }
+
+  var divisor: Positive = numbers.first() else 1
+  for at, number in numbers {
+    invariant every i in 0..at { numbers[i] % divisor == 0 }
+
+    next = divisor.gcd(number)
+    prove every i in 0..at { numbers[i] % next == 0 } by { divides_too(next, divisor, numbers[i]) }
+    divisor = next
+  }
+
+  divisor
+}
+
+fn Scale.largest(self) -> Int { @sizes.last() else 0 }
+
+// How many running totals a search of these quantities has to keep in memory.
+pub fn totals_to_search(quantities: [Int]) -> Int {
+  proved require is_ascending(quantities)
+
+  Scale.of(quantities).largest()
+}
+
+// The points that differ from `start` only in one axis, with the cheapest way to buy each total.
+type Line { axis: Size, start: Size, scale: Scale, cheapest: Cheapest }
+
+spec fn Line.is_of(self, values: Table) -> Bool {
+  @axis < values.grid.axes.size
+    and @start < values.grid.size()
+    and @scale.measures(values.grid.axes[@axis].values)
+    and @cheapest.items.size == @scale.sizes.size
+    and every item in 0..@scale.sizes.size {
+      @cheapest.items[item].size == @scale.sizes[item]
+        and @scale.sizes[item] <= @cheapest.largest()
+        and @cheapest.items[item].price == values.results[@point(values, item)]
+    }
+}
+
+fn Line.of(values: Table, axis: Size, start: Size, scale: Scale) -> Line {
+  proved require axis < values.grid.axes.size and start < values.grid.size()
+  proved require scale.measures(values.grid.axes[axis].values) and scale.largest() < max_points
+  claim result.is_of(values)
+    and result.axis == axis
+    and result.start == start
+    and result.scale == scale
+
+  items = List.filled_by(scale.sizes.size, item => Item {
+    size: scale.sizes[item],
+    price: values.results[values.grid.moved(start, axis, scale.first + item)],
+  })
+
+  Line { axis, start, scale, cheapest: Cheapest.of(items, scale.largest()) }
+}
+
+fn Line.point(self, values: Table, item: Size) -> Size {
+  proved require @axis < values.grid.axes.size and @start < values.grid.size()
+  proved require @scale.first + item < values.grid.axes[@axis].values.size
+
+  values.grid.moved(@start, @axis, @scale.first + item)
+}
+
+fn Line.violation(self, values: Table, promise: Promise, item: Size) -> Violation? {
+  proved require @is_of(values)
+    and item < @scale.sizes.size
+    and promise.rule is :no_gain_from_splitting
+  claim (result is not none) == is_broken_at(values, @axis, promise.rule, @point(values, item))
+  claim if result is some(found) { found.is_true_of(values, promise, @axis) }
+
+  Item { size, price } = @cheapest.items[item]
+  proof adding_is_no_cheaper(@cheapest, 0, @cheapest.items[item], 1)
+  least = @cheapest.cost(size) else panic("a quantity can be bought whole")
+  spec whole = values.sample(@point(values, item))
+  prove every parts: List<Part> {
+    if is_split(values, @axis, whole, parts) { least <= cost(parts) }
+  } by {
+    no_split_is_cheaper(self, values, item, parts)
+  }
+
+  if least >= price { return none }
+
+  parts = @parts(values, item)
+  Violation {
+    promise,
+    evidence: :split(values.sample(@point(values, item)), parts),
+    excess: price - least,
+  }
+}
+
+// Returns the cheapest parts of an item that's cheaper when it's split.
+fn Line.parts(self, values: Table, item: Size) -> List<Part> {
+  proved require @is_of(values) and item < @scale.sizes.size
+  proved require @cheapest.cost(@scale.sizes[item]) is some(least)
+    and least < @cheapest.items[item].price
+  claim is_split(values, @axis, values.sample(@point(values, item)), result)
+  claim @cheapest.cost(@scale.sizes[item]) is some(least) and cost(result) == least
+
+  picks = @cheapest.picks(@scale.sizes[item])
+  prove every pick in picks { pick.item < item }
+  var parts = List<Part>()
+  for at, pick in picks {
+    invariant parts.size == at
+    invariant every each in parts {
+      is_smaller_order(values, @axis, values.sample(@point(values, item)), each.sample)
+    }
+
+    invariant quantity(parts, @axis)
+      == picks[..at].sum(each => @cheapest.size_of(each)) * @scale.unit
+    invariant cost(parts) == picks[..at].sum(each => @cheapest.price_of(each))
+
+    sample = values.sample(@point(values, pick.item))
+    prove pick.count * sample.inputs[@axis] == @cheapest.size_of(pick) * @scale.unit
+    parts.push(Part { sample, count: pick.count })
+  }
+
+  parts
+}
+
+pub fn split_violations(values: Table, promise: Promise, axis: Size) -> Map<Size, Violation> {
+  require axis < values.grid.axes.size
+  proved require promise.rule is :no_gain_from_splitting
+  proved require totals_to_search(values.grid.axes[axis].values) < max_points
+  claim every point, found in result {
+    point < values.grid.size() and found.is_true_of(values, promise, axis)
+  }
+
+  claim every point in 0..values.grid.size() {
+    result.has(point) == is_broken_at(values, axis, promise.rule, point)
+  }
+
+  scale = Scale.of(values.grid.axes[axis].values)
+  var found = Map<Size, Violation>()
+  for start in 0..values.grid.size() {
+    invariant every point, violation in found {
+      point < values.grid.size() and violation.is_true_of(values, promise, axis)
+    }
+
+    invariant every point in 0..values.grid.size() {
+      found.has(point)
+        == (values.grid.moved(point, axis, 0) < start
+          and is_broken_at(values, axis, promise.rule, point))
+    }
+
+    proof line_from(values.grid, start, axis)
+    if values.grid.position(start, axis) != 0 { continue }
+    line = Line.of(values, axis, start, scale)
+    for item in 0..scale.sizes.size {
+      invariant every point, violation in found {
+        point < values.grid.size() and violation.is_true_of(values, promise, axis)
+      }
+
+      invariant every point in 0..values.grid.size() {
+        found.has(point)
+          == ((values.grid.moved(point, axis, 0), values.grid.position(point, axis))
+              < (start, scale.first + item)
+            and is_broken_at(values, axis, promise.rule, point))
+      }
+
+      if line.violation(values, promise, item) is some(violation) {
+        found[line.point(values, item)] = violation
+      }
+    }
+  }
+
+  found
+}
