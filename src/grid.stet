@@ -77,6 +77,15 @@ pub fn Grid.moved(self, point: Size, axis: Size, position: Size) -> Size {
   point + (position - @position(point, axis)) * @stride(axis)
 }
 
+// Returns the point that's some steps along an axis, or none if that's past the grid's edge.
+pub fn Grid.stepped(self, point: Size, axis: Size, steps: i32) -> Size? {
+  proved require point < @size() and axis < @axes.size
+  claim if result is some(next) { next < @size() }
+
+  position = @position(point, axis) + steps
+  if 0 <= position < @axes[axis].values.size { @moved(point, axis, position) } else { none }
+}
+
 // Whether each input is one of its axis's values.
 pub spec fn Grid.contains(self, inputs: [Int]) -> Bool {
   inputs.size == @axes.size and every a in 0..@axes.size { @axes[a].values.has(inputs[a]) }

@@ -1,0 +1,163 @@
+// Groups a promise's violations into connected regions.
+
+import ./grid { Grid }
+import ./promise { Promise }
+import ./violation { Violation }
+
+const both_ways: [i32; 2] = [-1, 1]
+
+// The least and the greatest value of one input.
+pub data Span { axis: Text, low: Int, high: Int }
+
+// The violations are in the grid's order, and the worst is the first with the greatest excess. The
+// bounds have a span for each axis, and are the smallest box around the points where they were
+// found.
+pub data Region {
+  promise: Promise,
+  bounds: List<Span>,
+  worst: Violation,
+  violations: List<Violation>,
+}
+
+// Takes violations by the point that each was found at, and returns regions in the order of their
+// first points.
+pub fn regions(grid: Grid, promise: Promise, take found: Map<Size, Violation>) -> List<Region> {
+  proved require every point, _ in found { point < grid.size() }
+  claim every region in result {
+    region.is_drawn_from(old found) and region.promise == promise
+  }
+
+  claim every _, violation in old found {
+    any region in result { region.violations.has(violation) }
+  }
+
+  var grouped = List<Region>()
+  starts = found.keys().sorted()
+  for at, start in starts {
+    invariant is_within(found, old found) and every i in 0..at { not found.has(starts[i]) }
+    invariant every region in grouped {
+      region.is_drawn_from(old found) and region.promise == promise
+    }
+
+    invariant every point, violation in old found {
+      found.has(point) or any region in grouped { region.violations.has(violation) }
+    }
+
+    if not found.has(start) { continue }
+    grouped.push(Region.of(grid, promise, take_connected(grid, edit found, start)))
+  }
+
+  grouped
+}
+
+pub spec fn Region.is_drawn_from(self, found: Map<Size, Violation>) -> Bool {
+  @has_worst() and every violation in @violations {
+    any _, each in found { each == violation }
+  }
+}
+
+pub spec fn Region.has_worst(self) -> Bool {
+  @violations.has(@worst) and every violation in @violations { violation.excess <= @worst.excess }
+}
+
+spec fn is_within(part: Map<Size, Violation>, whole: Map<Size, Violation>) -> Bool {
+  every point, violation in part { whole.get(point) == violation }
+}
+
+data Member { point: Size, violation: Violation }
+
+// Removes and returns the violations that are connected to one point.
+fn take_connected(grid: Grid, edit found: Map<Size, Violation>, start: Size) -> List<Member> {
+  proved require found.has(start) and every point, _ in found { point < grid.size() }
+  claim result.size > 0 and not found.has(start) and is_shared_out(old found, found, result)
+
+  first = found.swap_remove(start) else panic("a region starts at a violation")
+  var members: List<Member> = [Member { point: start, violation: first }], visited: Size = 0
+  while visited < members.size {
+    invariant visited <= members.size
+      and members.size > 0
+      and not found.has(start)
+      and is_shared_out(old found, found, members)
+    decreases found.size + members.size - visited
+
+    spec count = found.size + members.size
+    for point in touching(grid, members[visited].point) {
+      invariant visited < members.size and found.size + members.size == count
+      invariant not found.has(start) and is_shared_out(old found, found, members)
+
+      if found.swap_remove(point) is some(violation) { members.push(Member { point, violation }) }
+    }
+
+    visited += 1
+  }
+
+  members
+}
+
+// Whether the violations that are left and those that were taken are together all that there were.
+spec fn is_shared_out(
+  all: Map<Size, Violation>,
+  left: Map<Size, Violation>,
+  taken: [Member],
+) -> Bool {
+  is_within(left, all)
+    and (every member in taken { all.get(member.point) == member.violation })
+    and every point, _ in all {
+      left.has(point) or any member in taken { member.point == point }
+    }
+}
+
+fn Region.of(grid: Grid, promise: Promise, take members: List<Member>) -> Region {
+  proved require members.size > 0
+  claim result.promise == promise and result.has_worst()
+  claim every violation in result.violations {
+    any member in old members { member.violation == violation }
+  }
+
+  claim every member in old members { result.violations.has(member.violation) }
+
+  members.sort_by_int(member => member.point)
+  bounds = bounds_of(grid, members.map(member => member.point))
+  spec sorted = members
+  var violations = List<Violation>()
+  for at, member in take members {
+    invariant violations.size == at and every i in 0..at { violations[i] == sorted[i].violation }
+
+    violations.push(member.violation)
+  }
+
+  worst = violations.max_by(violation => violation.excess) else panic("a region isn't empty")
+  Region { promise, bounds, worst, violations }
+}
+
+// The points that are a step away on one axis, or on each of two. The diagonals keep the cliff at a
+// threshold such as x + y >= 50 in one region.
+fn touching(grid: Grid, point: Size) -> List<Size> {
+  proved require point < grid.size()
+
+  var points = List<Size>()
+  for axis in 0..grid.axes.size {
+    for step in both_ways {
+      next = grid.stepped(point, axis, step) else continue
+      points.push(next)
+      for other in 0..axis {
+        for other_step in both_ways {
+          if grid.stepped(next, other, other_step) is some(diagonal) { points.push(diagonal) }
+        }
+      }
+    }
+  }
+
+  points
+}
+
+fn bounds_of(grid: Grid, points: [Size]) -> List<Span> {
+  List.filled_by(grid.axes.size, axis => {
+    inputs = points.map(point => grid.axes[axis].values[grid.position(point, axis)])
+    Span {
+      axis: grid.axes[axis].name,
+      low: inputs.min() else panic("a region isn't empty"),
+      high: inputs.max() else panic("a region isn't empty"),
+    }
+  })
+}
