@@ -127,3 +127,15 @@ pub proof fn line_from(grid: Grid, start: Size, axis: Size) {
         and grid.moved(start, axis, grid.position(point, axis)) == point)
   }
 }
+
+// Steps along two different axes can be taken in either order.
+pub proof fn steps_commute(grid: Grid, point: Size, a: Size, a_steps: i32, b: Size, b_steps: i32) {
+  require point < grid.size(), a < grid.axes.size, b < grid.axes.size, a != b
+  claim if grid.stepped(point, a, a_steps) is some(along_a) {
+    match grid.stepped(point, b, b_steps) {
+      some(along_b) => grid.stepped(along_a, b, b_steps) is some(corner)
+        and grid.stepped(along_b, a, a_steps) == corner
+      none => grid.stepped(along_a, b, b_steps) is none
+    }
+  }
+}

@@ -17,6 +17,12 @@ pub fn Table.of<E>(take grid: Grid, formula: fn([Int]) -> Int fails E) -> Table 
   Table { grid, results }
 }
 
+pub fn Table.with_results(self, take results: List<Int>) -> Table {
+  require results.size == @grid.size()
+
+  Table { grid: @grid, results }
+}
+
 // Returns the result for some inputs, or none if they aren't a point of the grid.
 pub fn Table.get(self, inputs: [Int]) -> Int? {
   claim (result is not none) == @grid.contains(inputs)

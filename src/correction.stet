@@ -1,0 +1,102 @@
+// Corrects a table's reversals by moving its results one way, and no further than they have to go.
+
+part proofs/correction
+
+import ./grid { Grid, steps_commute }
+import ./tables { Table }
+
+// Lowering suits a price, since nobody pays more, and raising suits an allowance.
+pub type Correction = lower | raise
+
+// A way along an axis in which results mustn't fall. A step of -1 means that they never increase.
+pub data Direction { axis: Size, step: i32 } where step == 1 or step == -1
+
+pub spec fn never_falls(grid: Grid, results: [Int], direction: Direction) -> Bool {
+  results.size == grid.size()
+    and direction.axis < grid.axes.size
+    and every point in 0..grid.size() {
+      if grid.stepped(point, direction.axis, direction.step) is some(next) {
+        results[point] <= results[next]
+      }
+    }
+}
+
+// Whether each result is the same as before, or has moved the way that the correction allows.
+pub spec fn Correction.allows(self, before: [Int], after: [Int]) -> Bool {
+  after.size == before.size and every i in 0..before.size {
+    if self is :lower { after[i] <= before[i] } else { after[i] >= before[i] }
+  }
+}
+
+pub spec fn Correction.mends(self, values: Table, directions: [Direction], results: [Int]) -> Bool {
+  @allows(values.results, results)
+    and every direction in directions { never_falls(values.grid, results, direction) }
+}
+
+pub fn corrected(values: Table, directions: [Direction], correction: Correction) -> Table {
+  proved require every direction in directions { direction.axis < values.grid.axes.size }
+  claim identical(result.grid, values.grid) and correction.mends(values, directions, result.results)
+
+  // Any other way of mending the table moves every result at least as far.
+  claim every other: List<Int> {
+    if correction.mends(values, directions, other) { correction.allows(result.results, other) }
+  }
+
+  // One sweep for each direction is enough, since none undoes an earlier one.
+  var results = copy values.results
+  for at, direction in directions {
+    invariant correction.mends(values, directions[..at], results)
+    invariant every other: List<Int> {
+      if correction.mends(values, directions, other) { correction.allows(results, other) }
+    }
+
+    spec before = results
+    sweep = Sweep { direction, correction }
+    sweep.run(values.grid, edit results)
+    prove every i in 0..at { never_falls(values.grid, results, directions[i]) } by {
+      sweep_keeps(sweep, values.grid, before, results, directions[i])
+    }
+
+    prove every other: List<Int> {
+      if correction.mends(values, directions, other) { correction.allows(results, other) }
+    } by {
+      sweep_is_least(sweep, values.grid, before, results, other)
+    }
+  }
+
+  values.with_results(results)
+}
+
+// A running minimum or maximum along every line of one axis.
+data Sweep { direction: Direction, correction: Correction }
+
+// The step to the neighbor that limits a result. Lowering looks ahead, and raising looks behind.
+fn Sweep.step(self) -> i32 {
+  if @correction is :lower { @direction.step } else { -@direction.step }
+}
+
+fn Sweep.limited(self, value: Int, limit: Int) -> Int {
+  if @correction is :lower { min(value, limit) } else { max(value, limit) }
+}
+
+fn Sweep.run(self, grid: Grid, edit results: List<Int>) {
+  proved require @direction.axis < grid.axes.size and results.size == grid.size()
+  claim @has_run(grid, old results, results)
+  claim never_falls(grid, results, @direction) and @correction.allows(old results, results)
+
+  // Each point comes after the neighbor that limits it.
+  for count in 0..grid.size() {
+    invariant results.size == grid.size()
+    invariant every each in 0..grid.size() {
+      if (if @step() < 0 { each } else { grid.size() - 1 - each }) < count {
+        @has_settled(grid, old results, results, each)
+      } else {
+        results[each] == (old results)[each]
+      }
+    }
+
+    point = if @step() < 0 { count } else { grid.size() - 1 - count }
+    neighbor = grid.stepped(point, @direction.axis, @step()) else continue
+    results[point] = @limited(results[point], results[neighbor])
+  }
+}

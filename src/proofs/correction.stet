@@ -1,0 +1,85 @@
+// Why one sweep for each direction corrects a table, and by as little as possible.
+
+part of correction
+
+spec fn Sweep.has_settled(self, grid: Grid, before: [Int], after: [Int], point: Size) -> Bool {
+  require @direction.axis < grid.axes.size,
+    point < grid.size(),
+    grid.size() == before.size == after.size
+
+  after[point] == match grid.stepped(point, @direction.axis, @step()) {
+    some(neighbor) => @limited(before[point], after[neighbor])
+    none => before[point]
+  }
+}
+
+spec fn Sweep.has_run(self, grid: Grid, before: [Int], after: [Int]) -> Bool {
+  @direction.axis < grid.axes.size
+    and grid.size() == before.size == after.size
+    and every point in 0..grid.size() { @has_settled(grid, before, after, point) }
+}
+
+proof fn sweep_keeps(sweep: Sweep, grid: Grid, before: [Int], after: [Int], kept: Direction) {
+  require sweep.has_run(grid, before, after), never_falls(grid, before, kept)
+  claim never_falls(grid, after, kept)
+
+  prove every point in 0..grid.size() {
+    if grid.stepped(point, kept.axis, kept.step) is some(next) { after[point] <= after[next] }
+  } by {
+    sweep_keeps_at(sweep, grid, before, after, kept, point)
+  }
+}
+
+proof fn sweep_keeps_at(
+  sweep: Sweep,
+  grid: Grid,
+  before: [Int],
+  after: [Int],
+  kept: Direction,
+  point: Size,
+) {
+  require sweep.has_run(grid, before, after), never_falls(grid, before, kept), point < grid.size()
+  claim if grid.stepped(point, kept.axis, kept.step) is some(next) { after[point] <= after[next] }
+  decreases if sweep.step() < 0 { point } else { grid.size() - point }
+
+  next = grid.stepped(point, kept.axis, kept.step) else return
+  prove sweep.has_settled(grid, before, after, point)
+    and sweep.has_settled(grid, before, after, next)
+  if kept.axis == sweep.direction.axis { return }
+  steps_commute(grid, point, kept.axis, kept.step, sweep.direction.axis, sweep.step())
+  if grid.stepped(point, sweep.direction.axis, sweep.step()) is some(neighbor) {
+    sweep_keeps_at(sweep, grid, before, after, kept, neighbor)
+  }
+}
+
+proof fn sweep_is_least(sweep: Sweep, grid: Grid, before: [Int], after: [Int], other: [Int]) {
+  require sweep.has_run(grid, before, after), never_falls(grid, other, sweep.direction)
+  require sweep.correction.allows(before, other)
+  claim sweep.correction.allows(after, other)
+
+  prove every point in 0..grid.size() {
+    sweep.limited(after[point], other[point]) == other[point]
+  } by {
+    sweep_is_least_at(sweep, grid, before, after, other, point)
+  }
+}
+
+proof fn sweep_is_least_at(
+  sweep: Sweep,
+  grid: Grid,
+  before: [Int],
+  after: [Int],
+  other: [Int],
+  point: Size,
+) {
+  require sweep.has_run(grid, before, after), never_falls(grid, other, sweep.direction)
+  require sweep.correction.allows(before, other), point < grid.size()
+  claim sweep.limited(after[point], other[point]) == other[point]
+  decreases if sweep.step() < 0 { point } else { grid.size() - point }
+
+  prove sweep.has_settled(grid, before, after, point)
+
+  if grid.stepped(point, sweep.direction.axis, sweep.step()) is some(neighbor) {
+    sweep_is_least_at(sweep, grid, before, after, other, neighbor)
+  }
+}
