@@ -1,4 +1,6 @@
 // Checks that a scoring or pricing formula keeps its promised shape on a finite grid of inputs.
+//
+// Choose the inputs with Grid.of, evaluate the formula with Table.of, and check it with Report.of.
 
 pub module
 
@@ -6,12 +8,35 @@ must only panic explicitly
 
 import ./src/axis
 import ./src/grid
+import ./src/promise
+import ./src/regions
+import ./src/report
 import ./src/tables
+import ./src/violation
 
-pub type Positive = axis.Positive
-
+// The inputs, and the formula's results for them.
 pub type Axis = axis.Axis
 pub type Grid = grid.Grid
 pub type GridError = axis.GridError
 pub type Table = tables.Table
 pub type Sample = tables.Sample
+
+// What to check.
+pub type Promise = promise.Promise
+pub type Rule = promise.Rule
+pub type Rate = promise.Rate
+pub type Options = report.Options
+pub type CheckError = report.CheckError
+
+// What was found.
+pub type Report = report.Report
+pub type Region = regions.Region
+pub type Span = regions.Span
+pub type Violation = violation.Violation
+pub type Evidence = violation.Evidence
+pub type Part = violation.Part
+
+// The ranges of numbers that the types above take.
+pub type Positive = axis.Positive
+pub type NonNegative = promise.NonNegative
+pub type TotalsLimit = report.TotalsLimit

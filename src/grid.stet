@@ -42,8 +42,15 @@ pub fn Grid.of(take axes: List<Axis>) -> Grid fails GridError {
 // The number of points.
 pub fn Grid.size(self) -> Size { @blocks[0] }
 
+pub fn Grid.axis_named(self, name: Str) -> Size? {
+  claim (result is not none) == @axes.any(axis => axis.name == name)
+  claim if result is some(axis) { axis < @axes.size and @axes[axis].name == name }
+
+  @axes.find_where(axis => axis.name == name)
+}
+
 // How far apart two points' numbers are when they're neighbors along an axis.
-pub fn Grid.stride(self, axis: Size) -> Size {
+internal fn Grid.stride(self, axis: Size) -> Size {
   require axis < @axes.size
   claim result >= 1
 
@@ -51,7 +58,7 @@ pub fn Grid.stride(self, axis: Size) -> Size {
 }
 
 // Which of an axis's values a point has.
-pub fn Grid.position(self, point: Size, axis: Size) -> Size {
+internal fn Grid.position(self, point: Size, axis: Size) -> Size {
   require axis < @axes.size
   claim result < @axes[axis].values.size
 
@@ -66,7 +73,7 @@ pub fn Grid.inputs_at(self, point: Size) -> List<Int> {
 }
 
 // Returns the point that has another position on one axis, and is the same on the others.
-pub fn Grid.moved(self, point: Size, axis: Size, position: Size) -> Size {
+internal fn Grid.moved(self, point: Size, axis: Size, position: Size) -> Size {
   proved require point < @size() and axis < @axes.size and position < @axes[axis].values.size
   claim result < @size() and @position(result, axis) == position
   claim every other in 0..@axes.size {
@@ -78,7 +85,7 @@ pub fn Grid.moved(self, point: Size, axis: Size, position: Size) -> Size {
 }
 
 // Returns the point that's some steps along an axis, or none if that's past the grid's edge.
-pub fn Grid.stepped(self, point: Size, axis: Size, steps: i32) -> Size? {
+internal fn Grid.stepped(self, point: Size, axis: Size, steps: i32) -> Size? {
   proved require point < @size() and axis < @axes.size
   claim if result is some(next) { next < @size() }
 

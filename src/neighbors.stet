@@ -9,7 +9,7 @@ pub fn step_violation(values: Table, promise: Promise, axis: Size, point: Size) 
   require axis < values.grid.axes.size, point < values.grid.size()
   proved require promise.rule is :never_decreases | :never_increases | :no_cliffs(_)
   claim (result is not none) == is_broken_at(values, axis, promise.rule, point)
-  claim if result is some(found) { found.is_true_of(values, promise, axis) }
+  claim if result is some(found) { found.is_true_at(values, promise, axis, point) }
 
   position = values.grid.position(point, axis)
   if position == 0 { return none }
@@ -41,7 +41,7 @@ pub fn bend_violation(values: Table, promise: Promise, axis: Size, point: Size) 
   require axis < values.grid.axes.size, point < values.grid.size()
   proved require promise.rule is :diminishing_increments
   claim (result is not none) == is_broken_at(values, axis, promise.rule, point)
-  claim if result is some(found) { found.is_true_of(values, promise, axis) }
+  claim if result is some(found) { found.is_true_at(values, promise, axis, point) }
 
   position = values.grid.position(point, axis)
   inputs = values.grid.axes[axis].values

@@ -14,9 +14,7 @@ pub fn violations(values: Table, promise: Promise, axis: Size) -> Map<Size, Viol
     totals_to_search(values.grid.axes[axis].values) < max_points
   }
 
-  claim every point, found in result {
-    point < values.grid.size() and found.is_true_of(values, promise, axis)
-  }
+  claim every point, found in result { found.is_true_at(values, promise, axis, point) }
 
   claim every point in 0..values.grid.size() {
     result.has(point) == is_broken_at(values, axis, promise.rule, point)

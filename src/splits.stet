@@ -102,7 +102,9 @@ fn Line.violation(self, values: Table, promise: Promise, item: Size) -> Violatio
     and item < @scale.sizes.size
     and promise.rule is :no_gain_from_splitting
   claim (result is not none) == is_broken_at(values, @axis, promise.rule, @point(values, item))
-  claim if result is some(found) { found.is_true_of(values, promise, @axis) }
+  claim if result is some(found) {
+    found.is_true_at(values, promise, @axis, @point(values, item))
+  }
 
   Item { size, price } = @cheapest.items[item]
   proof adding_is_no_cheaper(@cheapest, 0, @cheapest.items[item], 1)
@@ -157,9 +159,7 @@ pub fn split_violations(values: Table, promise: Promise, axis: Size) -> Map<Size
   require axis < values.grid.axes.size
   proved require promise.rule is :no_gain_from_splitting
   proved require totals_to_search(values.grid.axes[axis].values) < max_points
-  claim every point, found in result {
-    point < values.grid.size() and found.is_true_of(values, promise, axis)
-  }
+  claim every point, found in result { found.is_true_at(values, promise, axis, point) }
 
   claim every point in 0..values.grid.size() {
     result.has(point) == is_broken_at(values, axis, promise.rule, point)
@@ -168,9 +168,7 @@ pub fn split_violations(values: Table, promise: Promise, axis: Size) -> Map<Size
   scale = Scale.of(values.grid.axes[axis].values)
   var found = Map<Size, Violation>()
   for start in 0..values.grid.size() {
-    invariant every point, violation in found {
-      point < values.grid.size() and violation.is_true_of(values, promise, axis)
-    }
+    invariant every point, violation in found { violation.is_true_at(values, promise, axis, point) }
 
     invariant every point in 0..values.grid.size() {
       found.has(point)
@@ -183,7 +181,7 @@ pub fn split_violations(values: Table, promise: Promise, axis: Size) -> Map<Size
     line = Line.of(values, axis, start, scale)
     for item in 0..scale.sizes.size {
       invariant every point, violation in found {
-        point < values.grid.size() and violation.is_true_of(values, promise, axis)
+        violation.is_true_at(values, promise, axis, point)
       }
 
       invariant every point in 0..values.grid.size() {

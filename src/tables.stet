@@ -17,7 +17,7 @@ pub fn Table.of<E>(take grid: Grid, formula: fn([Int]) -> Int fails E) -> Table 
   Table { grid, results }
 }
 
-pub fn Table.with_results(self, take results: List<Int>) -> Table {
+internal fn Table.with_results(self, take results: List<Int>) -> Table {
   require results.size == @grid.size()
 
   Table { grid: @grid, results }

@@ -19,6 +19,25 @@ pub data Part { sample: Sample, count: Positive }
 // The excess is how far one result would have to move to mend this violation, so it's at least 1.
 pub data Violation { promise: Promise, evidence: Evidence, excess: i128 }
 
+// The point that a violation belongs to, which is a step's end, a bend's middle or a split's whole.
+pub fn Violation.found_at(self) -> read Sample {
+  match @evidence {
+    :step(_, sample) | :bend(_, sample, _) | :split(sample, _) => sample
+  }
+}
+
+pub spec fn Violation.is_true_at(
+  self,
+  values: Table,
+  promise: Promise,
+  axis: Size,
+  point: Size,
+) -> Bool {
+  point < values.grid.size()
+    and @found_at() == values.sample(point)
+    and @is_true_of(values, promise, axis)
+}
+
 pub spec fn Violation.is_true_of(self, values: Table, promise: Promise, axis: Size) -> Bool {
   @promise == promise
     and @excess >= 1

@@ -1,0 +1,103 @@
+// Checks a table against all of its promises.
+
+import ./axis { max_points }
+import ./grid { Grid }
+import ./promise { Promise }
+import ./regions { Region, regions }
+import ./search { violations }
+import ./splits { totals_to_search }
+import ./tables { Table }
+import ./violation { is_broken_at }
+
+pub type TotalsLimit = Int where 0 <= it < max_points
+
+pub data Options {
+  // A search for splits keeps a running total for each multiple of the quantities' greatest common
+  // divisor, up to the largest quantity. This stops a small but sparse axis from filling memory.
+  max_split_totals: TotalsLimit = 10_000_000,
+}
+
+pub type CheckError =
+  | unknown_axis(Text)
+  // An axis's name, and how many totals a search of it would need.
+  | too_many_totals(Text, Int)
+
+pub CheckError is Shown {
+  fn text(self) -> Text {
+    match self {
+      :unknown_axis(name) => "the grid has no axis named \"{name}\""
+      :too_many_totals(name, needed) => "splitting \"{name}\" needs a max_split_totals of {needed}"
+    }
+  }
+}
+
+// The regions are in the order of the promises, and then of the grid.
+pub data Report { regions: List<Region> }
+
+// Whether every promise holds on the grid.
+pub fn Report.is_clean(self) -> Bool { @regions.is_empty() }
+
+// Checks a table against its promises. A promise that is given twice is checked once.
+pub fn Report.of(values: Table, promises: [Promise], options: Options = Options {}) -> Report
+    fails CheckError {
+  claim fails == promises.any(promise => refusal(values.grid, promise, options) is not none)
+  claim if succeeds {
+    every region in result.regions { promises.has(region.promise) and is_true_of(values, region) }
+  }
+
+  claim if succeeds {
+    every promise in promises { is_covered(values, promise, result.regions) }
+  }
+
+  for promise in promises {
+    if refusal(values.grid, promise, options) is some(reason) { fail reason }
+  }
+
+  var found = List<Region>()
+  for at, promise in promises {
+    invariant every region in found { promises.has(region.promise) and is_true_of(values, region) }
+    invariant every i in 0..at { is_covered(values, promises[i], found) }
+
+    if not promises[..at].has(promise) { found.append(regions_of(values, promise)) }
+  }
+
+  Report { regions: found }
+}
+
+fn refusal(grid: Grid, promise: Promise, options: Options) -> CheckError? {
+  axis = grid.axis_named(promise.axis) else return :unknown_axis(promise.axis)
+  if promise.rule is not :no_gain_from_splitting { return none }
+  needed = totals_to_search(grid.axes[axis].values)
+  if needed > options.max_split_totals { :too_many_totals(promise.axis, needed) } else { none }
+}
+
+fn regions_of(values: Table, promise: Promise) -> List<Region> {
+  proved require values.grid.axis_named(promise.axis) is some(axis)
+    and (promise.rule is not :no_gain_from_splitting
+      or totals_to_search(values.grid.axes[axis].values) < max_points)
+  claim every region in result { region.promise == promise and is_true_of(values, region) }
+  claim is_covered(values, promise, result)
+
+  axis = values.grid.axis_named(promise.axis) else panic("an unknown axis has been refused")
+  regions(values.grid, promise, violations(values, promise, axis))
+}
+
+// Whether all of a region's violations are real, and its worst is the worst of them.
+pub spec fn is_true_of(values: Table, region: Region) -> Bool {
+  region.has_worst()
+    and values.grid.axis_named(region.promise.axis) is some(axis)
+    and every violation in region.violations { violation.is_true_of(values, region.promise, axis) }
+}
+
+// Whether some region has a violation for each point at which a promise is broken.
+pub spec fn is_covered(values: Table, promise: Promise, found: [Region]) -> Bool {
+  values.grid.axis_named(promise.axis) is some(axis) and every point in 0..values.grid.size() {
+    if is_broken_at(values, axis, promise.rule, point) {
+      any region in found {
+        any violation in region.violations {
+          violation.promise == promise and violation.found_at() == values.sample(point)
+        }
+      }
+    }
+  }
+}

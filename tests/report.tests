@@ -1,0 +1,49 @@
+// Uses the package as another program would.
+
+import shapecheck { Axis, Grid, Options, Promise, Report, Span, Table }
+
+// Each item costs 10 in zone 1 and 20 in zone 2, less a tenth on orders of 20 or more.
+fn bulk_prices() -> Table {
+  grid = Grid.of([Axis.range("quantity", 1, 30), Axis.of("zone", [1, 2])])
+  Table.of(grid, inputs => inputs[0] * inputs[1] * if inputs[0] >= 20 { 9 } else { 10 })
+}
+
+test "a discount's reversal is one region across the zones" {
+  promise = Promise("quantity", :never_decreases)
+  report = Report.of(bulk_prices(), [promise, Promise("zone", :never_decreases)])
+  [region] = report.regions else panic("one region")
+  expect region.promise == promise and region.violations.size == 2
+  expect region.bounds
+    == [Span { axis: "quantity", low: 20, high: 20 }, Span { axis: "zone", low: 1, high: 2 }]
+  expect region.worst.found_at().inputs == [20, 2] and region.worst.excess == 20
+}
+
+test "promises that hold make a clean report" {
+  expect Report.of(bulk_prices(), [Promise("quantity", :no_gain_from_splitting)]).is_clean()
+  expect Report.of(bulk_prices(), []).is_clean()
+}
+
+test "regions follow the order of the promises, and a repeated one is checked once" {
+  falls = Promise("zone", :never_increases)
+  rises = Promise("quantity", :never_decreases)
+  expect Report.of(bulk_prices(), [falls, rises, falls]).regions.map(region => region.promise)
+    == [falls, rises]
+}
+
+test "a promise about an axis that isn't there is refused" {
+  expect Report.of(bulk_prices(), [Promise("weight", :never_decreases)]) fails :unknown_axis(
+    "weight"
+  )
+}
+
+test "a sparse axis is only searched for splits if the options allow it" {
+  sparse = Table.of(Grid.of([Axis.of("n", [2, 2000])]), inputs => inputs[0] * inputs[0])
+  splitting = [Promise("n", :no_gain_from_splitting)]
+  expect Report.of(sparse, splitting, Options { max_split_totals: 999 }) fails :too_many_totals(
+    "n",
+    1000,
+  )
+  expect not Report.of(sparse, splitting, Options { max_split_totals: 1000 }).is_clean()
+  expect Report.of(sparse, [Promise("n", :never_decreases)], Options { max_split_totals: 0 })
+    .is_clean()
+}
