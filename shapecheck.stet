@@ -7,6 +7,7 @@ pub module
 must only panic explicitly
 
 import ./src/axis
+import ./src/correction
 import ./src/grid
 import ./src/promise
 import ./src/regions
@@ -26,6 +27,7 @@ pub type Promise = promise.Promise
 pub type Rule = promise.Rule
 pub type Rate = promise.Rate
 pub type Options = report.Options
+pub type Correction = correction.Correction
 pub type CheckError = report.CheckError
 
 // What was found.
@@ -35,6 +37,7 @@ pub type Span = regions.Span
 pub type Violation = violation.Violation
 pub type Evidence = violation.Evidence
 pub type Part = violation.Part
+pub type Change = correction.Change
 
 // The ranges of numbers that the types above take.
 pub type Positive = axis.Positive

@@ -2,14 +2,44 @@
 
 part proofs/correction
 
-import ./grid { Grid, steps_commute }
-import ./tables { Table }
+import ./grid { Grid, inputs_are_distinct, steps_commute }
+import ./promise { Promise }
+import ./tables { Sample, Table }
+import ./violation { Evidence, precedes, shows_broken }
 
 // Lowering suits a price, since nobody pays more, and raising suits an allowance.
 pub type Correction = lower | raise
 
 // A way along an axis in which results mustn't fall. A step of -1 means that they never increase.
 pub data Direction { axis: Size, step: i32 } where step == 1 or step == -1
+
+// Returns the direction that a promise is about, or none if it's another kind of promise.
+fn direction_of(grid: Grid, promise: Promise) -> Direction? {
+  axis = try grid.axis_named(promise.axis)
+  match promise.rule {
+    :never_decreases => Direction { axis, step: 1 }
+    :never_increases => Direction { axis, step: -1 }
+    :no_cliffs(_) | :diminishing_increments | :no_gain_from_splitting => none
+  }
+}
+
+pub fn directions_of(grid: Grid, promises: [Promise]) -> List<Direction> {
+  promises.filter_map(promise => direction_of(grid, promise))
+}
+
+// Whether some results never fall in any of the promised directions.
+pub spec fn follows(grid: Grid, results: [Int], promises: [Promise]) -> Bool {
+  every promise in promises {
+    if direction_of(grid, promise) is some(direction) { never_falls(grid, results, direction) }
+  }
+}
+
+// Whether no two points of the grid, neighbors or not, show a promised direction to be broken.
+pub spec fn has_no_reversal(values: Table, promise: Promise) -> Bool {
+  if promise.rule is not :never_decreases | :never_increases { return true }
+  values.grid.axis_named(promise.axis) is some(axis)
+    and every evidence: Evidence { not shows_broken(values, axis, promise.rule, evidence) }
+}
 
 pub spec fn never_falls(grid: Grid, results: [Int], direction: Direction) -> Bool {
   results.size == grid.size()
@@ -28,7 +58,12 @@ pub spec fn Correction.allows(self, before: [Int], after: [Int]) -> Bool {
   }
 }
 
-pub spec fn Correction.mends(self, values: Table, directions: [Direction], results: [Int]) -> Bool {
+internal spec fn Correction.mends(
+  self,
+  values: Table,
+  directions: [Direction],
+  results: [Int],
+) -> Bool {
   @allows(values.results, results)
     and every direction in directions { never_falls(values.grid, results, direction) }
 }
@@ -65,6 +100,26 @@ pub fn corrected(values: Table, directions: [Direction], correction: Correction)
   }
 
   values.with_results(results)
+}
+
+pub data Change { inputs: List<Int>, original: Int, corrected: Int }
+
+pub fn changes(original: Table, mended: Table) -> List<Change> {
+  require mended.results.size == original.results.size
+
+  var found = List<Change>()
+  for point, before in original.results {
+    after = mended.results[point]
+    if after != before {
+      found.push(Change {
+        inputs: original.grid.inputs_at(point),
+        original: before,
+        corrected: after,
+      })
+    }
+  }
+
+  found
 }
 
 // A running minimum or maximum along every line of one axis.

@@ -1,6 +1,10 @@
 // Checks a table against all of its promises.
 
 import ./axis { max_points }
+import ./correction {
+  Change, Correction, changes, corrected, directions_of, follows, has_no_reversal,
+  no_reversal_is_left,
+}
 import ./grid { Grid }
 import ./promise { Promise }
 import ./regions { Region, regions }
@@ -12,6 +16,9 @@ import ./violation { is_broken_at }
 pub type TotalsLimit = Int where 0 <= it < max_points
 
 pub data Options {
+  // Which way the corrected table may move a result.
+  correction: Correction = :lower,
+
   // A search for splits keeps a running total for each multiple of the quantities' greatest common
   // divisor, up to the largest quantity. This stops a small but sparse axis from filling memory.
   max_split_totals: TotalsLimit = 10_000_000,
@@ -31,8 +38,16 @@ pub CheckError is Shown {
   }
 }
 
-// The regions are in the order of the promises, and then of the grid.
-pub data Report { regions: List<Region> }
+pub data Report {
+  // These are in the order of the promises, and then of the grid.
+  regions: List<Region>,
+
+  // The table without its reversals. It may still break promises of other kinds.
+  corrected: Table,
+
+  // Each point at which the corrected table differs from the original, in the grid's order.
+  changes: List<Change>,
+}
 
 // Whether every promise holds on the grid.
 pub fn Report.is_clean(self) -> Bool { @regions.is_empty() }
@@ -49,6 +64,22 @@ pub fn Report.of(values: Table, promises: [Promise], options: Options = Options 
     every promise in promises { is_covered(values, promise, result.regions) }
   }
 
+  // The corrected table has no reversal, and no other such table is closer to the original.
+  claim if succeeds {
+    identical(result.corrected.grid, values.grid)
+      and options.correction.allows(values.results, result.corrected.results)
+      and every promise in promises { has_no_reversal(result.corrected, promise) }
+  }
+
+  claim if succeeds {
+    every other: List<Int> {
+      if options.correction.allows(values.results, other)
+          and follows(values.grid, other, promises) {
+        options.correction.allows(result.corrected.results, other)
+      }
+    }
+  }
+
   for promise in promises {
     if refusal(values.grid, promise, options) is some(reason) { fail reason }
   }
@@ -61,7 +92,12 @@ pub fn Report.of(values: Table, promises: [Promise], options: Options = Options 
     if not promises[..at].has(promise) { found.append(regions_of(values, promise)) }
   }
 
-  Report { regions: found }
+  mended = corrected(values, directions_of(values.grid, promises), options.correction)
+  prove every promise in promises { has_no_reversal(mended, promise) } by {
+    no_reversal_is_left(mended, promise)
+  }
+
+  Report { regions: found, changes: changes(values, mended), corrected: mended }
 }
 
 fn refusal(grid: Grid, promise: Promise, options: Options) -> CheckError? {

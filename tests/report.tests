@@ -1,6 +1,6 @@
 // Uses the package as another program would.
 
-import shapecheck { Axis, Grid, Options, Promise, Report, Span, Table }
+import shapecheck { Axis, Change, Grid, Options, Promise, Report, Span, Table }
 
 // Each item costs 10 in zone 1 and 20 in zone 2, less a tenth on orders of 20 or more.
 fn bulk_prices() -> Table {
@@ -46,4 +46,24 @@ test "a sparse axis is only searched for splits if the options allow it" {
   expect not Report.of(sparse, splitting, Options { max_split_totals: 1000 }).is_clean()
   expect Report.of(sparse, [Promise("n", :never_decreases)], Options { max_split_totals: 0 })
     .is_clean()
+}
+
+test "prices are corrected downward unless the options say to raise them" {
+  rises = [Promise("quantity", :never_decreases)]
+  lowered = Report.of(bulk_prices(), rises)
+  expect lowered.changes == [
+    Change { inputs: [19, 1], original: 190, corrected: 180 },
+    Change { inputs: [19, 2], original: 380, corrected: 360 },
+  ]
+
+  raised = Report.of(bulk_prices(), rises, Options { correction: :raise })
+  expect raised.changes.map(change => change.inputs) == [[20, 1], [20, 2], [21, 1], [21, 2]]
+  expect raised.corrected.get([21, 2]) == 380 and raised.corrected.get([31, 2]) is none
+  expect Report.of(lowered.corrected, rises).is_clean()
+    and Report.of(raised.corrected, rises).is_clean()
+}
+
+test "only reversals are corrected" {
+  report = Report.of(bulk_prices(), [Promise("quantity", :diminishing_increments)])
+  expect not report.is_clean() and report.changes == []
 }

@@ -83,3 +83,66 @@ proof fn sweep_is_least_at(
     sweep_is_least_at(sweep, grid, before, after, other, neighbor)
   }
 }
+
+// If no neighbors are out of order, then no two points are.
+pub proof fn no_reversal_is_left(values: Table, promise: Promise) {
+  require values.grid.axis_named(promise.axis) is not none
+  require if direction_of(values.grid, promise) is some(direction) {
+    never_falls(values.grid, values.results, direction)
+  }
+
+  claim has_no_reversal(values, promise)
+
+  direction = direction_of(values.grid, promise) else return
+  prove every evidence: Evidence {
+    not shows_broken(values, direction.axis, promise.rule, evidence)
+  } by {
+    if evidence is :step(a, b)
+        and values.has(a)
+        and values.has(b)
+        and precedes(a, b, direction.axis) {
+      samples_are_in_order(values, direction, a, b)
+    }
+  }
+}
+
+proof fn samples_are_in_order(values: Table, direction: Direction, a: Sample, b: Sample) {
+  require never_falls(values.grid, values.results, direction)
+  require values.has(a), values.has(b), precedes(a, b, direction.axis)
+  claim if direction.step == 1 { a.result <= b.result } else { a.result >= b.result }
+
+  grid = values.grid
+  from = grid.point_of(a.inputs) else 0
+  to = grid.point_of(b.inputs) else 0
+  position = grid.position(to, direction.axis)
+  prove grid.inputs_at(grid.moved(from, direction.axis, position)) == b.inputs
+  inputs_are_distinct(grid, grid.moved(from, direction.axis, position), to)
+  line_is_in_order(grid, values.results, direction, from, position)
+}
+
+proof fn line_is_in_order(
+  grid: Grid,
+  results: [Int],
+  direction: Direction,
+  from: Size,
+  position: Size,
+) {
+  require never_falls(grid, results, direction), from < grid.size()
+  require grid.position(from, direction.axis) <= position < grid.axes[direction.axis].values.size
+
+  spec to = grid.moved(from, direction.axis, position)
+  claim if direction.step == 1 {
+    results[from] <= results[to]
+  } else {
+    results[from] >= results[to]
+  }
+
+  decreases position
+
+  if position > grid.position(from, direction.axis) {
+    line_is_in_order(grid, results, direction, from, position - 1)
+    previous = grid.moved(from, direction.axis, position - 1)
+    prove grid.stepped(previous, direction.axis, 1) == to
+      and grid.stepped(to, direction.axis, -1) == previous
+  }
+}
