@@ -21,3 +21,15 @@ pub type Rule =
 pub data Promise { axis: Text, rule: Rule }
 
 pub fn Promise.new(axis: Str, rule: Rule) -> Promise { Promise { axis, rule } }
+
+pub Promise is Shown {
+  fn text(self) -> Text {
+    match @rule {
+      :never_decreases => "never decreases with {@axis}"
+      :never_increases => "never increases with {@axis}"
+      :no_cliffs(rate) => "changes by at most {rate.change} per {rate.per} of {@axis}"
+      :diminishing_increments => "has diminishing increments in {@axis}"
+      :no_gain_from_splitting => "gives no gain from splitting {@axis}"
+    }
+  }
+}

@@ -9,6 +9,12 @@ const both_ways: [i32; 2] = [-1, 1]
 // The least and the greatest value of one input.
 pub data Span { axis: Text, low: Int, high: Int }
 
+pub Span is Shown {
+  fn text(self) -> Text {
+    if @low == @high { "{@axis} {@low}" } else { "{@axis} {@low} to {@high}" }
+  }
+}
+
 // The violations are in the grid's order, and the worst is the first with the greatest excess. The
 // bounds have a span for each axis, and are the smallest box around the points where they were
 // found.
@@ -17,6 +23,14 @@ pub data Region {
   bounds: List<Span>,
   worst: Violation,
   violations: List<Violation>,
+}
+
+pub Region is Shown {
+  fn text(self) -> Text {
+    count = @violations.size.with_noun("violation", "violations")
+    place = @bounds.map(span => "{span}").join(", ")
+    "Broken: {@promise}\n  {count} at {place}\n  worst is off by {@worst.excess}: {@worst}"
+  }
 }
 
 // Takes violations by the point that each was found at, and returns regions in the order of their

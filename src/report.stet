@@ -49,6 +49,13 @@ pub data Report {
   changes: List<Change>,
 }
 
+pub Report is Shown {
+  fn text(self) -> Text {
+    if @is_clean() { return "Every promise holds on the grid." }
+    @regions.map(region => "{region}").join("\n")
+  }
+}
+
 // Whether every promise holds on the grid.
 pub fn Report.is_clean(self) -> Bool { @regions.is_empty() }
 

@@ -5,6 +5,12 @@ import ./grid { Grid, inputs_are_distinct }
 // A point's inputs, in the order of the grid's axes, and the result there.
 pub data Sample { inputs: List<Int>, result: Int }
 
+pub Sample is Shown {
+  fn text(self) -> Text {
+    "f({@inputs.map(input => "{input}").join(", ")}) = {@result}"
+  }
+}
+
 // The results are in the order of nested loops over the axes, with the last axis innermost.
 pub type Table { pub readonly grid: Grid, pub readonly results: List<Int> }
   claim @results.size == @grid.size()

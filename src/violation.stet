@@ -19,6 +19,17 @@ pub data Part { sample: Sample, count: Positive }
 // The excess is how far one result would have to move to mend this violation, so it's at least 1.
 pub data Violation { promise: Promise, evidence: Evidence, excess: i128 }
 
+pub Violation is Shown {
+  fn text(self) -> Text {
+    match @evidence {
+      :step(a, b) => "{a}, then {b}"
+      :bend(a, b, c) => "{a}, then {b}, then {c}"
+      :split(whole, parts) =>
+        "{whole}, against {parts.map(each => "{each.count} of {each.sample}").join(" and ")}"
+    }
+  }
+}
+
 // The point that a violation belongs to, which is a step's end, a bend's middle or a split's whole.
 pub fn Violation.found_at(self) -> read Sample {
   match @evidence {

@@ -67,3 +67,18 @@ test "only reversals are corrected" {
   report = Report.of(bulk_prices(), [Promise("quantity", :diminishing_increments)])
   expect not report.is_clean() and report.changes == []
 }
+
+test "a report reads as text" {
+  squares = Table.of(Grid.of([Axis.range("n", 1, 3)]), inputs => inputs[0] * inputs[0])
+  expect "{Report.of(squares, [Promise("n", :never_decreases)])}"
+    == "Every promise holds on the grid."
+  expect "{Report.of(squares, [Promise("n", :diminishing_increments), Promise("n", :never_increases)])}"
+    == """
+      Broken: has diminishing increments in n
+        1 violation at n 2
+        worst is off by 1: f(1) = 1, then f(2) = 4, then f(3) = 9
+      Broken: never increases with n
+        2 violations at n 2 to 3
+        worst is off by 5: f(2) = 4, then f(3) = 9
+      """
+}
