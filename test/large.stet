@@ -1,0 +1,40 @@
+// Checks large grids in a built program, where nearly every point breaks a promise.
+
+import shapecheck { Axis, Grid, Promise, Rate, Report, Table }
+
+fn timed(name: Str, values: Table, promises: [Promise]) -> Report {
+  start = Clock.monotonic()
+  report = Report.of(values, promises)
+  Console.print("{name}: {Clock.monotonic() - start}")
+  report
+}
+
+data WrongCounts { found: List<Int>, expected: List<Int> }
+
+fn expect_counts(report: Report, expected: [Int]) {
+  found: List<Int> = report.regions.map(region => region.violations.size)
+  if found != expected { fail WrongCounts { found, expected } }
+}
+
+fn main() {
+  square = Grid.of([Axis.range("x", 1, 1000), Axis.range("y", 1, 1000)])
+  rising = Table.of(square, inputs => inputs.sum())
+  smooth = [
+    Promise("x", :never_decreases),
+    Promise("y", :no_cliffs(Rate { change: 1 })),
+    Promise("x", :diminishing_increments),
+  ]
+  expect_counts(timed("a million points that keep three promises", rising, smooth), [])
+  expect_counts(timed("a million reversals", rising, [Promise("x", :never_increases)]), [999_000])
+
+  splitting = [Promise("n", :no_gain_from_splitting)]
+  dense = Table.of(Grid.of([Axis.range("n", 1, 20_000)]), inputs => inputs[0] * inputs[0])
+  expect_counts(timed("20,000 quantities to split", dense, splitting), [19_999])
+
+  // This is the most totals that the default options allow.
+  powers = Grid.of([Axis.of("n", List.filled_by(8, i => Int(10).pow(i)))])
+  expect_counts(
+    timed("powers of ten to split", Table.of(powers, inputs => inputs[0] * inputs[0]), splitting),
+    [7],
+  )
+}
