@@ -13,3 +13,14 @@
 5. The corrected table never goes the wrong way in a promised direction.
 6. A correction only moves a value the way that I chose, and no further than it has to.
 7. Nothing is evaluated or claimed outside the grid.
+
+## Other rules
+- An axis's values may be given in any order, and repeats are dropped. A range has its last value only if a step lands on it.
+- An axis with no values, two axes with one name, a grid of over 2^48 points and a promise about an unknown axis are refused.
+- A promise that's given twice is checked once.
+- A violation's point is a step's end, a bend's middle or a split's whole.
+- Regions are in the order of the promises, and then of the grid, where the last axis varies fastest. Of violations that tie for worst, the first is chosen.
+- A split has to add up exactly, so buying more than is needed isn't one. A split that costs the same as the whole is no gain.
+- Zero and negative quantities are never split, and are never parts.
+- A split's parts are listed largest first, and of splits that tie for cheapest, the one with the largest parts is chosen.
+- If an axis is promised both never to decrease and never to increase, the corrected table is flat along it.
