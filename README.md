@@ -53,7 +53,7 @@ A million points take about 10 ms for each promise that holds, apart from splitt
 For each line of the grid, a search for splits takes time in proportion to the number of quantities times the number of *totals*. That's the largest quantity divided by the quantities' greatest common divisor. The quantities 1 to 20,000 take about a second. An axis such as 1 and 10^12 would fill memory, so `Report.of` refuses one with over 10 million totals, unless you raise `max_split_totals` in the options.
 
 ## What's proved
-- A table gives the formula's exact result at each point of the grid, and nothing anywhere else. That's proved for a formula that has no effects and can't fail.
+- A table gives the formula's exact result at each point of the grid, and nothing anywhere else. That's proved for a formula that looks its results up in a Map, whatever is in it, and tested for others.
 - Every violation lists points of the grid with the table's exact results, and they break the promise that it names.
 - No violation is missed: wherever neighbors break a promise, or a quantity has a cheaper split, some region has a violation at that point.
 - A split's parts add up to the whole and cost less than it, and no other split is cheaper.

@@ -74,9 +74,6 @@ fn best_for_next_total(items: [Item], best: [Best?]) -> Best? {
 
   var choice: Best? = none
   for at, item in items {
-    invariant is_attained(items, best, best.size, choice)
-    invariant every i in 0..at { is_no_dearer_than(items[i], best, best.size, choice) }
-
     if item.size > best.size { break }
     rest = best[best.size - item.size] else continue
     cost = rest.cost + item.price

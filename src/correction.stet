@@ -80,7 +80,10 @@ pub fn corrected(values: Table, directions: [Direction], correction: Correction)
   // One sweep for each direction is enough, since none undoes an earlier one.
   var results = copy values.results
   for at, direction in directions {
+    // The directions so far are mended.
     invariant correction.mends(values, directions[..at], results)
+
+    // No result has moved further than every mended table has to move it.
     invariant every other: List<Int> {
       if correction.mends(values, directions, other) { correction.allows(results, other) }
     }
@@ -141,7 +144,6 @@ fn Sweep.run(self, grid: Grid, edit results: List<Int>) {
 
   // Each point comes after the neighbor that limits it.
   for count in 0..grid.size() {
-    invariant results.size == grid.size()
     invariant every each in 0..grid.size() {
       if (if @step() < 0 { each } else { grid.size() - 1 - each }) < count {
         @has_settled(grid, old results, results, each)

@@ -105,7 +105,6 @@ pub fn Grid.point_of(self, inputs: [Int]) -> Size? {
   if inputs.size != @axes.size { return none }
   var point: Size = 0
   for axis, input in inputs {
-    invariant point < @size()
     invariant every a in 0..axis { @axes[a].values[@position(point, a)] == inputs[a] }
 
     point = @moved(point, axis, try @axes[axis].position_of(input))

@@ -88,15 +88,9 @@ fn take_connected(grid: Grid, edit found: Map<Size, Violation>, start: Size) -> 
   first = found.swap_remove(start) else panic("a region starts at a violation")
   var members: List<Member> = [Member { point: start, violation: first }], visited: Size = 0
   while visited < members.size {
-    invariant visited <= members.size
-      and members.size > 0
-      and not found.has(start)
-      and is_shared_out(old found, found, members)
     decreases found.size + members.size - visited
 
-    spec count = found.size + members.size
     for point in touching(grid, members[visited].point) {
-      invariant visited < members.size and found.size + members.size == count
       invariant not found.has(start) and is_shared_out(old found, found, members)
 
       if found.swap_remove(point) is some(violation) { members.push(Member { point, violation }) }

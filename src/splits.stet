@@ -39,13 +39,7 @@ fn common_divisor(numbers: [Int]) -> Positive {
   claim every number in numbers { number % result == 0 }
 
   var divisor: Positive = numbers.first() else 1
-  for at, number in numbers {
-    invariant every i in 0..at { numbers[i] % divisor == 0 }
-
-    next = divisor.gcd(number)
-    prove every i in 0..at { numbers[i] % next == 0 } by { divides_too(next, divisor, numbers[i]) }
-    divisor = next
-  }
+  for number in numbers { divisor = divisor.gcd(number) }
 
   divisor
 }
@@ -168,8 +162,6 @@ pub fn split_violations(values: Table, promise: Promise, axis: Size) -> Map<Size
   scale = Scale.of(values.grid.axes[axis].values)
   var found = Map<Size, Violation>()
   for start in 0..values.grid.size() {
-    invariant every point, violation in found { violation.is_true_at(values, promise, axis, point) }
-
     invariant every point in 0..values.grid.size() {
       found.has(point)
         == (values.grid.moved(point, axis, 0) < start
@@ -180,10 +172,6 @@ pub fn split_violations(values: Table, promise: Promise, axis: Size) -> Map<Size
     if values.grid.position(start, axis) != 0 { continue }
     line = Line.of(values, axis, start, scale)
     for item in 0..scale.sizes.size {
-      invariant every point, violation in found {
-        violation.is_true_at(values, promise, axis, point)
-      }
-
       invariant every point in 0..values.grid.size() {
         found.has(point)
           == ((values.grid.moved(point, axis, 0), values.grid.position(point, axis))

@@ -45,7 +45,6 @@ pub fn Table.sample(self, point: Size) -> Sample {
   claim result.inputs == @grid.inputs_at(point) and result.result == @results[point]
 
   inputs = @grid.inputs_at(point)
-  prove @grid.contains(inputs)
   proof inputs_are_distinct(@grid, point, @grid.point_of(inputs) else 0)
   Sample { inputs, result: @results[point] }
 }

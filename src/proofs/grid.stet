@@ -19,7 +19,6 @@ proof fn digit_replaced(n: Int, stride: Int, base: Int, digit: Int, m: Int) {
   claim m / stride % base == digit and m / stride / base == n / stride / base
 
   quotient_is(m, stride, n / stride / base * base + digit, n % stride)
-  quotient_is(m / stride, base, n / stride / base, digit)
 }
 
 proof fn same_above(grid: Grid, n: Int, m: Int, axis: Int) {
@@ -39,9 +38,6 @@ proof fn rest_splits(n: Int, stride: Int, base: Int) {
   require 0 <= n, 1 <= stride, 1 <= base
   claim n % (base * stride) / stride == n / stride % base
   claim n % (base * stride) % stride == n % stride
-
-  quotient_is(n, base * stride, n / stride / base, n / stride % base * stride + n % stride)
-  quotient_is(n % (base * stride), stride, n / stride % base, n % stride)
 }
 
 proof fn same_below(grid: Grid, n: Size, m: Size, axis: Int) {
@@ -67,9 +63,7 @@ proof fn moving_changes_one_position(grid: Grid, point: Size, axis: Size, positi
 
   digit_replaced(point, grid.stride(axis), grid.axes[axis].values.size, position, moved)
   divided_twice(point, grid.stride(axis), grid.axes[axis].values.size)
-  divided_twice(moved, grid.stride(axis), grid.axes[axis].values.size)
   same_above(grid, point, moved, axis)
-  prove moved / grid.blocks[0] == 0
   same_below(grid, point, moved, axis + 1)
 }
 

@@ -2,13 +2,6 @@
 
 part of splits
 
-proof fn divides_too(small: Int, middle: Int, large: Int) {
-  require small > 0, middle > 0, large > 0, middle % small == 0, large % middle == 0
-  claim large % small == 0
-
-  prove large == large / middle * (middle / small) * small
-}
-
 // A smaller order with the same other inputs is one of the line's items, which this returns.
 spec fn Line.item_for(self, values: Table, order: Sample) -> Int {
   require @is_of(values)
@@ -27,7 +20,6 @@ proof fn order_is_an_item(line: Line, values: Table, whole: Size, order: Sample)
 
   point = values.grid.point_of(order.inputs) else 0
   prove values.grid.inputs_at(point) == order.inputs
-  prove item >= 0
   prove values.grid.inputs_at(line.point(values, item)) == order.inputs
   inputs_are_distinct(values.grid, point, line.point(values, item))
 }
@@ -61,10 +53,6 @@ proof fn parts_cost_no_less(line: Line, values: Table, whole: Size, parts: [Part
     parts_cost_no_less(line, values, whole, rest)
     order_is_an_item(line, values, whole, last.sample)
     item = line.cheapest.items[line.item_for(values, last.sample)]
-    prove units == line.units_in(values, rest) + last.count * item.size
-    prove quantity(parts, line.axis)
-      == quantity(rest, line.axis) + last.count * last.sample.inputs[line.axis]
-    prove cost(parts) == cost(rest) + last.count * item.price
     if units <= line.cheapest.largest() {
       adding_is_no_cheaper(line.cheapest, line.units_in(values, rest), item, last.count)
     }
@@ -77,5 +65,4 @@ proof fn no_split_is_cheaper(line: Line, values: Table, whole: Size, parts: [Par
   claim line.cheapest.cost(line.scale.sizes[whole]) is some(least) and least <= cost(parts)
 
   parts_cost_no_less(line, values, whole, parts)
-  prove line.units_in(values, parts) == line.scale.sizes[whole]
 }
