@@ -62,4 +62,4 @@ For each line of the grid, a search for splits takes time in proportion to the n
 
 These are only tested, mostly against a slow model in tests/model.tests: the size of each excess, which violations share a region, that none is listed twice, the order of regions and parts, the bounds, the list of changes, the values that `Axis.range` makes, which grids and promises are refused, and the report's text.
 
-No sum or index can overflow, for any 64-bit inputs and results. A few internal assumptions, such as that a region isn't empty, are checked at run time.
+Comparisons and sums are exact for any 64-bit inputs and results, since they're done in 128 bits. Two of those sums, and a few internal assumptions such as that a region isn't empty, are checked at run time.

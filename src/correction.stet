@@ -3,7 +3,7 @@
 part proofs/correction
 
 import ./grid { Grid, inputs_are_distinct, steps_commute }
-import ./promise { Promise }
+import ./promise { Promise, Rule }
 import ./tables { Sample, Table }
 import ./violation { Evidence, precedes, shows_broken }
 
@@ -15,6 +15,13 @@ pub data Direction { axis: Size, step: i32 } where step == 1 or step == -1
 
 // Returns the direction that a promise is about, or none if it's another kind of promise.
 fn direction_of(grid: Grid, promise: Promise) -> Direction? {
+  // Nothing is corrected that wasn't promised.
+  claim if result is some(direction) {
+    grid.axis_named(promise.axis) == direction.axis
+      and promise.rule
+        == if direction.step == 1 { Rule.never_decreases } else { Rule.never_increases }
+  }
+
   axis = try grid.axis_named(promise.axis)
   match promise.rule {
     :never_decreases => Direction { axis, step: 1 }

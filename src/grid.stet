@@ -87,7 +87,9 @@ internal fn Grid.moved(self, point: Size, axis: Size, position: Size) -> Size {
 // Returns the point that's some steps along an axis, or none if that's past the grid's edge.
 internal fn Grid.stepped(self, point: Size, axis: Size, steps: i32) -> Size? {
   proved require point < @size() and axis < @axes.size
-  claim if result is some(next) { next < @size() }
+  spec target = @position(point, axis) + steps
+  claim (result is not none) == (0 <= target < @axes[axis].values.size)
+  claim if result is some(next) { next < @size() and next == @moved(point, axis, target) }
 
   position = @position(point, axis) + steps
   if 0 <= position < @axes[axis].values.size { @moved(point, axis, position) } else { none }
