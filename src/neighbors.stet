@@ -32,6 +32,7 @@ pub fn step_violation(values: Table, promise: Promise, axis: Size, point: Size) 
 fn cliff_height(change: i128, distance: i128, rate: Rate) -> i128 {
   require change >= 0, 0 < distance <= u64.max_value()
   claim (result > 0) == (change * rate.per > rate.change * distance)
+  claim (change - result) * rate.per <= rate.change * distance < (change - result + 1) * rate.per
 
   change - distance * rate.change / rate.per
 }
@@ -64,6 +65,8 @@ pub fn bend_violation(values: Table, promise: Promise, axis: Size, point: Size) 
 fn sag(a: (Int, Int), b: (Int, Int), c: (Int, Int)) -> i128 {
   require a.0 < b.0 < c.0
   claim (result > 0) == ((c.1 - b.1) * (b.0 - a.0) > (b.1 - a.1) * (c.0 - b.0))
+  claim (c.1 - b.1 - result) * (b.0 - a.0) <= (b.1 + result - a.1) * (c.0 - b.0)
+  claim (c.1 - b.1 - (result - 1)) * (b.0 - a.0) > (b.1 + (result - 1) - a.1) * (c.0 - b.0)
 
   straight_rise = (i128(c.1) - a.1).mul_div(i128(b.0) - a.0, i128(c.0) - a.0, :ceiling)
     else panic("a part of the whole rise is no larger than the whole")

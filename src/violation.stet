@@ -53,7 +53,46 @@ pub spec fn Violation.is_true_of(self, values: Table, promise: Promise, axis: Si
   @promise == promise
     and @excess >= 1
     and shows_broken(values, axis, promise.rule, @evidence)
+    and is_between_neighbors(values, axis, @evidence)
     and is_cheapest(values, axis, @evidence)
+    and is_mended_by(axis, promise.rule, @evidence, @excess)
+    and not is_mended_by(axis, promise.rule, @evidence, @excess - 1)
+}
+
+// Whether the evidence would keep the rule, if the result at its point moved by an amount. That's
+// toward the result before it for a step, up for a bend and down for a split.
+pub spec fn is_mended_by(axis: Size, rule: Rule, evidence: Evidence, amount: Int) -> Bool {
+  match evidence {
+    :step(a, b) => precedes(a, b, axis) and match rule {
+      :never_decreases => b.result + amount >= a.result
+      :never_increases => b.result - amount <= a.result
+      :no_cliffs(rate) => (max(b.result - a.result, a.result - b.result) - amount) * rate.per
+        <= rate.change * (b.inputs[axis] - a.inputs[axis])
+      else => false
+    }
+    :bend(a, b, c) => precedes(a, b, axis)
+      and precedes(b, c, axis)
+      and (c.result - b.result - amount) * (b.inputs[axis] - a.inputs[axis])
+        <= (b.result + amount - a.result) * (c.inputs[axis] - b.inputs[axis])
+    :split(whole, parts) => whole.result - amount <= cost(parts)
+  }
+}
+
+// Whether a step or a bend skips none of the axis's values. One that did would have another excess.
+pub spec fn is_between_neighbors(values: Table, axis: Size, evidence: Evidence) -> Bool {
+  match evidence {
+    :step(a, b) => is_just_before(values, axis, a, b)
+    :bend(a, b, c) => is_just_before(values, axis, a, b) and is_just_before(values, axis, b, c)
+    :split(_, _) => true
+  }
+}
+
+pub spec fn is_just_before(values: Table, axis: Size, a: Sample, b: Sample) -> Bool {
+  axis < values.grid.axes.size
+    and precedes(a, b, axis)
+    and every input in values.grid.axes[axis].values {
+      input <= a.inputs[axis] or input >= b.inputs[axis]
+    }
 }
 
 // Whether there's a violation to be found at a point.
