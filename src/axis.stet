@@ -28,7 +28,7 @@ pub spec fn is_ascending(values: [Int]) -> Bool {
 
 // Makes an axis of the given values, which may be in any order and unevenly spaced.
 pub fn Axis.of(name: Str, values: [Int]) -> Axis fails GridError {
-  claim fails == values.is_empty()
+  claim if values.is_empty() { fails :empty_axis(refused) and refused == name } else { succeeds }
   claim if succeeds {
     result.name == name and every value: Int { result.values.has(value) == values.has(value) }
   }
@@ -41,10 +41,31 @@ pub fn Axis.of(name: Str, values: [Int]) -> Axis fails GridError {
 
 // Makes an axis of first, first + step and so on, up to last. It has last if a step lands on it.
 pub fn Axis.range(name: Str, first: Int, last: Int, step: Positive = 1) -> Axis fails GridError {
+  claim if last < first {
+    fails :empty_axis(refused) and refused == name
+  } else if first + step * (1 << 48) <= last {
+    fails :too_many_points
+  } else {
+    succeeds
+  }
+
+  claim if succeeds {
+    result.name == name and every value: Int {
+      result.values.has(value) == (first <= value <= last and (value - first) % step == 0)
+    }
+  }
+
   if last < first { fail :empty_axis(name) }
   count = (i128(last) - first) / step + 1
   if count > max_points { fail :too_many_points }
-  Axis.of(name, List.filled_by(Int(count), i => Int(i128(i) * step + first)))
+  values = List.filled_by(Int(count), i => Int(i128(i) * step + first))
+  prove every value: Int {
+    if first <= value <= last and (value - first) % step == 0 {
+      values[(value - first) / step] == value and values.has(value)
+    }
+  }
+
+  Axis.of(name, values)
 }
 
 // Returns where a value is among the axis's values.

@@ -18,3 +18,8 @@ test "an axis with no values, or with too many, is refused" {
   expect Axis.range("n", 1, 0) fails :empty_axis("n")
   expect Axis.range("n", Int.min_value(), Int.max_value()) fails :too_many_points
 }
+
+test "a range is refused as soon as it has more than 2^48 values" {
+  expect Axis.range("n", 0, 1 << 48) fails :too_many_points
+  expect Axis.range("n", -3, 3 * (1 << 48) - 3, step: 3) fails :too_many_points
+}

@@ -19,9 +19,22 @@ spec fn are_blocks(axes: [Axis], blocks: [Int]) -> Bool {
 // A formula gets its inputs in the order of these axes.
 pub fn Grid.of(take axes: List<Axis>) -> Grid fails GridError {
   claim if succeeds { identical(result.axes, old axes) }
+  claim if succeeds { result.size() == combinations(old axes) }
+  claim if not has_distinct_names(old axes) {
+    fails :repeated_axis(name) and is_repeated(old axes, name)
+  } else if combinations(old axes) > 1 << 48 {
+    fails :too_many_points
+  } else {
+    succeeds
+  }
 
   var names = Set<Text>()
-  for axis in axes {
+  for at, axis in axes {
+    invariant has_distinct_names(axes[..at])
+    invariant every name: Text {
+      names.has(name) == any i in 0..at { axes[i].name == name }
+    }
+
     if not names.add(axis.name) { fail :repeated_axis(axis.name) }
   }
 
@@ -30,13 +43,35 @@ pub fn Grid.of(take axes: List<Axis>) -> Grid fails GridError {
     invariant blocks.size == axes.size + 1 and blocks[axes.size] == 1
     invariant every block in blocks { 1 <= block <= max_points }
     invariant every b in a..axes.size { blocks[b] == axes[b].values.size * blocks[b + 1] }
+    invariant blocks[a] == combinations(axes[a..])
 
+    proof more_axes_make_more_points(axes, a)
     block = i128(axes[a].values.size) * blocks[a + 1]
     if block > max_points { fail :too_many_points }
     blocks[a] = Int(block)
   }
 
   Grid { axes, blocks }
+}
+
+// How many ways there are to choose one value from each axis.
+pub spec fn combinations(axes: [Axis]) -> Int {
+  claim result >= 1
+
+  first = axes.first() else return 1
+  first.values.size * combinations(axes[1..])
+}
+
+pub spec fn has_distinct_names(axes: [Axis]) -> Bool {
+  every j in 0..axes.size {
+    every i in 0..j { axes[i].name != axes[j].name }
+  }
+}
+
+pub spec fn is_repeated(axes: [Axis], name: Str) -> Bool {
+  any j in 0..axes.size {
+    any i in 0..j { axes[i].name == name and axes[j].name == name }
+  }
 }
 
 // The number of points.

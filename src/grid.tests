@@ -19,3 +19,14 @@ test "two axes can't have one name" {
 test "a grid whose points can't be counted is refused" {
   expect Grid.of(List.filled_by(70, i => Axis.of("flag {i}", [0, 1]))) fails :too_many_points
 }
+
+test "a grid may have 2^48 points, and no more" {
+  flags = List.filled_by(48, i => Axis.of("flag {i}", [0, 1]))
+  expect Grid.of(flags).size() == 1 << 48
+  expect Grid.of(flags[1..] + [Axis.of("three", [0, 1, 2])]) fails :too_many_points
+}
+
+test "a grid with no axes has one point" {
+  grid = Grid.of([])
+  expect grid.size() == 1 and grid.point_of([]) == 0
+}

@@ -79,3 +79,11 @@ proof fn same_positions(grid: Grid, n: Size, m: Size, axis: Int) {
     divided_twice(m, grid.blocks[axis], grid.axes[axis - 1].values.size)
   }
 }
+
+proof fn more_axes_make_more_points(axes: [Axis], from: Int) {
+  require 0 <= from <= axes.size
+  claim combinations(axes[from..]) <= combinations(axes)
+  decreases from
+
+  if from > 0 { more_axes_make_more_points(axes, from - 1) }
+}
