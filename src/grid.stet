@@ -8,6 +8,7 @@ import ./axis { Axis, GridError, max_points }
 // blocks[a] is the number of points that axis a and those after it make.
 pub type Grid { pub readonly axes: List<Axis>, blocks: List<Int> }
   claim are_blocks(@axes, @blocks)
+  claim has_distinct_names(@axes)
 
 spec fn are_blocks(axes: [Axis], blocks: [Int]) -> Bool {
   blocks.size == axes.size + 1

@@ -9,7 +9,7 @@ import ./grid { Grid }
 import ./promise { Promise }
 import ./regions { Region, regions }
 import ./search { violations }
-import ./splits { totals_to_search }
+import ./splits { fits_in_totals, totals_to_search }
 import ./tables { Table }
 import ./violation { is_broken_at }
 
@@ -62,7 +62,11 @@ pub fn Report.is_clean(self) -> Bool { @regions.is_empty() }
 // Checks a table against its promises. A promise that is given twice is checked once.
 pub fn Report.of(values: Table, promises: [Promise], options: Options = Options {}) -> Report
     fails CheckError {
-  claim fails == promises.any(promise => refusal(values.grid, promise, options) is not none)
+  claim succeeds == every promise in promises { can_check(values.grid, promise, options) }
+  claim if fails reason {
+    any promise in promises { reason.is_true_of(values.grid, promise, options) }
+  }
+
   claim if succeeds {
     every region in result.regions { promises.has(region.promise) and is_true_of(values, region) }
   }
@@ -108,10 +112,37 @@ pub fn Report.of(values: Table, promises: [Promise], options: Options = Options 
 }
 
 fn refusal(grid: Grid, promise: Promise, options: Options) -> CheckError? {
+  claim (result is none) == can_check(grid, promise, options)
+  claim if result is some(reason) { reason.is_true_of(grid, promise, options) }
+
   axis = grid.axis_named(promise.axis) else return :unknown_axis(promise.axis)
   if promise.rule is not :no_gain_from_splitting { return none }
   needed = totals_to_search(grid.axes[axis].values)
   if needed > options.max_split_totals { :too_many_totals(promise.axis, needed) } else { none }
+}
+
+// Whether a promise's axis exists, and any search for splits fits in the options' limit.
+pub spec fn can_check(grid: Grid, promise: Promise, options: Options) -> Bool {
+  any axis in grid.axes {
+    axis.name == promise.axis
+      and (promise.rule is not :no_gain_from_splitting
+        or fits_in_totals(axis.values, options.max_split_totals))
+  }
+}
+
+// Whether an error names the promise's axis, and any limit that it asks for is the least that would
+// do.
+pub spec fn CheckError.is_true_of(self, grid: Grid, promise: Promise, options: Options) -> Bool {
+  match self {
+    :unknown_axis(name) => name == promise.axis and every axis in grid.axes { axis.name != name }
+    :too_many_totals(name, needed) => promise == Promise(name, :no_gain_from_splitting)
+      and needed > options.max_split_totals
+      and any axis in grid.axes {
+        axis.name == name
+          and fits_in_totals(axis.values, needed)
+          and not fits_in_totals(axis.values, needed - 1)
+      }
+  }
 }
 
 fn regions_of(values: Table, promise: Promise) -> List<Region> {

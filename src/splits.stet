@@ -8,7 +8,7 @@ part proofs/splits
 import ./axis { Positive, is_ascending, max_points }
 import ./cheapest { Cheapest, Item, Pick, adding_is_no_cheaper }
 import ./grid { inputs_are_distinct, line_from }
-import ./promise { Promise }
+import ./promise { NonNegative, Promise }
 import ./tables { Sample, Table }
 import ./violation { Part, Violation, cost, is_broken_at, is_smaller_order, is_split, quantity }
 
@@ -24,9 +24,16 @@ spec fn Scale.measures(self, quantities: [Int]) -> Bool {
     }
 }
 
+// Whether no larger unit would measure the same quantities.
+spec fn Scale.is_coarsest(self, quantities: [Int]) -> Bool {
+  @sizes.is_empty() or every unit: Positive {
+    if every each in quantities { each <= 0 or each % unit == 0 } { unit <= @unit }
+  }
+}
+
 fn Scale.of(quantities: [Int]) -> Scale {
   proved require is_ascending(quantities)
-  claim result.measures(quantities)
+  claim result.measures(quantities) and result.is_coarsest(quantities)
 
   first = quantities.find_where(each => each > 0) else quantities.size
   positive = quantities[first..]
@@ -37,6 +44,9 @@ fn Scale.of(quantities: [Int]) -> Scale {
 fn common_divisor(numbers: [Int]) -> Positive {
   proved require every number in numbers { number > 0 }
   claim every number in numbers { number % result == 0 }
+  claim every other: Positive {
+    if numbers.size > 0 and every number in numbers { number % other == 0 } { result % other == 0 }
+  }
 
   var divisor: Positive = numbers.first() else 1
   for number in numbers { divisor = divisor.gcd(number) }
@@ -49,8 +59,23 @@ fn Scale.largest(self) -> Int { @sizes.last() else 0 }
 // How many running totals a search of these quantities has to keep in memory.
 pub fn totals_to_search(quantities: [Int]) -> Int {
   proved require is_ascending(quantities)
+  claim every limit: NonNegative { (result <= limit) == fits_in_totals(quantities, limit) }
 
-  Scale.of(quantities).largest()
+  scale = Scale.of(quantities)
+  prove every limit: NonNegative {
+    (scale.largest() <= limit) == fits_in_totals(quantities, limit)
+  } by {
+    largest_size_is_needed(scale, quantities, limit)
+  }
+
+  scale.largest()
+}
+
+// Whether there's a unit in which each positive quantity is a whole number, up to a limit.
+pub spec fn fits_in_totals(quantities: [Int], limit: Int) -> Bool {
+  any unit: Positive {
+    every each in quantities { each <= 0 or (each % unit == 0 and each <= limit * unit) }
+  }
 }
 
 // The points that differ from `start` only in one axis, with the cheapest way to buy each total.

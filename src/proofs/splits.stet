@@ -66,3 +66,24 @@ proof fn no_split_is_cheaper(line: Line, values: Table, whole: Size, parts: [Par
 
   parts_cost_no_less(line, values, whole, parts)
 }
+
+proof fn largest_size_is_needed(scale: Scale, quantities: [Int], limit: NonNegative) {
+  require scale.measures(quantities), scale.is_coarsest(quantities)
+  claim (scale.largest() <= limit) == fits_in_totals(quantities, limit)
+
+  if scale.largest() <= limit {
+    prove every i in 0..scale.sizes.size {
+      quantities[scale.first + i] % scale.unit == 0
+        and quantities[scale.first + i] <= limit * scale.unit
+    }
+
+    prove every each in quantities {
+      each <= 0 or (each % scale.unit == 0 and each <= limit * scale.unit)
+    }
+  } else {
+    prove quantities[quantities.size - 1] == scale.largest() * scale.unit
+    prove every unit: Positive {
+      if unit <= scale.unit { quantities[quantities.size - 1] > limit * unit }
+    }
+  }
+}
