@@ -151,6 +151,18 @@ pub fn Grid.point_of(self, inputs: [Int]) -> Size? {
   point
 }
 
+// Whether both lists of inputs are points of the grid, and a comes first in its order.
+pub spec fn Grid.is_earlier(self, a: [Int], b: [Int]) -> Bool {
+  @point_of(a) is some(first) and @point_of(b) is some(second) and first < second
+}
+
+pub proof fn inputs_lead_back(grid: Grid, point: Size) {
+  require point < grid.size()
+  claim grid.point_of(grid.inputs_at(point)) == point
+
+  inputs_are_distinct(grid, point, grid.point_of(grid.inputs_at(point)) else 0)
+}
+
 // No two points have the same inputs.
 pub proof fn inputs_are_distinct(grid: Grid, a: Size, b: Size) {
   require a < grid.size(), b < grid.size()

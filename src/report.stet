@@ -2,7 +2,7 @@
 
 import ./axis { max_points }
 import ./correction {
-  Change, Correction, changes, corrected, directions_of, follows, has_no_reversal,
+  Change, Correction, are_differences, changes, corrected, directions_of, follows, has_no_reversal,
   no_reversal_is_left,
 }
 import ./grid { Grid }
@@ -90,6 +90,8 @@ pub fn Report.of(values: Table, promises: [Promise], options: Options = Options 
       }
     }
   }
+
+  claim if succeeds { are_differences(result.changes, values, result.corrected) }
 
   for promise in promises {
     if refusal(values.grid, promise, options) is some(reason) { fail reason }
