@@ -1,6 +1,8 @@
 // Groups a promise's violations into connected regions.
 
-import ./grid { Grid }
+part proofs/regions
+
+import ./grid { Grid, inputs_are_distinct }
 import ./promise { Promise }
 import ./violation { Violation }
 
@@ -138,22 +140,66 @@ fn Region.of(grid: Grid, promise: Promise, take members: List<Member>) -> Region
   Region { promise, bounds, worst, violations }
 }
 
-// The points that are a step away on one axis, or on each of two. The diagonals keep the cliff at a
-// threshold such as x + y >= 50 in one region.
+// Whether two points are the same, or are a step apart on one axis or on each of two. The diagonals
+// keep the cliff at a threshold such as x + y >= 50 in one region.
+pub spec fn touches(grid: Grid, a: Size, b: Size) -> Bool {
+  opaque
+
+  a == b or any first in 0..grid.axes.size {
+    any second in 0..first + 1 { is_step_on(grid, a, b, first, second) }
+  }
+}
+
+// Whether two points are a step apart on both of the given axes, and agree on the rest.
+pub spec fn is_step_on(grid: Grid, a: Size, b: Size, first: Int, second: Int) -> Bool {
+  every axis in 0..grid.axes.size {
+    gap = grid.position(b, axis) - grid.position(a, axis)
+    if axis == first or axis == second { gap == 1 or gap == -1 } else { gap == 0 }
+  }
+}
+
+// Returns the other points that touch a point.
 fn touching(grid: Grid, point: Size) -> List<Size> {
   proved require point < grid.size()
+  claim every each in result { each < grid.size() and touches(grid, point, each) }
+  claim every each in 0..grid.size() {
+    if each != point and touches(grid, point, each) { result.has(each) }
+  }
 
   var points = List<Size>()
   for axis in 0..grid.axes.size {
-    for step in both_ways {
+    invariant all_touch(grid, point, points) and has_axes(grid, point, points, axis)
+
+    for way, step in both_ways {
+      invariant all_touch(grid, point, points) and has_axes(grid, point, points, axis)
+      invariant way == 0 or has_steps(grid, point, points, axis, -1, axis)
+      invariant way < 2 or has_steps(grid, point, points, axis, 1, axis)
+
       next = grid.stepped(point, axis, step) else continue
+      proof step_touches(grid, point, axis, step)
+      spec earlier = points
       points.push(next)
       for other in 0..axis {
-        for other_step in both_ways {
+        invariant all_touch(grid, point, points) and every each in earlier { points.has(each) }
+        invariant has_steps(grid, point, points, axis, step, other)
+
+        proof diagonals_touch(grid, point, axis, step, other)
+        spec before = points
+        for other_way, other_step in both_ways {
+          invariant all_touch(grid, point, points) and every each in before { points.has(each) }
+          invariant other_way == 0 or has_step(grid, next, points, other, -1)
+          invariant other_way < 2 or has_step(grid, next, points, other, 1)
+
           if grid.stepped(next, other, other_step) is some(diagonal) { points.push(diagonal) }
         }
       }
     }
+  }
+
+  prove every each in 0..grid.size() {
+    if each != point and touches(grid, point, each) { points.has(each) }
+  } by {
+    steps_reach(grid, point, points, each)
   }
 
   points
