@@ -38,9 +38,13 @@ pub Region is Shown {
 // Takes violations by the point that each was found at, and returns regions in the order of their
 // first points.
 pub fn regions(grid: Grid, promise: Promise, take found: Map<Size, Violation>) -> List<Region> {
-  proved require every point, _ in found { point < grid.size() }
+  proved require every point, violation in found { violation.is_at(grid, point) }
   claim every region in result {
-    region.is_drawn_from(old found) and region.promise == promise
+    region.is_drawn_from(old found) and region.promise == promise and region.is_whole(grid)
+  }
+
+  claim every j in 0..result.size {
+    every i in 0..j { result[i].is_apart_from(grid, result[j]) }
   }
 
   claim every _, violation in old found {
@@ -52,15 +56,27 @@ pub fn regions(grid: Grid, promise: Promise, take found: Map<Size, Violation>) -
   for at, start in starts {
     invariant is_within(found, old found) and every i in 0..at { not found.has(starts[i]) }
     invariant every region in grouped {
-      region.is_drawn_from(old found) and region.promise == promise
+      region.is_drawn_from(old found) and region.promise == promise and region.is_whole(grid)
     }
+
+    invariant every j in 0..grouped.size {
+      every i in 0..j { grouped[i].is_apart_from(grid, grouped[j]) }
+    }
+
+    invariant every region in grouped { region.is_clear_of(grid, found) }
 
     invariant every point, violation in old found {
       found.has(point) or any region in grouped { region.violations.has(violation) }
     }
 
     if not found.has(start) { continue }
-    grouped.push(Region.of(grid, promise, take_connected(grid, edit found, start)))
+    spec before = found
+    members = take_connected(grid, edit found, start)
+    region = Region.of(grid, promise, members)
+    prove every violation in region.violations { before.has(violation.point_in(grid)) }
+    prove every earlier in grouped { earlier.is_apart_from(grid, region) }
+    prove region.is_clear_of(grid, found)
+    grouped.push(region)
   }
 
   grouped
@@ -76,6 +92,62 @@ pub spec fn Region.has_worst(self) -> Bool {
   @violations.has(@worst) and every violation in @violations { violation.excess <= @worst.excess }
 }
 
+// Whether a region is in one piece, and lists each of its points once, in the grid's order.
+pub spec fn Region.is_whole(self, grid: Grid) -> Bool {
+  opaque
+
+  is_connected(grid, @violations) and every j in 0..@violations.size {
+    every i in 0..j {
+      @violations[i].point_in(grid) < @violations[j].point_in(grid)
+    }
+  }
+}
+
+// Whether the violations' points can be listed so that each touches one that's listed before it.
+pub spec fn is_connected(grid: Grid, violations: [Violation]) -> Bool {
+  any order: List<Size> {
+    is_linked(grid, order)
+      and (every violation in violations { order.has(violation.point_in(grid)) })
+      and every point in order {
+        any violation in violations { violation.point_in(grid) == point }
+      }
+  }
+}
+
+pub spec fn is_linked(grid: Grid, points: [Size]) -> Bool {
+  every j in 1..points.size {
+    any i in 0..j { touches(grid, points[i], points[j]) }
+  }
+}
+
+// Whether two regions share no point, and don't touch.
+pub spec fn Region.is_apart_from(self, grid: Grid, other: Region) -> Bool {
+  every a in @violations {
+    every b in other.violations { not touches(grid, a.point_in(grid), b.point_in(grid)) }
+  }
+}
+
+spec fn Region.is_clear_of(self, grid: Grid, left: Map<Size, Violation>) -> Bool {
+  every violation in @violations { is_clear(grid, violation.point_in(grid), left) }
+}
+
+// Whether a point touches none of the violations that are left.
+spec fn is_clear(grid: Grid, point: Size, left: Map<Size, Violation>) -> Bool {
+  every other, _ in left { not touches(grid, point, other) }
+}
+
+spec fn are_linked(grid: Grid, members: [Member]) -> Bool {
+  every j in 1..members.size {
+    any i in 0..j { touches(grid, members[i].point, members[j].point) }
+  }
+}
+
+spec fn are_distinct(members: [Member]) -> Bool {
+  every j in 0..members.size {
+    every i in 0..j { members[i].point != members[j].point }
+  }
+}
+
 spec fn is_within(part: Map<Size, Violation>, whole: Map<Size, Violation>) -> Bool {
   every point, violation in part { whole.get(point) == violation }
 }
@@ -86,14 +158,26 @@ data Member { point: Size, violation: Violation }
 fn take_connected(grid: Grid, edit found: Map<Size, Violation>, start: Size) -> List<Member> {
   proved require found.has(start) and every point, _ in found { point < grid.size() }
   claim result.size > 0 and not found.has(start) and is_shared_out(old found, found, result)
+  claim are_linked(grid, result) and are_distinct(result)
+  claim every member in result { is_clear(grid, member.point, found) }
 
   first = found.swap_remove(start) else panic("a region starts at a violation")
   var members: List<Member> = [Member { point: start, violation: first }], visited: Size = 0
   while visited < members.size {
+    invariant not found.has(start) and is_shared_out(old found, found, members)
+    invariant are_linked(grid, members) and are_distinct(members)
+    invariant visited <= members.size
+      and every i in 0..visited { is_clear(grid, members[i].point, found) }
     decreases found.size + members.size - visited
 
-    for point in touching(grid, members[visited].point) {
+    spec from = members[visited].point
+    around = touching(grid, members[visited].point)
+    for at, point in around {
       invariant not found.has(start) and is_shared_out(old found, found, members)
+      invariant visited < members.size and members[visited].point == from
+      invariant are_linked(grid, members) and are_distinct(members)
+      invariant every i in 0..visited { is_clear(grid, members[i].point, found) }
+      invariant every i in 0..at { not found.has(around[i]) }
 
       if found.swap_remove(point) is some(violation) { members.push(Member { point, violation }) }
     }
@@ -111,21 +195,26 @@ spec fn is_shared_out(
   taken: [Member],
 ) -> Bool {
   is_within(left, all)
-    and (every member in taken { all.get(member.point) == member.violation })
+    and (every member in taken {
+      all.get(member.point) == member.violation and not left.has(member.point)
+    })
     and every point, _ in all {
       left.has(point) or any member in taken { member.point == point }
     }
 }
 
 fn Region.of(grid: Grid, promise: Promise, take members: List<Member>) -> Region {
-  proved require members.size > 0
-  claim result.promise == promise and result.has_worst()
+  proved require members.size > 0 and are_linked(grid, members) and are_distinct(members)
+  proved require every member in members { member.violation.is_at(grid, member.point) }
+  claim result.promise == promise and result.has_worst() and result.is_whole(grid)
   claim every violation in result.violations {
     any member in old members { member.violation == violation }
   }
 
   claim every member in old members { result.violations.has(member.violation) }
 
+  spec order = members.map(member => member.point)
+  prove is_linked(grid, order)
   members.sort_by_int(member => member.point)
   bounds = bounds_of(grid, members.map(member => member.point))
   spec sorted = members
@@ -136,6 +225,13 @@ fn Region.of(grid: Grid, promise: Promise, take members: List<Member>) -> Region
     violations.push(member.violation)
   }
 
+  prove are_distinct(sorted)
+  prove every violation in violations { order.has(violation.point_in(grid)) }
+  prove every point in order {
+    any violation in violations { violation.point_in(grid) == point }
+  }
+
+  prove is_connected(grid, violations)
   worst = violations.max_by(violation => violation.excess) else panic("a region isn't empty")
   Region { promise, bounds, worst, violations }
 }

@@ -1,5 +1,5 @@
 import ./axis { Axis }
-import ./helpers { at }
+import ./tables { Sample }
 
 // Makes a violation for each digit in a picture, with that digit as its excess.
 fn regions_in(rows: [Str]) -> List<Region> {
@@ -8,7 +8,8 @@ fn regions_in(rows: [Str]) -> List<Region> {
   var found = Map<Size, Violation>()
   for point, cell in rows.join("").bytes {
     excess = cell.to_digit(10) else continue
-    found[point] = Violation { promise, evidence: :step(at(point, 0), at(point, 0)), excess }
+    sample = Sample { inputs: grid.inputs_at(point), result: 0 }
+    found[point] = Violation { promise, evidence: :step(sample, sample), excess }
   }
 
   regions(grid, promise, found)

@@ -75,6 +75,8 @@ pub fn Report.of(values: Table, promises: [Promise], options: Options = Options 
     every promise in promises { is_covered(values, promise, result.regions) }
   }
 
+  claim if succeeds { are_apart(values.grid, result.regions) }
+
   // The corrected table has no reversal, and no other such table is closer to the original.
   claim if succeeds {
     identical(result.corrected.grid, values.grid)
@@ -101,6 +103,8 @@ pub fn Report.of(values: Table, promises: [Promise], options: Options = Options 
   for at, promise in promises {
     invariant every region in found { promises.has(region.promise) and is_true_of(values, region) }
     invariant every i in 0..at { is_covered(values, promises[i], found) }
+    invariant are_apart(values.grid, found)
+    invariant every region in found { promises[..at].has(region.promise) }
 
     if not promises[..at].has(promise) { found.append(regions_of(values, promise)) }
   }
@@ -152,7 +156,7 @@ fn regions_of(values: Table, promise: Promise) -> List<Region> {
     and (promise.rule is not :no_gain_from_splitting
       or totals_to_search(values.grid.axes[axis].values) < max_points)
   claim every region in result { region.promise == promise and is_true_of(values, region) }
-  claim is_covered(values, promise, result)
+  claim is_covered(values, promise, result) and are_apart(values.grid, result)
 
   axis = values.grid.axis_named(promise.axis) else panic("an unknown axis has been refused")
   regions(values.grid, promise, violations(values, promise, axis))
@@ -161,8 +165,18 @@ fn regions_of(values: Table, promise: Promise) -> List<Region> {
 // Whether all of a region's violations are real, and its worst is the worst of them.
 pub spec fn is_true_of(values: Table, region: Region) -> Bool {
   region.has_worst()
+    and region.is_whole(values.grid)
     and values.grid.axis_named(region.promise.axis) is some(axis)
     and every violation in region.violations { violation.is_true_of(values, region.promise, axis) }
+}
+
+// Whether no two regions of one promise share a point or touch.
+pub spec fn are_apart(grid: Grid, found: [Region]) -> Bool {
+  every j in 0..found.size {
+    every i in 0..j {
+      if found[i].promise == found[j].promise { found[i].is_apart_from(grid, found[j]) }
+    }
+  }
 }
 
 // Whether some region has a violation for each point at which a promise is broken.

@@ -41,7 +41,7 @@ pub spec fn Table.has(self, sample: Sample) -> Bool { @get(sample.inputs) == sam
 
 pub fn Table.sample(self, point: Size) -> Sample {
   require point < @grid.size()
-  claim @has(result)
+  claim @has(result) and @grid.point_of(result.inputs) == point
   claim result.inputs == @grid.inputs_at(point) and result.result == @results[point]
 
   inputs = @grid.inputs_at(point)

@@ -1,6 +1,7 @@
 // The evidence that a promise is broken, and what makes that evidence true.
 
 import ./axis { Positive }
+import ./grid { Grid }
 import ./promise { Promise, Rule }
 import ./tables { Sample, Table }
 
@@ -37,6 +38,15 @@ pub fn Violation.found_at(self) -> read Sample {
   }
 }
 
+// The number of that point in a grid.
+pub spec fn Violation.point_in(self, grid: Grid) -> Size {
+  grid.point_of(@found_at().inputs) else 0
+}
+
+pub spec fn Violation.is_at(self, grid: Grid, point: Size) -> Bool {
+  grid.point_of(@found_at().inputs) == point
+}
+
 pub spec fn Violation.is_true_at(
   self,
   values: Table,
@@ -45,6 +55,7 @@ pub spec fn Violation.is_true_at(
   point: Size,
 ) -> Bool {
   point < values.grid.size()
+    and @is_at(values.grid, point)
     and @found_at() == values.sample(point)
     and @is_true_of(values, promise, axis)
 }
