@@ -101,11 +101,17 @@ internal fn Grid.position(self, point: Size, axis: Size) -> Size {
   point / @stride(axis) % @axes[axis].values.size
 }
 
+internal fn Grid.input(self, point: Size, axis: Size) -> Int {
+  require axis < @axes.size
+
+  @axes[axis].values[@position(point, axis)]
+}
+
 pub fn Grid.inputs_at(self, point: Size) -> List<Int> {
   claim result.size == @axes.size
   claim every axis in 0..@axes.size { result[axis] == @axes[axis].values[@position(point, axis)] }
 
-  List.filled_by(@axes.size, axis => @axes[axis].values[@position(point, axis)])
+  List.filled_by(@axes.size, axis => @input(point, axis))
 }
 
 // Returns the point that has another position on one axis, and is the same on the others.

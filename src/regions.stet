@@ -40,11 +40,16 @@ pub Region is Shown {
 pub fn regions(grid: Grid, promise: Promise, take found: Map<Size, Violation>) -> List<Region> {
   proved require every point, violation in found { violation.is_at(grid, point) }
   claim every region in result {
-    region.is_drawn_from(old found) and region.promise == promise and region.is_whole(grid)
+    region.is_drawn_from(old found)
+      and region.promise == promise
+      and region.is_whole(grid)
+      and region.has_bounds(grid)
   }
 
   claim every j in 0..result.size {
-    every i in 0..j { result[i].is_apart_from(grid, result[j]) }
+    every i in 0..j {
+      result[i].is_apart_from(grid, result[j]) and result[i].starts_before(grid, result[j])
+    }
   }
 
   claim every _, violation in old found {
@@ -56,14 +61,23 @@ pub fn regions(grid: Grid, promise: Promise, take found: Map<Size, Violation>) -
   for at, start in starts {
     invariant is_within(found, old found) and every i in 0..at { not found.has(starts[i]) }
     invariant every region in grouped {
-      region.is_drawn_from(old found) and region.promise == promise and region.is_whole(grid)
+      region.is_drawn_from(old found)
+        and region.promise == promise
+        and region.is_whole(grid)
+        and region.has_bounds(grid)
     }
 
     invariant every j in 0..grouped.size {
-      every i in 0..j { grouped[i].is_apart_from(grid, grouped[j]) }
+      every i in 0..j {
+        grouped[i].is_apart_from(grid, grouped[j]) and grouped[i].starts_before(grid, grouped[j])
+      }
     }
 
     invariant every region in grouped { region.is_clear_of(grid, found) }
+    invariant every region in grouped {
+      region.violations.first() is some(first)
+        and every point, _ in found { first.point_in(grid) < point }
+    }
 
     invariant every point, violation in old found {
       found.has(point) or any region in grouped { region.violations.has(violation) }
@@ -71,11 +85,15 @@ pub fn regions(grid: Grid, promise: Promise, take found: Map<Size, Violation>) -
 
     if not found.has(start) { continue }
     spec before = found
+    prove every point, _ in found { start <= point }
     members = take_connected(grid, edit found, start)
+    spec seed = members[0].violation
     region = Region.of(grid, promise, members)
     prove every violation in region.violations { before.has(violation.point_in(grid)) }
     prove every earlier in grouped { earlier.is_apart_from(grid, region) }
     prove region.is_clear_of(grid, found)
+    prove region.violations.has(seed) and seed.point_in(grid) == start
+    prove region.violations[0].point_in(grid) <= start
     grouped.push(region)
   }
 
@@ -88,8 +106,31 @@ pub spec fn Region.is_drawn_from(self, found: Map<Size, Violation>) -> Bool {
   }
 }
 
+// Whether the worst is the first violation with the greatest excess.
 pub spec fn Region.has_worst(self) -> Bool {
-  @violations.has(@worst) and every violation in @violations { violation.excess <= @worst.excess }
+  @violations.has(@worst)
+    and (every violation in @violations { violation.excess <= @worst.excess })
+    and any at in 0..@violations.size {
+      @violations[at] == @worst and every i in 0..at { @violations[i].excess < @worst.excess }
+    }
+}
+
+// Whether the bounds are the smallest box around the points where the violations were found.
+pub spec fn Region.has_bounds(self, grid: Grid) -> Bool {
+  opaque
+
+  @bounds.size == grid.axes.size and every axis, span in @bounds {
+    span.axis == grid.axes[axis].name
+      and (every violation in @violations { span.low <= violation.input(axis) <= span.high })
+      and (any violation in @violations { violation.input(axis) == span.low })
+      and any violation in @violations { violation.input(axis) == span.high }
+  }
+}
+
+// Whether a region starts before another, in the grid's order.
+pub spec fn Region.starts_before(self, grid: Grid, other: Region) -> Bool {
+  @violations.first() is some(first)
+    and every violation in other.violations { first.point_in(grid) < violation.point_in(grid) }
 }
 
 // Whether a region is in one piece, and lists each of its points once, in the grid's order.
@@ -158,7 +199,7 @@ data Member { point: Size, violation: Violation }
 fn take_connected(grid: Grid, edit found: Map<Size, Violation>, start: Size) -> List<Member> {
   proved require found.has(start) and every point, _ in found { point < grid.size() }
   claim result.size > 0 and not found.has(start) and is_shared_out(old found, found, result)
-  claim are_linked(grid, result) and are_distinct(result)
+  claim result[0].point == start and are_linked(grid, result) and are_distinct(result)
   claim every member in result { is_clear(grid, member.point, found) }
 
   first = found.swap_remove(start) else panic("a region starts at a violation")
@@ -206,7 +247,10 @@ spec fn is_shared_out(
 fn Region.of(grid: Grid, promise: Promise, take members: List<Member>) -> Region {
   proved require members.size > 0 and are_linked(grid, members) and are_distinct(members)
   proved require every member in members { member.violation.is_at(grid, member.point) }
-  claim result.promise == promise and result.has_worst() and result.is_whole(grid)
+  claim result.promise == promise
+    and result.has_worst()
+    and result.is_whole(grid)
+    and result.has_bounds(grid)
   claim every violation in result.violations {
     any member in old members { member.violation == violation }
   }
@@ -232,6 +276,12 @@ fn Region.of(grid: Grid, promise: Promise, take members: List<Member>) -> Region
   }
 
   prove is_connected(grid, violations)
+  prove every axis in 0..grid.axes.size {
+    every i in 0..violations.size {
+      violations[i].input(axis) == grid.input(sorted[i].point, axis)
+    }
+  }
+
   worst = violations.max_by(violation => violation.excess) else panic("a region isn't empty")
   Region { promise, bounds, worst, violations }
 }
@@ -302,8 +352,16 @@ fn touching(grid: Grid, point: Size) -> List<Size> {
 }
 
 fn bounds_of(grid: Grid, points: [Size]) -> List<Span> {
+  proved require points.size > 0
+  claim result.size == grid.axes.size and every axis, span in result {
+    span.axis == grid.axes[axis].name
+      and (every point in points { span.low <= grid.input(point, axis) <= span.high })
+      and (any point in points { grid.input(point, axis) == span.low })
+      and any point in points { grid.input(point, axis) == span.high }
+  }
+
   List.filled_by(grid.axes.size, axis => {
-    inputs = points.map(point => grid.axes[axis].values[grid.position(point, axis)])
+    inputs = points.map(point => grid.input(point, axis))
     Span {
       axis: grid.axes[axis].name,
       low: inputs.min() else panic("a region isn't empty"),

@@ -75,7 +75,9 @@ pub fn Report.of(values: Table, promises: [Promise], options: Options = Options 
     every promise in promises { is_covered(values, promise, result.regions) }
   }
 
-  claim if succeeds { are_apart(values.grid, result.regions) }
+  claim if succeeds {
+    are_apart(values.grid, result.regions) and are_in_order(promises, result.regions)
+  }
 
   // The corrected table has no reversal, and no other such table is closer to the original.
   claim if succeeds {
@@ -103,7 +105,7 @@ pub fn Report.of(values: Table, promises: [Promise], options: Options = Options 
   for at, promise in promises {
     invariant every region in found { promises.has(region.promise) and is_true_of(values, region) }
     invariant every i in 0..at { is_covered(values, promises[i], found) }
-    invariant are_apart(values.grid, found)
+    invariant are_apart(values.grid, found) and are_in_order(promises, found)
     invariant every region in found { promises[..at].has(region.promise) }
 
     if not promises[..at].has(promise) { found.append(regions_of(values, promise)) }
@@ -166,15 +168,30 @@ fn regions_of(values: Table, promise: Promise) -> List<Region> {
 pub spec fn is_true_of(values: Table, region: Region) -> Bool {
   region.has_worst()
     and region.is_whole(values.grid)
+    and region.has_bounds(values.grid)
     and values.grid.axis_named(region.promise.axis) is some(axis)
     and every violation in region.violations { violation.is_true_of(values, region.promise, axis) }
 }
 
-// Whether no two regions of one promise share a point or touch.
+// Whether each promise's regions are in the grid's order, and no two of them share a point or
+// touch.
 pub spec fn are_apart(grid: Grid, found: [Region]) -> Bool {
   every j in 0..found.size {
     every i in 0..j {
-      if found[i].promise == found[j].promise { found[i].is_apart_from(grid, found[j]) }
+      if found[i].promise == found[j].promise {
+        found[i].is_apart_from(grid, found[j]) and found[i].starts_before(grid, found[j])
+      }
+    }
+  }
+}
+
+// Whether the regions are in the order in which their promises were first given.
+pub spec fn are_in_order(promises: [Promise], found: [Region]) -> Bool {
+  every j in 0..found.size {
+    every i in 0..j {
+      promises.find(found[i].promise) is some(a)
+        and promises.find(found[j].promise) is some(b)
+        and a <= b
     }
   }
 }

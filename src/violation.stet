@@ -43,6 +43,8 @@ pub spec fn Violation.point_in(self, grid: Grid) -> Size {
   grid.point_of(@found_at().inputs) else 0
 }
 
+pub spec fn Violation.input(self, axis: Size) -> Int { @found_at().inputs.get(axis) else 0 }
+
 pub spec fn Violation.is_at(self, grid: Grid, point: Size) -> Bool {
   grid.point_of(@found_at().inputs) == point
 }
