@@ -1,7 +1,10 @@
 // Laws about several calls. This file is only here for its proofs, and users can't import it.
 
 import ./src/grid { Grid }
+import ./src/promise { Promise }
+import ./src/report { CheckError, Options, Report }
 import ./src/tables { Table }
+import ./src/violation { Evidence, is_kept, neighbors_are_enough, shows_broken }
 
 // A table holds its formula's exact results. A claim about a closure is proved for the closures
 // that the package passes, so this one looks its results up in a Map, which can be any formula on a
@@ -10,4 +13,29 @@ pub fn tabulated(grid: Grid, formula: Map<List<Int>, Int>, inputs: [Int]) -> Int
   claim if grid.contains(inputs) { result == (formula.get(inputs) else 0) } else { result is none }
 
   Table.of(grid, each => formula.get(each) else 0).get(inputs)
+}
+
+// Nobody is told that all is well when any points of the grid break a promise, however far apart
+// they are, and nobody gets a false alarm.
+pub fn passes(values: Table, promises: [Promise], options: Options) -> Bool fails CheckError {
+  claim if succeeds {
+    result == every promise in promises { is_kept(values, promise) }
+  }
+
+  report = Report.of(values, promises, options)
+  if report.regions.first() is some(region) {
+    prove not is_kept(values, region.promise) by {
+      axis = values.grid.axis_named(region.promise.axis) else 0
+      prove shows_broken(values, axis, region.promise.rule, region.worst.evidence)
+    }
+  } else {
+    prove every promise in promises { is_kept(values, promise) } by {
+      axis = values.grid.axis_named(promise.axis) else 0
+      prove every evidence: Evidence { not shows_broken(values, axis, promise.rule, evidence) } by {
+        neighbors_are_enough(values, axis, promise.rule, evidence)
+      }
+    }
+  }
+
+  report.is_clean()
 }

@@ -5,7 +5,7 @@ part proofs/correction
 import ./grid { Grid, inputs_are_distinct, inputs_lead_back, steps_commute }
 import ./promise { Promise, Rule }
 import ./tables { Sample, Table }
-import ./violation { Evidence, precedes, shows_broken }
+import ./violation { Evidence, is_kept, precedes, shows_broken }
 
 // Lowering suits a price, since nobody pays more, and raising suits an allowance.
 pub type Correction = lower | raise
@@ -44,8 +44,7 @@ pub spec fn follows(grid: Grid, results: [Int], promises: [Promise]) -> Bool {
 // Whether no two points of the grid, neighbors or not, show a promised direction to be broken.
 pub spec fn has_no_reversal(values: Table, promise: Promise) -> Bool {
   if promise.rule is not :never_decreases | :never_increases { return true }
-  values.grid.axis_named(promise.axis) is some(axis)
-    and every evidence: Evidence { not shows_broken(values, axis, promise.rule, evidence) }
+  is_kept(values, promise)
 }
 
 pub spec fn never_falls(grid: Grid, results: [Int], direction: Direction) -> Bool {

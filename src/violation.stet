@@ -1,7 +1,9 @@
 // The evidence that a promise is broken, and what makes that evidence true.
 
-import ./axis { Positive }
-import ./grid { Grid }
+part proofs/violation
+
+import ./axis { Positive, is_ascending }
+import ./grid { Grid, inputs_are_distinct }
 import ./promise { Promise, Rule }
 import ./tables { Sample, Table }
 
@@ -128,6 +130,12 @@ pub spec fn is_broken_at(values: Table, axis: Size, rule: Rule, point: Size) -> 
       is_split(values, axis, here, parts) and cost(parts) < here.result
     }
   }
+}
+
+// Whether no points of the grid, neighbors or not, show a promise to be broken.
+pub spec fn is_kept(values: Table, promise: Promise) -> Bool {
+  values.grid.axis_named(promise.axis) is some(axis)
+    and every evidence: Evidence { not shows_broken(values, axis, promise.rule, evidence) }
 }
 
 // Whether the evidence is made of the table's exact results, and they break the rule.

@@ -1,0 +1,190 @@
+// Why it's enough to compare neighbors: if any points break a rule, then some neighbors do.
+
+part of violation
+
+pub proof fn neighbors_are_enough(values: Table, axis: Size, rule: Rule, evidence: Evidence) {
+  require axis < values.grid.axes.size
+  require every point in 0..values.grid.size() { not is_broken_at(values, axis, rule, point) }
+  claim not shows_broken(values, axis, rule, evidence)
+
+  if not shows_broken(values, axis, rule, evidence) { return }
+  grid = values.grid
+  match evidence {
+    :step(a, b) => {
+      line = Line { values, axis, from: grid.point_of(a.inputs) else 0 }
+      is_on_line(line, a)
+      is_on_line(line, b)
+      steps_add_up(line, rule, line.position_of(a), line.position_of(b))
+    }
+    :bend(a, b, c) => {
+      line = Line { values, axis, from: grid.point_of(a.inputs) else 0 }
+      is_on_line(line, a)
+      is_on_line(line, b)
+      is_on_line(line, c)
+      prove line.is_concave() by { neighbors_make_concave(line) }
+      slopes_fall(line, line.position_of(a), line.position_of(b), line.position_of(c))
+    }
+    :split(whole, parts) => {
+      point = grid.point_of(whole.inputs) else 0
+      prove values.sample(point) == whole and precedes(parts[0].sample, whole, axis)
+      prove grid.position(grid.point_of(parts[0].sample.inputs) else 0, axis)
+        < grid.position(point, axis)
+      prove is_broken_at(values, axis, rule, point)
+    }
+  }
+}
+
+// The points that differ from one point only in one axis.
+spec data Line { values: Table, axis: Size, from: Size }
+
+spec fn Line.is_valid(self) -> Bool {
+  @axis < @values.grid.axes.size and @from < @values.grid.size()
+}
+
+spec fn Line.size(self) -> Int {
+  require @is_valid()
+
+  @values.grid.axes[@axis].values.size
+}
+
+spec fn Line.input(self, position: Int) -> Int {
+  require @is_valid(), 0 <= position < @size()
+
+  @values.grid.axes[@axis].values[position]
+}
+
+spec fn Line.point(self, position: Int) -> Size {
+  require @is_valid(), 0 <= position < @size()
+
+  @values.grid.moved(@from, @axis, position)
+}
+
+spec fn Line.result(self, position: Int) -> Int {
+  require @is_valid(), 0 <= position < @size()
+
+  @values.results[@point(position)]
+}
+
+spec fn Line.position_of(self, sample: Sample) -> Size {
+  require @is_valid()
+
+  @values.grid.position(@values.grid.point_of(sample.inputs) else 0, @axis)
+}
+
+spec fn Line.is_unbroken(self, rule: Rule) -> Bool {
+  @is_valid()
+    and every point in 0..@values.grid.size() { not is_broken_at(@values, @axis, rule, point) }
+}
+
+proof fn is_on_line(line: Line, sample: Sample) {
+  require line.is_valid(), line.values.has(sample)
+  require sample.inputs == line.values.grid.inputs_at(line.from)
+    or precedes(line.values.sample(line.from), sample, line.axis)
+
+  spec position = line.position_of(sample)
+  claim line.input(position) == sample.inputs[line.axis] and line.result(position) == sample.result
+
+  grid = line.values.grid
+  prove grid.inputs_at(line.point(position)) == sample.inputs
+  inputs_are_distinct(grid, line.point(position), grid.point_of(sample.inputs) else 0)
+}
+
+// Whether the results at two positions keep a rule that's about steps.
+spec fn Line.keeps(self, rule: Rule, i: Int, j: Int) -> Bool {
+  require @is_valid(), 0 <= i <= j < @size()
+
+  rise = @result(j) - @result(i)
+  match rule {
+    :never_decreases => rise >= 0
+    :never_increases => rise <= 0
+    :no_cliffs(rate) => max(rise, -rise) * rate.per <= rate.change * (@input(j) - @input(i))
+    else => true
+  }
+}
+
+proof fn steps_add_up(line: Line, rule: Rule, i: Int, j: Int) {
+  require line.is_unbroken(rule), 0 <= i <= j < line.size()
+  claim line.keeps(rule, i, j)
+  decreases j
+
+  if i == j { return }
+  steps_add_up(line, rule, i, j - 1)
+  prove line.values.grid.moved(line.point(j), line.axis, j - 1) == line.point(j - 1)
+  prove not is_broken_at(line.values, line.axis, rule, line.point(j))
+  prove precedes(
+    line.values.sample(line.point(j - 1)),
+    line.values.sample(line.point(j)),
+    line.axis,
+  )
+  prove line.keeps(rule, j - 1, j)
+}
+
+// Whether the line is no steeper from j to k than from i to j.
+spec fn Line.flattens(self, i: Int, j: Int, k: Int) -> Bool {
+  require @is_valid(), 0 <= i < j < k < @size()
+
+  (@result(k) - @result(j)) * (@input(j) - @input(i))
+    <= (@result(j) - @result(i)) * (@input(k) - @input(j))
+}
+
+spec fn Line.is_concave(self) -> Bool {
+  @is_valid() and every j in 1..@size() - 1 { @flattens(j - 1, j, j + 1) }
+}
+
+proof fn neighbors_make_concave(line: Line) {
+  require line.is_unbroken(:diminishing_increments)
+  claim line.is_concave()
+
+  prove every j in 1..line.size() - 1 { line.flattens(j - 1, j, j + 1) } by {
+    prove line.values.grid.moved(line.point(j), line.axis, j - 1) == line.point(j - 1)
+    prove line.values.grid.moved(line.point(j), line.axis, j + 1) == line.point(j + 1)
+    prove not is_broken_at(line.values, line.axis, :diminishing_increments, line.point(j))
+    prove precedes(
+      line.values.sample(line.point(j - 1)),
+      line.values.sample(line.point(j)),
+      line.axis,
+    )
+    prove precedes(
+      line.values.sample(line.point(j)),
+      line.values.sample(line.point(j + 1)),
+      line.axis,
+    )
+  }
+}
+
+proof fn slopes_fall(line: Line, i: Int, j: Int, k: Int) {
+  require line.is_concave(), 0 <= i < j < k < line.size()
+  claim line.flattens(i, j, k)
+  decreases k - i
+
+  if k > j + 1 {
+    slopes_fall(line, i, j, k - 1)
+    slopes_fall(line, j, k - 1, k)
+    slopes_chain(line, i, j, k - 1, k)
+  } else if i < j - 1 {
+    slopes_fall(line, i, j - 1, j)
+    slopes_chain(line, i, j - 1, j, k)
+  }
+}
+
+proof fn slopes_chain(line: Line, a: Int, b: Int, c: Int, d: Int) {
+  require line.is_valid(), 0 <= a < b < c < d < line.size()
+  require line.flattens(a, b, c), line.flattens(b, c, d)
+  claim line.flattens(a, b, d) and line.flattens(a, c, d)
+
+  fractions_are_ordered(
+    line.result(d) - line.result(c),
+    line.input(d) - line.input(c),
+    line.result(c) - line.result(b),
+    line.input(c) - line.input(b),
+    line.result(b) - line.result(a),
+    line.input(b) - line.input(a),
+  )
+}
+
+proof fn fractions_are_ordered(a: Int, a_per: Int, b: Int, b_per: Int, c: Int, c_per: Int) {
+  require a_per > 0, b_per > 0, c_per > 0, a * b_per <= b * a_per, b * c_per <= c * b_per
+  claim a * c_per <= c * a_per
+
+  prove a * b_per * c_per <= b * a_per * c_per <= c * b_per * a_per
+}
