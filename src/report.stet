@@ -62,6 +62,8 @@ pub fn Report.is_clean(self) -> Bool { @regions.is_empty() }
 // Checks a table against its promises. A promise that is given twice is checked once.
 pub fn Report.of(values: Table, promises: [Promise], options: Options = Options {}) -> Report
     fails CheckError {
+  claim never panics
+  claim terminates
   claim succeeds == every promise in promises { can_check(values.grid, promise, options) }
   claim if fails reason {
     any promise in promises { reason.is_true_of(values.grid, promise, options) }
