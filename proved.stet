@@ -15,6 +15,16 @@ pub fn tabulated(grid: Grid, formula: Map<List<Int>, Int>, inputs: [Int]) -> Int
   Table.of(grid, each => formula.get(each) else 0).get(inputs)
 }
 
+pub data Undefined {}
+
+// A formula is never called outside the grid. This one fails for any inputs that aren't in a Set,
+// which needs to have only the grid's points.
+pub fn evaluate(grid: Grid, defined: Set<List<Int>>) fails Undefined {
+  claim if every inputs: List<Int> { not grid.contains(inputs) or defined.has(inputs) } { succeeds }
+
+  _ = Table.of(grid, inputs => if defined.has(inputs) { 0 } else { fail Undefined {} })
+}
+
 // Nobody is told that all is well when any points of the grid break a promise, however far apart
 // they are, and nobody gets a false alarm.
 pub fn passes(values: Table, promises: [Promise], options: Options) -> Bool fails CheckError {
