@@ -1,5 +1,6 @@
 // Compares the package with a slow model that's written from the spec, and shares no code with it.
 
+import big { Integer }
 import random
 import shapecheck {
   Axis, Correction, Grid, Options, Promise, Rate, Region, Report, Rule, Sample, Table,
@@ -8,25 +9,66 @@ import shapecheck {
 // Each axis's values in ascending order, and the formula's result for every combination of them.
 data World { axes: List<List<Int>>, results: Map<List<Int>, Int> }
 
-// Makes up to three uneven axes, whose results are a slope with some noise.
-fn random_world(seed: u64) -> World {
+const edges = [Int.min_value(), Int.min_value() + 1, -1, 0, 1, Int.max_value() - 1, Int.max_value()]
+
+// An axis's values are drawn up to `draws` times, and may repeat.
+table Kind  | fewest_axes: Int | most_axes: Int | draws: Int {
+  small     | 1                | 3              | 5
+  crowded   | 2                | 2              | 20
+  many_axes | 4                | 5              | 3
+  // A small world that's scaled to fill 64 bits, where a result that's off by 1 decides a tie.
+  stretched | 1                | 3              | 5
+  // Any inputs and results at all, and often the ends of the integers.
+  extreme   | 1                | 3              | 5
+}
+
+// Makes uneven axes. Unless they're extreme, the results are a slope with some noise.
+fn random_world(seed: u64, kind: Kind) -> World {
   var rng = random.new(seed), axes = List<List<Int>>(), points: List<List<Int>> = [[]]
-  for _ in 0..=rng.below(3) {
+  for _ in 0..kind.fewest_axes + rng.below(kind.most_axes - kind.fewest_axes + 1) {
     unit = 1 + rng.below(3)
-    values =
-      Set.of(List.filled_by(1 + rng.below(5), _ => (rng.below(12) - 2) * unit)).keys().sorted()
+    drawn = List.filled_by(1 + rng.below(kind.draws), _ => {
+      if kind is :extreme { any_int(edit rng) } else { (rng.below(12) - 2) * unit }
+    })
+
+    values = Set.of(drawn).keys().sorted()
     points = points.flat_map(point => values.map(value => point + [value]))
     axes.push(values)
   }
 
+  if kind is :extreme {
+    return World { axes, results: Map.of(points, point => (point, any_int(edit rng))) }
+  }
+
   slope = rng.below(5) - 1
   noise = 1 + rng.below(12)
-  World { axes, results: Map.of(points, point => (point, slope * point.sum() + rng.below(noise))) }
+  world = World {
+    axes,
+    results: Map.of(points, point => (point, slope * point.sum() + rng.below(noise))),
+  }
+
+  if kind is :stretched { world.stretched(edit rng) } else { world }
 }
 
-fn World.report(self, promises: [Promise], correction: Correction = :lower) -> Report {
+fn any_int(edit rng: random.Rng) -> Int {
+  if rng.chance(0.5) { edges[rng.below(edges.size)] } else { Int.wrap(rng.next()) }
+}
+
+// A small world's inputs are at most 27 from zero, and its results at most 254.
+fn World.stretched(self, edit rng: random.Rng) -> World {
+  wider = Int.max_value() / 27 - rng.below(1000)
+  taller = Int.max_value() / 255 - rng.below(1000)
+  var results = Map<List<Int>, Int>()
+  for point, result in @results {
+    results[point.map(input => input * wider)] = result * taller + rng.below(3) - 1
+  }
+
+  World { axes: @axes.map(values => values.map(value => value * wider)), results }
+}
+
+fn World.report(self, promises: [Promise], options: Options) -> Report {
   grid = Grid.of(List.filled_by(@axes.size, axis => Axis.of("{axis}", @axes[axis])))
-  Report.of(Table.of(grid, inputs => @at(inputs)), promises, Options { correction })
+  Report.of(Table.of(grid, inputs => @at(inputs)), promises, options)
 }
 
 fn World.at(self, point: [Int]) -> Int {
@@ -43,48 +85,62 @@ fn World.at_value(self, point: [Int], axis: Size, value: Int) -> Int {
   @at(other)
 }
 
-// The least whole amount that one result has to move by to mend a point, or 0 if it's fine.
-fn World.excess(self, point: [Int], axis: Size, rule: Rule) -> Int {
+// Whether a point keeps a rule, once its result has moved by some amount.
+fn World.is_mended(self, point: [Int], axis: Size, rule: Rule, by: i128) -> Bool {
   position = @position(point, axis)
-  if position == 0 { return 0 }
-  (x, y) = (point[axis], @at(point))
+  if position == 0 { return true }
+  (x, y) = (i128(point[axis]), i128(@at(point)))
   x0 = @axes[axis][position - 1]
   y0 = @at_value(point, axis, x0)
   match rule {
-    :never_decreases => least_mend(by => y + by >= y0)
-    :never_increases => least_mend(by => y - by <= y0)
-    :no_cliffs(rate) => least_mend(by => ((y - y0).abs() - by) * rate.per <= rate.change * (x - x0))
+    :never_decreases => y + by >= y0
+    :never_increases => y - by <= y0
+    :no_cliffs(rate) => is_at_most(((y - y0).abs() - by, x - x0), (rate.change, rate.per))
     :diminishing_increments => {
-      x1 = @axes[axis].get(position + 1) else return 0
+      x1 = @axes[axis].get(position + 1) else return true
       y1 = @at_value(point, axis, x1)
-      least_mend(by => (y1 - y - by) * (x - x0) <= (y + by - y0) * (x1 - x))
+      is_at_most((y1 - y - by, x1 - x), (y + by - y0, x - x0))
     }
-    :no_gain_from_splitting => {
-      if x <= 0 { return 0 }
-      offers = @axes[axis].filter(q => 0 < q < x).map(q => (q, @at_value(point, axis, q)))
-      max(0, y - (all_costs(offers, x).min() else y))
-    }
+    :no_gain_from_splitting => @splits(point, axis).all(split => y - by <= split.cost)
   }
 }
 
-fn least_mend(is_enough: fn(Int) -> Bool) -> Int {
-  var amount = 0
-  while not is_enough(amount) { amount += 1 }
-  amount
+// Compares two fractions, whose products may not fit in 128 bits.
+fn is_at_most(a: (i128, i128), b: (i128, i128)) -> Bool {
+  product(a.0, b.1).compare(product(b.0, a.1)) <= 0
 }
 
-// The cost of every way to make up a quantity.
-fn all_costs(offers: [(Int, Int)], quantity: Int) -> List<Int> {
-  (size, price) = offers.last() else return if quantity == 0 { [0] } else { [] }
-  var costs = List<Int>()
+fn product(a: i128, b: i128) -> Integer { Integer.from_i128(a).mul(Integer.from_i128(b)) }
+
+// The parts are listed one by one, largest first.
+data Split { parts: List<Int>, cost: i128 }
+
+fn World.splits(self, point: [Int], axis: Size) -> List<Split> {
+  if point[axis] <= 0 { return [] }
+  smaller = @axes[axis].filter(q => 0 < q < point[axis])
+  all_splits(smaller.map(q => (q, @at_value(point, axis, q))), point[axis])
+}
+
+// Every way to make up a quantity, from offers of a size and its price in ascending order of size.
+fn all_splits(offers: [(Int, Int)], quantity: Int) -> List<Split> {
+  if quantity == 0 { return [Split { parts: [], cost: 0 }] }
+  (size, price) = offers.last() else return []
+  var splits = List<Split>()
   for count in 0..=quantity / size {
-    costs.append(
-      all_costs(offers[..offers.size - 1], quantity - count * size)
-        .map(rest => rest + count * price)
-    )
+    for rest in all_splits(offers[..offers.size - 1], quantity - count * size) {
+      parts = List.filled(count, size) + rest.parts
+      splits.push(Split { parts, cost: rest.cost + i128(count) * price })
+    }
   }
 
-  costs
+  splits
+}
+
+// How many running totals a search for splits needs.
+fn World.totals(self, axis: Size) -> Int {
+  var unit = 0
+  for value in @axes[axis].filter(value => value > 0) { unit = unit.gcd(value) }
+  if unit == 0 { 0 } else { @axes[axis][@axes[axis].size - 1] / unit }
 }
 
 fn World.touches(self, a: [Int], b: [Int]) -> Bool {
@@ -106,15 +162,23 @@ fn World.groups(self, points: [List<Int>]) -> List<List<List<Int>>> {
 
 fn World.expect_region(self, region: Region, axis: Size) {
   for violation in region.violations {
-    expect violation.excess == @excess(violation.found_at().inputs, axis, region.promise.rule)
+    point = violation.found_at().inputs
+    expect @is_mended(point, axis, region.promise.rule, violation.excess)
+    expect not @is_mended(point, axis, region.promise.rule, violation.excess - 1)
     samples: List<Sample> = match violation.evidence {
       :step(a, b) => [a, b]
       :bend(a, b, c) => [a, b, c]
       :split(whole, parts) => {
         expect parts.sum(each => each.count * each.sample.inputs[axis]) == whole.inputs[axis]
-        expect whole.result - parts.sum(each => each.count * each.sample.result) == violation.excess
+        expect whole.result - parts.sum(each => i128(each.count) * each.sample.result)
+          == violation.excess
         sizes = parts.map(each => each.sample.inputs[axis])
         expect sizes == Set.of(sizes).keys().sorted().reversed()
+
+        // Of the splits that tie for cheapest, it's the one with the largest parts.
+        ties = @splits(point, axis).filter(split => whole.result - split.cost == violation.excess)
+        listed = parts.flat_map(each => List.filled(each.count, each.sample.inputs[axis]))
+        expect listed == ties.map(split => split.parts).sorted().last()
         parts.map(each => each.sample) + [whole]
       }
     }
@@ -129,20 +193,42 @@ fn World.expect_region(self, region: Region, axis: Size) {
   }
 }
 
-test "the regions are the model's" (seed: u64, change: u8, per: u8) {
-  world = random_world(seed)
-  rate = Rate { change: change % 8, per: 1 + per % 3 }
-  rules: List<Rule> = [
+// A cliff's size is drawn on the same scale as the results.
+fn rules_for(kind: Kind, change: u64, per: u64) -> List<Rule> {
+  rate = if kind is :stretched | :extreme {
+    Rate { change: Int(change / 2), per: max(Int(per / 2), 1) }
+  } else {
+    Rate { change: Int(change % 8), per: 1 + Int(per % 3) }
+  }
+
+  [
     :never_decreases,
     :never_increases,
     :no_cliffs(rate),
     :diminishing_increments,
     :no_gain_from_splitting,
   ]
+}
+
+// Only an extreme axis needs more totals than this, which the model couldn't try one by one.
+const max_split_totals = 100
+
+test "the regions are the model's" (seed: u64, change: u64, per: u64) {
+  kind = each(Kind.all)
+  world = random_world(seed, kind)
+  options = Options { max_split_totals }
   for axis in 0..world.axes.size {
-    for rule in rules {
-      regions = world.report([Promise("{axis}", rule)]).regions
-      broken = world.results.keys().filter(point => world.excess(point, axis, rule) > 0)
+    for rule in rules_for(kind, change, per) {
+      promises = [Promise("{axis}", rule)]
+      if rule is :no_gain_from_splitting and world.totals(axis) > max_split_totals {
+        expect world.report(promises, options) fails :too_many_totals(name, needed)
+          and name == "{axis}"
+          and needed == world.totals(axis)
+        continue
+      }
+
+      regions = world.report(promises, options).regions
+      broken = world.results.keys().filter(point => not world.is_mended(point, axis, rule, 0))
       expect regions.map(region => region.violations.map(v => v.found_at().inputs))
         == world.groups(broken)
       for region in regions { world.expect_region(region, axis) }
@@ -164,17 +250,17 @@ fn is_below(a: [Int], b: [Int], promised: [Promised]) -> Bool {
 
 test "the corrections are the model's" (
   seed: u64,
-  promised: [Promised; 3],
+  promised: [Promised; 5],
   correction: Correction,
 ) {
-  world = random_world(seed)
+  world = random_world(seed, each(Kind.all))
   var promises = List<Promise>()
   for axis in 0..world.axes.size {
     if promised[axis].rises { promises.push(Promise("{axis}", :never_decreases)) }
     if promised[axis].falls { promises.push(Promise("{axis}", :never_increases)) }
   }
 
-  report = world.report(promises, correction)
+  report = world.report(promises, Options { correction })
   points = world.results.keys()
   var changes = List<(List<Int>, Int, Int)>()
   for point, original in world.results {
