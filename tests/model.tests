@@ -3,7 +3,7 @@
 import big { Integer }
 import random
 import shapecheck {
-  Axis, Correction, Grid, Options, Promise, Rate, Region, Report, Rule, Sample, Table,
+  Axis, CheckError, Correction, Grid, Options, Promise, Rate, Region, Report, Rule, Sample, Table,
 }
 
 // Each axis's values in ascending order, and the formula's result for every combination of them.
@@ -67,7 +67,10 @@ fn World.stretched(self, edit rng: random.Rng) -> World {
 }
 
 fn World.report(self, promises: [Promise], options: Options) -> Report {
-  grid = Grid.of(List.filled_by(@axes.size, axis => Axis.of("{axis}", @axes[axis])))
+  grid = Grid.of(List.filled_by(@axes.size, axis => Axis.of("{axis}", @axes[axis]))) catch e {
+    panic("a world's grid is refused: {e}")
+  }
+
   Report.of(Table.of(grid, inputs => @at(inputs)), promises, options)
 }
 
@@ -213,25 +216,46 @@ fn rules_for(kind: Kind, change: u64, per: u64) -> List<Rule> {
 // Only an extreme axis needs more totals than this, which the model couldn't try one by one.
 const max_split_totals = 100
 
+// The promises have to be about the world's axes.
+fn World.expect_regions(self, regions: [Region], promises: [Promise]) {
+  var expected = List<(Promise, List<List<Int>>)>()
+  for promise in Set.of(promises) {
+    axis = axis_of(promise)
+    broken = @results.keys().filter(point => not @is_mended(point, axis, promise.rule, 0))
+    for group in @groups(broken) { expected.push((promise, group)) }
+  }
+
+  found = regions.map(region => (region.promise, region.violations.map(v => v.found_at().inputs)))
+  expect found == expected
+  for region in regions { @expect_region(region, axis_of(region.promise)) }
+}
+
+fn axis_of(promise: Promise) -> Size {
+  Size.of(promise.axis.to_int() else -1) else panic("an axis is named by its number")
+}
+
+fn World.refusal(self, promise: Promise, options: Options) -> CheckError? {
+  axis = axis_of(promise)
+  if axis >= @axes.size { return :unknown_axis(promise.axis) }
+  if promise.rule is :no_gain_from_splitting and @totals(axis) > options.max_split_totals {
+    return :too_many_totals(promise.axis, @totals(axis))
+  }
+
+  none
+}
+
 test "the regions are the model's" (seed: u64, change: u64, per: u64) {
   kind = each(Kind.all)
   world = random_world(seed, kind)
   options = Options { max_split_totals }
   for axis in 0..world.axes.size {
     for rule in rules_for(kind, change, per) {
-      promises = [Promise("{axis}", rule)]
-      if rule is :no_gain_from_splitting and world.totals(axis) > max_split_totals {
-        expect world.report(promises, options) fails :too_many_totals(name, needed)
-          and name == "{axis}"
-          and needed == world.totals(axis)
-        continue
+      promise = Promise("{axis}", rule)
+      if world.refusal(promise, options) is some(expected) {
+        expect world.report([promise], options) fails reason and reason == expected
+      } else {
+        world.expect_regions(world.report([promise], options).regions, [promise])
       }
-
-      regions = world.report(promises, options).regions
-      broken = world.results.keys().filter(point => not world.is_mended(point, axis, rule, 0))
-      expect regions.map(region => region.violations.map(v => v.found_at().inputs))
-        == world.groups(broken)
-      for region in regions { world.expect_region(region, axis) }
     }
   }
 }
@@ -248,6 +272,26 @@ fn is_below(a: [Int], b: [Int], promised: [Promised]) -> Bool {
   true
 }
 
+fn World.expect_corrections(self, report: Report, promised: [Promised], correction: Correction) {
+  points = @results.keys()
+  var changes = List<(List<Int>, Int, Int)>()
+  for point, original in @results {
+    best = match correction {
+      :lower =>
+        points.filter(other => is_below(point, other, promised)).map(other => @at(other)).min()
+      :raise =>
+        points.filter(other => is_below(other, point, promised)).map(other => @at(other)).max()
+    }
+
+    expect report.corrected.get(point) == best
+    if best is some(corrected) and corrected != original {
+      changes.push((point, original, corrected))
+    }
+  }
+
+  expect report.changes.map(change => (change.inputs, change.original, change.corrected)) == changes
+}
+
 test "the corrections are the model's" (
   seed: u64,
   promised: [Promised; 5],
@@ -260,22 +304,40 @@ test "the corrections are the model's" (
     if promised[axis].falls { promises.push(Promise("{axis}", :never_increases)) }
   }
 
-  report = world.report(promises, Options { correction })
-  points = world.results.keys()
-  var changes = List<(List<Int>, Int, Int)>()
-  for point, original in world.results {
-    best = match correction {
-      :lower =>
-        points.filter(other => is_below(point, other, promised)).map(other => world.at(other)).min()
-      :raise =>
-        points.filter(other => is_below(other, point, promised)).map(other => world.at(other)).max()
-    }
+  world.expect_corrections(world.report(promises, Options { correction }), promised, correction)
+}
 
-    expect report.corrected.get(point) == best
-    if best is some(corrected) and corrected != original {
-      changes.push((point, original, corrected))
-    }
+test "a report on several promises at once is the model's" (seed: u64, correction: Correction) {
+  kind = each(Kind.all)
+  world = random_world(seed, kind)
+
+  // Promises often repeat, or differ only in a rate. A few are about an axis that isn't there.
+  var rng = random.stream(seed, 1)
+  rules = rules_for(kind, rng.next(), rng.next()) + rules_for(kind, rng.next(), rng.next())
+  promises = List.filled_by(rng.below(9), _ => {
+    axis = if rng.chance(0.02) { world.axes.size } else { rng.below(world.axes.size) }
+    Promise("{axis}", rules[rng.below(rules.size)])
+  })
+
+  limit = if rng.chance(0.2) { rng.below(10) } else { max_split_totals }
+  options = Options { correction, max_split_totals: limit }
+  if promises.filter_map(promise => world.refusal(promise, options)).first() is some(expected) {
+    expect world.report(promises, options) fails reason and reason == expected
+    return
   }
 
-  expect report.changes.map(change => (change.inputs, change.original, change.corrected)) == changes
+  report = world.report(promises, options)
+  world.expect_regions(report.regions, promises)
+  promised = List.filled_by(world.axes.size, axis => Promised {
+    rises: promises.has(Promise("{axis}", :never_decreases)),
+    falls: promises.has(Promise("{axis}", :never_increases)),
+  })
+
+  world.expect_corrections(report, promised, correction)
+
+  // Someone who makes the listed changes to their formula is left with no reversal.
+  var amended = copy world
+  for change in report.changes { amended.results[change.inputs] = change.corrected }
+  directions = promises.filter(promise => promise.rule is :never_decreases | :never_increases)
+  expect amended.report(directions, options).is_clean()
 }
