@@ -1,6 +1,8 @@
 // Uses the package as another program would.
 
-import shapecheck { Axis, Change, Grid, Options, Promise, Report, Span, Table }
+import shapecheck {
+  Axis, Change, CheckError, Grid, GridError, Options, Promise, Report, Span, Table,
+}
 
 // Each item costs 10 in zone 1 and 20 in zone 2, less a tenth on orders of 20 or more.
 fn bulk_prices() -> Table {
@@ -81,4 +83,27 @@ test "a report reads as text" {
         2 violations at n 2 to 3
         worst is off by 5: f(2) = 4, then f(3) = 9
       """
+}
+
+test "a refusal's text says what to change" {
+  expect "{GridError.empty_axis("zone")}" == `the axis "zone" has no values`
+  expect "{GridError.repeated_axis("zone")}" == `two axes are named "zone"`
+  expect "{GridError.too_many_points}" == "the grid has more points than a list can hold"
+  expect "{CheckError.unknown_axis("weight")}" == `the grid has no axis named "weight"`
+  expect "{CheckError.too_many_totals("n", 1000)}"
+    == `splitting "n" needs a max_split_totals of 1000`
+}
+
+test "the default options refuse a search of over 10 million totals" {
+  sparse = Table.of(Grid.of([Axis.of("n", [1, 10_000_001])]), _ => 0)
+  splitting = [Promise("n", :no_gain_from_splitting)]
+  expect Report.of(sparse, splitting) fails :too_many_totals("n", 10_000_001)
+}
+
+test "a split's text lists each part" {
+  prices = [3, 5, 9]
+  values = Table.of(Grid.of([Axis.range("n", 1, 3)]), inputs => prices[inputs[0] - 1])
+  [region] =
+    Report.of(values, [Promise("n", :no_gain_from_splitting)]).regions else panic("one region")
+  expect "{region.worst}" == "f(3) = 9, against 1 of f(2) = 5 and 1 of f(1) = 3"
 }
