@@ -1,4 +1,6 @@
 fn solved(items: [(Positive, Int)], largest: Size) -> Cheapest {
+  require items.map(((size, _)) => size).is_sorted(), largest < max_points
+
   Cheapest.of(items.map(((size, price)) => Item { size, price }), largest)
 }
 
