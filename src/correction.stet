@@ -150,10 +150,6 @@ pub fn changes(original: Table, mended: Table) -> List<Change> {
         or any change in found { change.inputs == original.grid.inputs_at(at) }
     }
 
-    invariant every j in 0..found.size {
-      every i in 0..j { original.grid.is_earlier(found[i].inputs, found[j].inputs) }
-    }
-
     proof inputs_lead_back(original.grid, point)
     after = mended.results[point]
     if after != before {

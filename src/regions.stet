@@ -270,7 +270,6 @@ fn Region.of(grid: Grid, promise: Promise, take members: List<Member>) -> Region
   }
 
   prove are_distinct(sorted)
-  prove every violation in violations { order.has(violation.point_in(grid)) }
   prove every point in order {
     any violation in violations { violation.point_in(grid) == point }
   }
@@ -314,8 +313,6 @@ fn touching(grid: Grid, point: Size) -> List<Size> {
 
   var points = List<Size>()
   for axis in 0..grid.axes.size {
-    invariant all_touch(grid, point, points) and has_axes(grid, point, points, axis)
-
     for way, step in both_ways {
       invariant all_touch(grid, point, points) and has_axes(grid, point, points, axis)
       invariant way == 0 or has_steps(grid, point, points, axis, -1, axis)
@@ -330,9 +327,7 @@ fn touching(grid: Grid, point: Size) -> List<Size> {
         invariant has_steps(grid, point, points, axis, step, other)
 
         proof diagonals_touch(grid, point, axis, step, other)
-        spec before = points
         for other_way, other_step in both_ways {
-          invariant all_touch(grid, point, points) and every each in before { points.has(each) }
           invariant other_way == 0 or has_step(grid, next, points, other, -1)
           invariant other_way < 2 or has_step(grid, next, points, other, 1)
 

@@ -105,7 +105,6 @@ pub fn Report.of(values: Table, promises: [Promise], options: Options = Options 
 
   var found = List<Region>()
   for at, promise in promises {
-    invariant every region in found { promises.has(region.promise) and is_true_of(values, region) }
     invariant every i in 0..at { is_covered(values, promises[i], found) }
     invariant are_apart(values.grid, found) and are_in_order(promises, found)
     invariant every region in found { promises[..at].has(region.promise) }

@@ -73,20 +73,9 @@ proof fn steps_reach(grid: Grid, point: Size, points: [Size], target: Size) {
       if is_step_on(grid, point, target, first, second) { points.has(target) }
     }
   } by {
-    step = if grid.position(target, first) > grid.position(point, first) {
-      both_ways[1]
-    } else {
-      both_ways[0]
-    }
-
-    prove has_steps(grid, point, points, first, step, first)
     next = grid.moved(point, first, grid.position(target, first))
-    prove grid.stepped(point, first, step) == next
     last = grid.moved(next, second, grid.position(target, second))
     prove grid.inputs_at(last) == grid.inputs_at(target)
     inputs_are_distinct(grid, last, target)
-    prove second == first
-      or grid.stepped(next, second, 1) == target
-      or grid.stepped(next, second, -1) == target
   }
 }

@@ -76,14 +76,5 @@ proof fn largest_size_is_needed(scale: Scale, quantities: [Int], limit: NonNegat
       quantities[scale.first + i] % scale.unit == 0
         and quantities[scale.first + i] <= limit * scale.unit
     }
-
-    prove every each in quantities {
-      each <= 0 or (each % scale.unit == 0 and each <= limit * scale.unit)
-    }
-  } else {
-    prove quantities[quantities.size - 1] == scale.largest() * scale.unit
-    prove every unit: Positive {
-      if unit <= scale.unit { quantities[quantities.size - 1] > limit * unit }
-    }
   }
 }

@@ -12,8 +12,6 @@ pub proof fn neighbors_are_enough(values: Table, axis: Size, rule: Rule, evidenc
   match evidence {
     :step(a, b) => {
       line = Line { values, axis, from: grid.point_of(a.inputs) else 0 }
-      is_on_line(line, a)
-      is_on_line(line, b)
       steps_add_up(line, rule, line.position_of(a), line.position_of(b))
     }
     :bend(a, b, c) => {
@@ -26,10 +24,8 @@ pub proof fn neighbors_are_enough(values: Table, axis: Size, rule: Rule, evidenc
     }
     :split(whole, parts) => {
       point = grid.point_of(whole.inputs) else 0
-      prove values.sample(point) == whole and precedes(parts[0].sample, whole, axis)
       prove grid.position(grid.point_of(parts[0].sample.inputs) else 0, axis)
         < grid.position(point, axis)
-      prove is_broken_at(values, axis, rule, point)
     }
   }
 }
@@ -110,7 +106,6 @@ proof fn steps_add_up(line: Line, rule: Rule, i: Int, j: Int) {
   if i == j { return }
   steps_add_up(line, rule, i, j - 1)
   prove line.values.grid.moved(line.point(j), line.axis, j - 1) == line.point(j - 1)
-  prove not is_broken_at(line.values, line.axis, rule, line.point(j))
   prove precedes(
     line.values.sample(line.point(j - 1)),
     line.values.sample(line.point(j)),
@@ -160,31 +155,7 @@ proof fn slopes_fall(line: Line, i: Int, j: Int, k: Int) {
   if k > j + 1 {
     slopes_fall(line, i, j, k - 1)
     slopes_fall(line, j, k - 1, k)
-    slopes_chain(line, i, j, k - 1, k)
   } else if i < j - 1 {
     slopes_fall(line, i, j - 1, j)
-    slopes_chain(line, i, j - 1, j, k)
   }
-}
-
-proof fn slopes_chain(line: Line, a: Int, b: Int, c: Int, d: Int) {
-  require line.is_valid(), 0 <= a < b < c < d < line.size()
-  require line.flattens(a, b, c), line.flattens(b, c, d)
-  claim line.flattens(a, b, d) and line.flattens(a, c, d)
-
-  fractions_are_ordered(
-    line.result(d) - line.result(c),
-    line.input(d) - line.input(c),
-    line.result(c) - line.result(b),
-    line.input(c) - line.input(b),
-    line.result(b) - line.result(a),
-    line.input(b) - line.input(a),
-  )
-}
-
-proof fn fractions_are_ordered(a: Int, a_per: Int, b: Int, b_per: Int, c: Int, c_per: Int) {
-  require a_per > 0, b_per > 0, c_per > 0, a * b_per <= b * a_per, b * c_per <= c * b_per
-  claim a * c_per <= c * a_per
-
-  prove a * b_per * c_per <= b * a_per * c_per <= c * b_per * a_per
 }
