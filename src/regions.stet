@@ -168,27 +168,6 @@ pub spec fn Region.is_apart_from(self, grid: Grid, other: Region) -> Bool {
   }
 }
 
-spec fn Region.is_clear_of(self, grid: Grid, left: Map<Size, Violation>) -> Bool {
-  every violation in @violations { is_clear(grid, violation.point_in(grid), left) }
-}
-
-// Whether a point touches none of the violations that are left.
-spec fn is_clear(grid: Grid, point: Size, left: Map<Size, Violation>) -> Bool {
-  every other, _ in left { not touches(grid, point, other) }
-}
-
-spec fn are_linked(grid: Grid, members: [Member]) -> Bool {
-  every j in 1..members.size {
-    any i in 0..j { touches(grid, members[i].point, members[j].point) }
-  }
-}
-
-spec fn are_distinct(members: [Member]) -> Bool {
-  every j in 0..members.size {
-    every i in 0..j { members[i].point != members[j].point }
-  }
-}
-
 spec fn is_within(part: Map<Size, Violation>, whole: Map<Size, Violation>) -> Bool {
   every point, violation in part { whole.get(point) == violation }
 }

@@ -64,11 +64,14 @@ pub fn Report.of(values: Table, promises: [Promise], options: Options = Options 
     fails CheckError {
   claim never panics
   claim terminates
+
+  // Good promises are never refused, and a refusal gives a true reason.
   claim succeeds == every promise in promises { can_check(values.grid, promise, options) }
   claim if fails reason {
     any promise in promises { reason.is_true_of(values.grid, promise, options) }
   }
 
+  // Each violation is real, none is missed, and each is in just one region.
   claim if succeeds {
     every region in result.regions { promises.has(region.promise) and is_true_of(values, region) }
   }
@@ -165,7 +168,7 @@ fn regions_of(values: Table, promise: Promise) -> List<Region> {
   regions(values.grid, promise, violations(values, promise, axis))
 }
 
-// Whether all of a region's violations are real, and its worst is the worst of them.
+// Whether a region is one connected piece of real violations, with the right worst and bounds.
 pub spec fn is_true_of(values: Table, region: Region) -> Bool {
   region.has_worst()
     and region.is_whole(values.grid)

@@ -45,6 +45,7 @@ pub spec fn Violation.point_in(self, grid: Grid) -> Size {
   grid.point_of(@found_at().inputs) else 0
 }
 
+// One of that point's inputs.
 pub spec fn Violation.input(self, axis: Size) -> Int { @found_at().inputs.get(axis) else 0 }
 
 pub spec fn Violation.is_at(self, grid: Grid, point: Size) -> Bool {
@@ -64,6 +65,7 @@ pub spec fn Violation.is_true_at(
     and @is_true_of(values, promise, axis)
 }
 
+// Whether the evidence is real, and the excess is the least amount that would mend it.
 pub spec fn Violation.is_true_of(self, values: Table, promise: Promise, axis: Size) -> Bool {
   @promise == promise
     and @excess >= 1
