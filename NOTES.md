@@ -16,7 +16,8 @@
 
 ## Other rules
 - An axis's values may be given in any order, and repeats are dropped. A range has its last value only if a step lands on it.
-- An axis with no values, two axes with one name, a grid of over 2^48 points and a promise about an unknown axis are refused.
+- An axis with no values, two axes with one name, a range or a grid of over 2^48 points and a promise about an unknown axis are refused. If several promises are refused, the error is about the first.
+- A grid with no axes has one point.
 - A promise that's given twice is checked once.
 - A violation's point is a step's end, a bend's middle or a split's whole.
 - Regions are in the order of the promises, and then of the grid, where the last axis varies fastest. Of violations that tie for worst, the first is chosen.

@@ -53,13 +53,39 @@ A million points take about 10 ms for each promise that holds, apart from splitt
 For each line of the grid, a search for splits takes time in proportion to the number of quantities times the number of *totals*. That's the largest quantity divided by the quantities' greatest common divisor. The quantities 1 to 20,000 take about a second. An axis such as 1 and 10^12 would fill memory, so `Report.of` refuses one with over 10 million totals, unless you raise `max_split_totals` in the options.
 
 ## What's proved
-- A table gives the formula's exact result at each point of the grid, and nothing anywhere else. That's proved for a formula that looks its results up in a Map, whatever is in it, and tested for others.
-- Every violation lists points of the grid with the table's exact results, and they break the promise that it names.
+These hold for any grid, and any 64-bit inputs and results. The claims are on `Axis.of`, `Axis.range`, `Grid.of` and `Report.of`, and in proved.stet.
+
+**Grids and tables**
+- An axis has exactly the values that you gave, or that its range steps on, in ascending order. A grid has one point for each combination of them.
+- An axis or a grid is refused only if an axis is empty, two axes have one name, or there are over 2^48 points. Those are always refused, with that reason.
+- A table gives the formula's exact result at each point of the grid, and nothing anywhere else. The formula is never called outside the grid. Both are proved for a formula that looks its inputs up in a Map or a Set, whatever is in it, and tested for others.
+
+**Violations**
+- Every violation lists points of the grid with the table's exact results, and they break the promise that it names. Those of a step or a bend are neighbors.
+- Its excess is the least whole amount that the result at its point would have to move to mend it. For a split, that's exactly the saving.
 - No violation is missed: wherever neighbors break a promise, or a quantity has a cheaper split, some region has a violation at that point.
+- A report is clean exactly when no points of the grid break a promise, however far apart they are.
 - A split's parts add up to the whole and cost less than it, and no other split is cheaper.
-- A region's worst example is one of its violations, and none has a greater excess.
+
+**Regions**
+- Each region is connected, two regions of one promise never touch, and no point is listed twice for a promise, even one that you gave twice.
+- A region's worst example is the first of its violations with the greatest excess, and its bounds are the smallest box around their points.
+- Regions are in the order of the promises and then of the grid, and a region's violations are in the grid's order.
+
+**Corrections**
 - No two points of the corrected table go against a promised direction. Its results only move the way that you chose, and no such table moves any of them less.
+- `changes` has exactly the points at which the corrected table differs, once each and in the grid's order, with the result before and after.
 
-These are only tested, mostly against a slow model in tests/model.tests: the size of each excess, which violations share a region, that none is listed twice, the order of regions and parts, the bounds, the list of changes, the values that `Axis.range` makes, which grids and promises are refused, and the report's text.
+**Refusals and panics**
+- `Report.of` fails only if a promise names an unknown axis, or a search for splits needs more totals than the options allow. It always refuses those. The error names that axis, and any `max_split_totals` that it asks for is the least that would do for that axis.
+- `Report.of` always ends, and never overflows or panics. So none of the rules above rests on a check at run time.
 
-Comparisons and sums are exact for any 64-bit inputs and results, since they're done in 128 bits. Two of those sums, and a few internal assumptions such as that a region isn't empty, are checked at run time.
+**Where the proofs stop.** They say nothing about time or memory. A grid far below 2^48 points, such as a range of 10^12 values, isn't refused and can run out of memory. A panic in your own formula isn't covered either.
+
+## What's only tested
+- That a split's parts are listed largest first and once each, and which split is chosen when several tie for cheapest.
+- That the grid's order is that of nested loops, and that the formula is called just once for each point.
+- Which error you get when several promises are refused, and the options' defaults.
+- The text of reports and errors.
+
+tests/model.tests also compares whole reports with a slow model that shares no code with the package. It draws up to five axes, numbers up to the ends of 64 bits, and up to eight promises at once. It only tries splits on axes of up to 100 totals, and test/large.stet counts the violations on much larger grids.
