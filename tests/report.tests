@@ -107,3 +107,9 @@ test "a split's text lists each part" {
     Report.of(values, [Promise("n", :no_gain_from_splitting)]).regions else panic("one region")
   expect "{region.worst}" == "f(3) = 9, against 1 of f(2) = 5 and 1 of f(1) = 3"
 }
+
+test "a bulk discount on a million quantities is checked for splits in good time" {
+  grid = Grid.of([Axis.range("quantity", 1, 1_000_000)])
+  prices = Table.of(grid, inputs => inputs[0] * if inputs[0] >= 20 { 9 } else { 10 })
+  expect Report.of(prices, [Promise("quantity", :no_gain_from_splitting)]).is_clean()
+}
