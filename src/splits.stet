@@ -101,12 +101,26 @@ fn Line.of(values: Table, axis: Size, start: Size, scale: Scale) -> Line {
     and result.start == start
     and result.scale == scale
 
+  // Searching is slow, so it goes no further than the last quantity that a split might beat.
+  claim result.cheapest.largest() == 0 or any at, item in result.cheapest.items {
+    item.size == result.cheapest.largest() and not is_best_value(result.cheapest.items, at)
+  }
+
   items = List.filled_by(scale.sizes.size, item => Item {
     size: scale.sizes[item],
     price: values.results[values.grid.moved(start, axis, scale.first + item)],
   })
 
   Line { axis, start, scale, cheapest: Cheapest.of(items, scale.largest()) }
+}
+
+// Whether an item costs no more for each unit than any before it.
+spec fn is_best_value(items: [Item], at: Size) -> Bool {
+  require at < items.size
+
+  every i in 0..at {
+    items[at].price * items[i].size <= items[i].price * items[at].size
+  }
 }
 
 fn Line.point(self, values: Table, item: Size) -> Size {

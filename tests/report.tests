@@ -1,5 +1,6 @@
 // Uses the package as another program would.
 
+import random
 import shapecheck {
   Axis, Change, CheckError, Grid, GridError, Options, Promise, Report, Span, Table,
 }
@@ -111,5 +112,19 @@ test "a split's text lists each part" {
 test "a bulk discount on a million quantities is checked for splits in good time" {
   grid = Grid.of([Axis.range("quantity", 1, 1_000_000)])
   prices = Table.of(grid, inputs => inputs[0] * if inputs[0] >= 20 { 9 } else { 10 })
+  expect Report.of(prices, [Promise("quantity", :no_gain_from_splitting)]).is_clean()
+}
+
+// A search of every total would take minutes here.
+test "a fee and falling unit prices are checked in good time, on any quantities" (seed: u64) {
+  var rng = random.new(seed)
+  quantities = List.filled_by(1 + rng.below(20), _ => 1 + rng.below(10_000_000))
+  discounts_from = List.filled_by(rng.below(5), _ => rng.below(10_000_000))
+  fee = rng.below(3) * rng.below(1000)
+  grid = Grid.of([Axis.of("quantity", quantities), Axis.range("list price", 1, 200)])
+  prices = Table.of(grid, inputs => {
+    fee + inputs[0] * (inputs[1] - discounts_from.count(from => from <= inputs[0]))
+  })
+
   expect Report.of(prices, [Promise("quantity", :no_gain_from_splitting)]).is_clean()
 }
