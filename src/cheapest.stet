@@ -86,7 +86,7 @@ fn best_for_next_total(items: [Item], best: [Best?]) -> Best? {
   choice
 }
 
-pub spec fn Cheapest.largest(self) -> Int { @best.size - 1 }
+pub fn Cheapest.largest(self) -> Int { @best.size - 1 }
 
 // Returns the least that a total can cost, or none if no combination adds up to it.
 pub fn Cheapest.cost(self, total: Size) -> i128? {

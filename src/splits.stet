@@ -1,7 +1,8 @@
 // Finds the quantities that are cheaper when they're split.
 //
 // A running total of parts needn't be on the grid, even though each part and the whole are. So the
-// search covers every multiple of the quantities' greatest common divisor, up to the largest.
+// search covers every multiple of the quantities' greatest common divisor, up to the last quantity
+// that costs more for each unit than a smaller one. No split can beat the others.
 
 part proofs/splits
 
@@ -88,7 +89,7 @@ spec fn Line.is_of(self, values: Table) -> Bool {
     and @cheapest.items.size == @scale.sizes.size
     and every item in 0..@scale.sizes.size {
       @cheapest.items[item].size == @scale.sizes[item]
-        and @scale.sizes[item] <= @cheapest.largest()
+        and (@scale.sizes[item] <= @cheapest.largest() or is_best_value(@cheapest.items, item))
         and @cheapest.items[item].price == values.results[@point(values, item)]
     }
 }
@@ -111,17 +112,47 @@ fn Line.of(values: Table, axis: Size, start: Size, scale: Scale) -> Line {
     price: values.results[values.grid.moved(start, axis, scale.first + item)],
   })
 
-  Line { axis, start, scale, cheapest: Cheapest.of(items, scale.largest()) }
+  largest = if last_poor_value(items) is some(at) { items[at].size } else { 0 }
+  Line { axis, start, scale, cheapest: Cheapest.of(items, largest) }
+}
+
+// Finds the last item that costs more for each unit than one before it.
+fn last_poor_value(items: [Item]) -> Size? {
+  claim if result is some(at) { at < items.size and not is_best_value(items, at) }
+  claim every at in 0..items.size {
+    is_best_value(items, at) or (result is some(last) and at <= last)
+  }
+
+  var best: Size = 0, last: Size? = none
+  for at, item in items {
+    invariant (best == 0 or best < at) and every i in 0..at { is_no_worse(items[best], items[i]) }
+    invariant if last is some(poor) { poor < at and not is_best_value(items, poor) }
+    invariant every i in 0..at {
+      is_best_value(items, i) or (last is some(poor) and i <= poor)
+    }
+
+    if i128(item.price) * items[best].size <= i128(items[best].price) * item.size {
+      prove every i in 0..at { is_no_worse(item, items[i]) } by {
+        value_is_ordered(item, items[best], items[i])
+      }
+
+      best = at
+    } else {
+      last = at
+    }
+  }
+
+  last
 }
 
 // Whether an item costs no more for each unit than any before it.
 spec fn is_best_value(items: [Item], at: Size) -> Bool {
   require at < items.size
 
-  every i in 0..at {
-    items[at].price * items[i].size <= items[i].price * items[at].size
-  }
+  every i in 0..at { is_no_worse(items[at], items[i]) }
 }
+
+spec fn is_no_worse(a: Item, b: Item) -> Bool { a.price * b.size <= b.price * a.size }
 
 fn Line.point(self, values: Table, item: Size) -> Size {
   proved require @axis < values.grid.axes.size and @start < values.grid.size()
@@ -140,9 +171,19 @@ fn Line.violation(self, values: Table, promise: Promise, item: Size) -> Violatio
   }
 
   Item { size, price } = @cheapest.items[item]
+  spec whole = values.sample(@point(values, item))
+  if size > @cheapest.largest() {
+    prove every parts: List<Part> {
+      if is_split(values, @axis, whole, parts) { price <= cost(parts) }
+    } by {
+      no_split_beats_the_best_value(self, values, item, parts)
+    }
+
+    return none
+  }
+
   proof adding_is_no_cheaper(@cheapest, 0, @cheapest.items[item], 1)
   least = @cheapest.cost(size) else panic("a quantity can be bought whole")
-  spec whole = values.sample(@point(values, item))
   prove every parts: List<Part> {
     if is_split(values, @axis, whole, parts) { least <= cost(parts) }
   } by {
@@ -162,6 +203,7 @@ fn Line.violation(self, values: Table, promise: Promise, item: Size) -> Violatio
 // Returns the cheapest parts of an item that's cheaper when it's split.
 fn Line.parts(self, values: Table, item: Size) -> List<Part> {
   proved require @is_of(values) and item < @scale.sizes.size
+  proved require @scale.sizes[item] <= @cheapest.largest()
   proved require @cheapest.cost(@scale.sizes[item]) is some(least)
     and least < @cheapest.items[item].price
   claim is_split(values, @axis, values.sample(@point(values, item)), result)

@@ -14,7 +14,7 @@ proof fn order_is_an_item(line: Line, values: Table, whole: Size, order: Sample)
   require is_smaller_order(values, line.axis, values.sample(line.point(values, whole)), order)
 
   spec item = line.item_for(values, order)
-  claim 0 <= item < line.cheapest.items.size
+  claim 0 <= item < whole
   claim line.cheapest.items[item].size * line.scale.unit == order.inputs[line.axis]
   claim line.cheapest.items[item].price == order.result
 
@@ -61,10 +61,49 @@ proof fn parts_cost_no_less(line: Line, values: Table, whole: Size, parts: [Part
 
 proof fn no_split_is_cheaper(line: Line, values: Table, whole: Size, parts: [Part]) {
   require line.is_of(values), whole < line.scale.sizes.size
+  require line.scale.sizes[whole] <= line.cheapest.largest()
   require is_split(values, line.axis, values.sample(line.point(values, whole)), parts)
   claim line.cheapest.cost(line.scale.sizes[whole]) is some(least) and least <= cost(parts)
 
   parts_cost_no_less(line, values, whole, parts)
+}
+
+proof fn value_is_ordered(a: Item, b: Item, c: Item) {
+  require is_no_worse(a, b), is_no_worse(b, c)
+  claim is_no_worse(a, c)
+}
+
+// If no part is better value than the whole, then neither are all of them together.
+proof fn parts_are_no_better_value(line: Line, values: Table, whole: Size, parts: [Part]) {
+  require line.is_of(values), whole < line.scale.sizes.size
+  require is_best_value(line.cheapest.items, whole)
+  require every each in parts {
+    is_smaller_order(values, line.axis, values.sample(line.point(values, whole)), each.sample)
+  }
+
+  spec best = line.cheapest.items[whole]
+  claim best.price * line.units_in(values, parts) <= cost(parts) * best.size
+
+  decreases parts.size
+
+  if parts.last() is some(last) {
+    parts_are_no_better_value(line, values, whole, parts[..parts.size - 1])
+    order_is_an_item(line, values, whole, last.sample)
+    item = line.cheapest.items[line.item_for(values, last.sample)]
+    prove is_no_worse(best, item)
+    prove best.price * (last.count * item.size) <= (last.count * item.price) * best.size
+  }
+}
+
+proof fn no_split_beats_the_best_value(line: Line, values: Table, whole: Size, parts: [Part]) {
+  require line.is_of(values), whole < line.scale.sizes.size
+  require is_best_value(line.cheapest.items, whole)
+  require is_split(values, line.axis, values.sample(line.point(values, whole)), parts)
+  claim line.cheapest.items[whole].price <= cost(parts)
+
+  parts_cost_no_less(line, values, whole, parts)
+  parts_are_no_better_value(line, values, whole, parts)
+  prove line.units_in(values, parts) == line.scale.sizes[whole]
 }
 
 proof fn largest_size_is_needed(scale: Scale, quantities: [Int], limit: NonNegative) {
