@@ -1,9 +1,18 @@
+import sim
+import tasks
+
 fn small_grid() -> Grid { Grid.of([Axis.of("a", [1, 2]), Axis.of("b", [10, 20, 50])]) }
 
 test "points are in the order of nested loops" {
   grid = small_grid()
   points = List.filled_by(grid.size(), point => grid.inputs_at(point))
   expect points == [[1, 10], [1, 20], [1, 50], [2, 10], [2, 20], [2, 50]]
+}
+
+test "asking for a point past the last is a mistake, and doesn't wrap around" {
+  sim.allow_panics(1)
+  grid = small_grid()
+  expect tasks.isolated(() => grid.inputs_at(grid.size())) fails tasks.StopReport { .. }
 }
 
 test "moving along an axis changes just that input" {
