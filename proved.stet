@@ -6,6 +6,13 @@ import ./src/report { CheckError, Options, Report }
 import ./src/tables { Table }
 import ./src/violation { Evidence, is_kept, neighbors_are_enough, shows_broken }
 
+// Any inputs that a grid gives for a point are that point's, and not another's.
+pub fn found_again(grid: Grid, point: Size) -> Size? {
+  claim result == point
+
+  grid.point_of(grid.inputs_at(point))
+}
+
 // A table holds its formula's exact results. A claim about a closure is proved for the closures
 // that the package passes, so this one looks its results up in a Map, which can be any formula on a
 // grid.
