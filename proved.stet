@@ -1,6 +1,6 @@
 // Laws about several calls. This file is only here for its proofs, and users can't import it.
 
-import ./src/grid { Grid }
+import ./src/grid { Grid, inputs_lead_back }
 import ./src/promise { Promise }
 import ./src/report { CheckError, Options, Report }
 import ./src/tables { Table }
@@ -10,7 +10,9 @@ import ./src/violation { Evidence, is_kept, neighbors_are_enough, shows_broken }
 pub fn found_again(grid: Grid, point: Size) -> Size? {
   claim result == point
 
-  grid.point_of(grid.inputs_at(point))
+  inputs = grid.inputs_at(point)
+  proof inputs_lead_back(grid, point)
+  grid.point_of(inputs)
 }
 
 // A table holds its formula's exact results. A claim about a closure is proved for the closures

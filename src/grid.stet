@@ -108,6 +108,7 @@ internal fn Grid.input(self, point: Size, axis: Size) -> Int {
 }
 
 pub fn Grid.inputs_at(self, point: Size) -> List<Int> {
+  require point < @size()
   claim result.size == @axes.size
   claim every axis in 0..@axes.size { result[axis] == @axes[axis].values[@position(point, axis)] }
 
