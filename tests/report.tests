@@ -2,7 +2,7 @@
 
 import random
 import shapecheck {
-  Axis, Change, CheckError, Grid, GridError, Options, Promise, Report, Span, Table,
+  Axis, Change, CheckError, Grid, GridError, Options, Promise, Report, Span, Table, TotalsLimit,
 }
 
 // Each item costs 10 in zone 1 and 20 in zone 2, less a tenth on orders of 20 or more.
@@ -99,6 +99,12 @@ test "the default options refuse a search of over 10 million totals" {
   sparse = Table.of(Grid.of([Axis.of("n", [1, 10_000_001])]), _ => 0)
   splitting = [Promise("n", :no_gain_from_splitting)]
   expect Report.of(sparse, splitting) fails :too_many_totals("n", 10_000_001)
+}
+
+test "a refusal never asks for a limit that the options can't hold" {
+  bytes = Table.of(Grid.of([Axis.of("n", [1, 1_000_000_000_000_000])]), inputs => inputs[0])
+  expect Report.of(bytes, [Promise("n", :no_gain_from_splitting)]) fails reason
+    and not (reason is :too_many_totals(_, needed) and TotalsLimit.of(needed) is none)
 }
 
 test "a split's text lists each part" {
