@@ -27,7 +27,7 @@ pub data Options {
 pub type CheckError =
   | unknown_axis(Text)
   // An axis's name, and how many totals a search of it would need.
-  | too_many_totals(Text, Int)
+  | too_many_totals(Text, TotalsLimit)
 
 pub CheckError is Shown {
   fn text(self) -> Text {
