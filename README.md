@@ -52,7 +52,7 @@ A million points take about 10 ms for each promise that holds, apart from splitt
 
 Splitting is about as quick if the price for each unit never rises, as with a fixed fee or a bulk discount. Otherwise each line of the grid is searched, up to its last quantity that costs more for each unit than a smaller one. Rounding can cause that anywhere. The search takes time in proportion to the number of quantities times the number of *totals*, which is the largest quantity divided by the quantities' greatest common divisor. So the quantities 1 to 20,000 take about a second, and 1 to 100,000 about 15 seconds.
 
-An axis such as 1 and 10^12 could fill memory, so `Report.of` refuses to split one with over 10 million totals, whatever its prices, unless you raise `max_split_totals` in the options.
+An axis such as 1 and 10^12 could fill memory, so `Report.of` refuses to split one with over 10 million totals, whatever its prices, unless you raise `max_split_totals` in the options. That has to be under 2^48, and an axis that needs more is refused as `:too_sparse`.
 
 ## What's proved
 These hold for any grid, and any 64-bit inputs and results. The claims are on `Axis.of`, `Axis.range`, `Grid.of` and `Report.of`, and in proved.stet.

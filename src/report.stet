@@ -28,12 +28,15 @@ pub type CheckError =
   | unknown_axis(Text)
   // An axis's name, and how many totals a search of it would need.
   | too_many_totals(Text, TotalsLimit)
+  // An axis whose search would need more totals than any options allow.
+  | too_sparse(Text)
 
 pub CheckError is Shown {
   fn text(self) -> Text {
     match self {
       :unknown_axis(name) => "the grid has no axis named \"{name}\""
       :too_many_totals(name, needed) => "splitting \"{name}\" needs a max_split_totals of {needed}"
+      :too_sparse(name) => "splitting \"{name}\" needs more totals than a list can hold"
     }
   }
 }
@@ -129,7 +132,8 @@ fn refusal(grid: Grid, promise: Promise, options: Options) -> CheckError? {
 
   axis = grid.axis_named(promise.axis) else return :unknown_axis(promise.axis)
   if promise.rule is not :no_gain_from_splitting { return none }
-  needed = totals_to_search(grid.axes[axis].values)
+  needed =
+    TotalsLimit.of(totals_to_search(grid.axes[axis].values)) else return :too_sparse(promise.axis)
   if needed > options.max_split_totals { :too_many_totals(promise.axis, needed) } else { none }
 }
 
@@ -153,6 +157,10 @@ pub spec fn CheckError.is_true_of(self, grid: Grid, promise: Promise, options: O
         axis.name == name
           and fits_in_totals(axis.values, needed)
           and not fits_in_totals(axis.values, needed - 1)
+      }
+    :too_sparse(name) => promise == Promise(name, :no_gain_from_splitting)
+      and any axis in grid.axes {
+        axis.name == name and every limit: TotalsLimit { not fits_in_totals(axis.values, limit) }
       }
   }
 }

@@ -238,6 +238,7 @@ fn World.refusal(self, promise: Promise, options: Options) -> CheckError? {
   axis = axis_of(promise)
   if axis >= @axes.size { return :unknown_axis(promise.axis) }
   if promise.rule is :no_gain_from_splitting and @totals(axis) > options.max_split_totals {
+    if @totals(axis) >= 1 << 48 { return :too_sparse(promise.axis) }
     return :too_many_totals(promise.axis, @totals(axis))
   }
 

@@ -2,7 +2,7 @@
 
 import random
 import shapecheck {
-  Axis, Change, CheckError, Grid, GridError, Options, Promise, Report, Span, Table, TotalsLimit,
+  Axis, Change, CheckError, Grid, GridError, Options, Promise, Report, Span, Table,
 }
 
 // Each item costs 10 in zone 1 and 20 in zone 2, less a tenth on orders of 20 or more.
@@ -93,6 +93,7 @@ test "a refusal's text says what to change" {
   expect "{CheckError.unknown_axis("weight")}" == `the grid has no axis named "weight"`
   expect "{CheckError.too_many_totals("n", 1000)}"
     == `splitting "n" needs a max_split_totals of 1000`
+  expect "{CheckError.too_sparse("n")}" == `splitting "n" needs more totals than a list can hold`
 }
 
 test "the default options refuse a search of over 10 million totals" {
@@ -102,9 +103,13 @@ test "the default options refuse a search of over 10 million totals" {
 }
 
 test "a refusal never asks for a limit that the options can't hold" {
-  bytes = Table.of(Grid.of([Axis.of("n", [1, 1_000_000_000_000_000])]), inputs => inputs[0])
-  expect Report.of(bytes, [Promise("n", :no_gain_from_splitting)]) fails reason
-    and not (reason is :too_many_totals(_, needed) and TotalsLimit.of(needed) is none)
+  splitting = [Promise("n", :no_gain_from_splitting)]
+  beyond = Table.of(Grid.of([Axis.of("n", [1, each(1 << 48, 1_000_000_000_000_000)])]), _ => 0)
+  expect Report.of(beyond, splitting) fails :too_sparse("n")
+
+  most = (1 << 48) - 1
+  within_reach = Table.of(Grid.of([Axis.of("n", [1, most])]), _ => 0)
+  expect Report.of(within_reach, splitting) fails :too_many_totals("n", needed) and needed == most
 }
 
 test "a split's text lists each part" {
