@@ -94,6 +94,9 @@ pub fn regions(grid: Grid, promise: Promise, take found: Map<Size, Violation>) -
     prove region.is_clear_of(grid, found)
     prove region.violations.has(seed) and seed.point_in(grid) == start
     prove region.violations[0].point_in(grid) <= start
+
+    // Without this step, a user's `stet add` can fail to prove that no violation is lost.
+    prove every point, violation in before { found.has(point) or region.violations.has(violation) }
     grouped.push(region)
   }
 
