@@ -67,6 +67,7 @@ pub fn regions(grid: Grid, promise: Promise, take found: Map<Size, Violation>) -
         and region.has_bounds(grid)
     }
 
+    // The regions so far are apart, and in order.
     invariant every j in 0..grouped.size {
       every i in 0..j {
         grouped[i].is_apart_from(grid, grouped[j]) and grouped[i].starts_before(grid, grouped[j])
@@ -90,9 +91,13 @@ pub fn regions(grid: Grid, promise: Promise, take found: Map<Size, Violation>) -
     spec seed = members[0].violation
     region = Region.of(grid, promise, members)
     prove every violation in region.violations { before.has(violation.point_in(grid)) }
+
+    // The earlier regions touch nothing that was left, so they don't touch this one.
     prove every earlier in grouped { earlier.is_apart_from(grid, region) }
     prove region.is_clear_of(grid, found)
     prove region.violations.has(seed) and seed.point_in(grid) == start
+
+    // So the region starts before any that's still to come.
     prove region.violations[0].point_in(grid) <= start
 
     // Without this step, a user's `stet add` can fail to prove that no violation is lost.

@@ -125,17 +125,10 @@ fn last_poor_value(items: [Item]) -> Size? {
 
   var best: Size = 0, last: Size? = none
   for at, item in items {
+    // No item so far is better value than the best.
     invariant (best == 0 or best < at) and every i in 0..at { is_no_worse(items[best], items[i]) }
-    invariant if last is some(poor) { poor < at and not is_best_value(items, poor) }
-    invariant every i in 0..at {
-      is_best_value(items, i) or (last is some(poor) and i <= poor)
-    }
 
     if i128(item.price) * items[best].size <= i128(items[best].price) * item.size {
-      prove every i in 0..at { is_no_worse(item, items[i]) } by {
-        value_is_ordered(item, items[best], items[i])
-      }
-
       best = at
     } else {
       last = at

@@ -68,11 +68,6 @@ proof fn no_split_is_cheaper(line: Line, values: Table, whole: Size, parts: [Par
   parts_cost_no_less(line, values, whole, parts)
 }
 
-proof fn value_is_ordered(a: Item, b: Item, c: Item) {
-  require is_no_worse(a, b), is_no_worse(b, c)
-  claim is_no_worse(a, c)
-}
-
 // If no part is better value than the whole, then neither are all of them together.
 proof fn parts_are_no_better_value(line: Line, values: Table, whole: Size, parts: [Part]) {
   require line.is_of(values), whole < line.scale.sizes.size
@@ -91,7 +86,6 @@ proof fn parts_are_no_better_value(line: Line, values: Table, whole: Size, parts
     order_is_an_item(line, values, whole, last.sample)
     item = line.cheapest.items[line.item_for(values, last.sample)]
     prove is_no_worse(best, item)
-    prove best.price * (last.count * item.size) <= (last.count * item.price) * best.size
   }
 }
 
