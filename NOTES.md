@@ -4,6 +4,10 @@
 - **Which way is a "conservative" correction?** For a price it's downward, so that nobody pays more, and for an allowance it's upward, so that nobody gets less. The caller chooses, and the default is downward.
 - **What does "stays smooth" allow?** The spec gives no size for a cliff, so the promise carries one: the most that the result may change, up or down, for a given distance along the axis.
 - **Does "flattens" allow for rounding?** It doesn't here, since the spec speaks of exact results. A straight line that's rounded to whole numbers breaks the promise of diminishing increments, by 1.
+- **Should a check that's too big be refused?** The spec gives no limit. A grid of 10^12 points is accepted, and the program then stops for lack of memory. A search for splits has no limit on time, and takes about 15 seconds for a rounded percentage on 100,000 quantities, or a hundred times that for a million. Options for the most points and the most work could refuse both at once.
+- **Should a promise that the grid can't test be refused?** It passes here. That happens to splitting on the quantities 50 to 99, to increments on an axis of two values, and to any promise about an axis of one.
+- **Should a correction keep the other promises?** It only mends reversals. Lowering the prices 10, 4, 13 for one to three items gives 4, 4, 13, where three are newly cheaper when split. The caller has to check the corrected table again to learn that.
+- **Is one steep threshold one region?** Here only points that touch are connected. Free delivery from quantity × price >= 500, at five prices from 10 to 50, gives five regions of one violation each.
 
 ## Rules that must always hold
 1. Every violation lists real inputs of the grid, with my formula's exact results, and those break the promise that it names.

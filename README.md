@@ -31,7 +31,7 @@ demo/main.stet has two inputs and more promises. Run it with `stet run demo/main
 ## Grids and promises
 `Axis.range(name, first, last, step: 1)` makes an even axis, and `Axis.of(name, values)` an uneven one. A grid is every combination of its axes' values. The formula is called once for each, with its inputs in the order of the axes, and if it fails then so does `Table.of`.
 
-A promise is about one axis, whatever the other inputs are held at.
+A promise is about one axis, whatever the other inputs are held at. A split's parts have to be on the grid, so include the small quantities. On 50 to 99, no two quantities add up to a third, and any formula passes.
 
 | Rule | What it promises | A violation's `evidence` |
 |-|-|-|
@@ -43,8 +43,8 @@ A promise is about one axis, whatever the other inputs are held at.
 
 ## The report
 - `regions` is empty if every promise holds, which `is_clean()` tests. A region has its `promise`, its `bounds` on each axis, all of its `violations` and the `worst` of them.
-- A violation's `evidence` holds samples, each with its `inputs` and `result`. Its `excess` is how far one result would have to move to mend it, which for a split is the saving. The worst has the greatest excess.
-- Violations of one promise are connected if their points (`found_at()`) are a step apart on one axis, or diagonally on two.
+- A violation's `evidence` holds samples, each with its `inputs` and `result`. Its `excess` is how far the result at its point (`found_at()`) would have to move to mend it, which for a split is the saving. The worst has the greatest excess.
+- Violations of one promise are connected if their points are a step apart on one axis, or diagonally on two.
 - `corrected` is a table without the reversals, which you read with `get(inputs)`, and `changes` lists where it differs. It only lowers results, so nobody pays more. To only raise them, as suits an allowance, pass `Options { correction: :raise }` to `Report.of`. It doesn't mend cliffs, bends or splits, and may make new ones, so check it again with `Report.of(report.corrected, promises)`.
 
 ## Size
