@@ -41,5 +41,5 @@ pub type Change = correction.Change
 
 // The ranges of numbers that the types above take.
 pub type Positive = axis.Positive
-pub type NonNegative = promise.NonNegative
+pub type NonNegative = axis.NonNegative
 pub type TotalsLimit = report.TotalsLimit

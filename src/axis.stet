@@ -3,9 +3,22 @@
 // The most items that a list can hold.
 pub const max_points = 1 << 48
 
-pub type Positive = Int where it >= 1
+// The most values in a range, or points in a grid, unless the caller allows more. Running out of
+// memory would stop the caller's whole program.
+pub const default_max_size = 10_000_000
 
-pub type GridError = empty_axis(Text) | repeated_axis(Text) | too_many_points
+pub type Positive = Int where it >= 1
+pub type NonNegative = Int where it >= 0
+
+pub type GridError =
+  | empty_axis(Text)
+  | repeated_axis(Text)
+  // A range or a grid that no max_size allows.
+  | too_many_points
+  // A range's name and its number of values, which is the least max_size that allows it.
+  | range_too_large(Text, NonNegative)
+  // A grid's number of points, which is the least max_size that allows it.
+  | grid_too_large(NonNegative)
 
 pub GridError is Shown {
   fn text(self) -> Text {
@@ -13,6 +26,9 @@ pub GridError is Shown {
       :empty_axis(name) => "the axis \"{name}\" has no values"
       :repeated_axis(name) => "two axes are named \"{name}\""
       :too_many_points => "the grid has more points than a list can hold"
+      :range_too_large(name, size) =>
+        "the range \"{name}\" has {size} values, so Axis.range needs a max_size of {size}"
+      :grid_too_large(size) => "the grid has {size} points, so Grid.of needs a max_size of {size}"
     }
   }
 }
@@ -40,11 +56,22 @@ pub fn Axis.of(name: Str, values: [Int]) -> Axis fails GridError {
 }
 
 // Makes an axis of first, first + step and so on, up to last. It has last if a step lands on it.
-pub fn Axis.range(name: Str, first: Int, last: Int, step: Positive = 1) -> Axis fails GridError {
+// A range of more than max_size values is refused.
+pub fn Axis.range(
+  name: Str,
+  first: Int,
+  last: Int,
+  step: Positive = 1,
+  max_size: NonNegative = default_max_size,
+) -> Axis fails GridError {
   claim if last < first {
     fails :empty_axis(refused) and refused == name
   } else if first + step * (1 << 48) <= last {
     fails :too_many_points
+  } else if first + step * max_size <= last {
+    fails :range_too_large(refused, size)
+      and refused == name
+      and first + step * (size - 1) <= last < first + step * size
   } else {
     succeeds
   }

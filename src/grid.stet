@@ -3,7 +3,7 @@
 
 part proofs/grid
 
-import ./axis { Axis, GridError, max_points }
+import ./axis { Axis, GridError, NonNegative, default_max_size, max_points }
 
 // blocks[a] is the number of points that axis a and those after it make.
 pub type Grid { pub readonly axes: List<Axis>, blocks: List<Int> }
@@ -17,14 +17,18 @@ spec fn are_blocks(axes: [Axis], blocks: [Int]) -> Bool {
     and every a in 0..axes.size { blocks[a] == axes[a].values.size * blocks[a + 1] }
 }
 
-// A formula gets its inputs in the order of these axes.
-pub fn Grid.of(take axes: List<Axis>) -> Grid fails GridError {
+// A formula gets its inputs in the order of these axes. A grid of more than max_size points is
+// refused.
+pub fn Grid.of(take axes: List<Axis>, max_size: NonNegative = default_max_size) -> Grid
+    fails GridError {
   claim if succeeds { identical(result.axes, old axes) }
   claim if succeeds { result.size() == combinations(old axes) }
   claim if not has_distinct_names(old axes) {
     fails :repeated_axis(name) and is_repeated(old axes, name)
   } else if combinations(old axes) > 1 << 48 {
     fails :too_many_points
+  } else if combinations(old axes) > max_size {
+    fails :grid_too_large(size) and size == combinations(old axes)
   } else {
     succeeds
   }

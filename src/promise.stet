@@ -1,8 +1,6 @@
 // What an owner can promise about a formula.
 
-import ./axis { Positive }
-
-pub type NonNegative = Int where it >= 0
+import ./axis { NonNegative, Positive }
 
 // A change in the result, for a distance along an axis.
 pub data Rate { change: NonNegative, per: Positive = 1 }

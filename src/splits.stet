@@ -6,10 +6,10 @@
 
 part proofs/splits
 
-import ./axis { Positive, is_ascending, max_points }
+import ./axis { NonNegative, Positive, is_ascending, max_points }
 import ./cheapest { Cheapest, Item, Pick, adding_is_no_cheaper }
 import ./grid { inputs_are_distinct, line_from }
-import ./promise { NonNegative, Promise }
+import ./promise { Promise }
 import ./tables { Sample, Table }
 import ./violation { Part, Violation, cost, is_broken_at, is_smaller_order, is_split, quantity }
 
