@@ -17,10 +17,13 @@
 5. The corrected table never goes the wrong way in a promised direction.
 6. A correction only moves a value the way that I chose, and no further than it has to.
 7. Nothing is evaluated or claimed outside the grid.
+8. A check is refused for its size exactly when it's over a limit, and before the memory or time is spent.
+9. Any limit that an error asks for can be set, and is the least that lifts that refusal.
 
 ## Other rules
 - An axis's values may be given in any order, and repeats are dropped. A range has its last value only if a step lands on it.
 - An axis with no values, two axes with one name, a range or a grid of over 2^48 points and a promise about an unknown axis are refused. If several promises are refused, the error is about the first.
+- A range or a grid that has one of those faults gets that error, even if it's also over its `max_size`.
 - A grid with no axes has one point.
 - A promise that's given twice is checked once.
 - A violation's point is a step's end, a bend's middle or a split's whole.

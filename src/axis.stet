@@ -85,6 +85,7 @@ pub fn Axis.range(
   if last < first { fail :empty_axis(name) }
   count = (i128(last) - first) / step + 1
   if count > max_points { fail :too_many_points }
+  if count > max_size { fail :range_too_large(name, Int(count)) }
   values = List.filled_by(Int(count), i => Int(i128(i) * step + first))
   prove every value: Int {
     if first <= value <= last and (value - first) % step == 0 {

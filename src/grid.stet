@@ -56,6 +56,7 @@ pub fn Grid.of(take axes: List<Axis>, max_size: NonNegative = default_max_size) 
     blocks[a] = Int(block)
   }
 
+  if blocks[0] > max_size { fail :grid_too_large(blocks[0]) }
   Grid { axes, blocks }
 }
 

@@ -31,8 +31,9 @@ test "a grid whose points can't be counted is refused" {
 
 test "a grid may have 2^48 points, and no more" {
   flags = List.filled_by(48, i => Axis.of("flag {i}", [0, 1]))
-  expect Grid.of(flags).size() == 1 << 48
+  expect Grid.of(flags, max_size: 1 << 48).size() == 1 << 48
   expect Grid.of(flags[1..] + [Axis.of("three", [0, 1, 2])]) fails :too_many_points
+  expect Grid.of(flags) fails :grid_too_large(size) and size == 1 << 48
 }
 
 test "a grid with no axes has one point" {

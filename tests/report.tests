@@ -90,6 +90,10 @@ test "a refusal's text says what to change" {
   expect "{GridError.empty_axis("zone")}" == `the axis "zone" has no values`
   expect "{GridError.repeated_axis("zone")}" == `two axes are named "zone"`
   expect "{GridError.too_many_points}" == "the grid has more points than a list can hold"
+  expect "{GridError.range_too_large("n", 12)}"
+    == `the range "n" has 12 values, so Axis.range needs a max_size of 12`
+  expect "{GridError.grid_too_large(12)}"
+    == "the grid has 12 points, so Grid.of needs a max_size of 12"
   expect "{CheckError.unknown_axis("weight")}" == `the grid has no axis named "weight"`
   expect "{CheckError.too_many_totals("n", 1000)}"
     == `splitting "n" needs a max_split_totals of 1000`
