@@ -1,6 +1,6 @@
 // Checks that are too big are refused, with an error that says how to allow them.
 
-import shapecheck { Axis, Grid }
+import shapecheck { Axis, Grid, Promise, Report, Table }
 
 const trillion = 1_000_000_000_000
 
@@ -44,4 +44,15 @@ test "other faults come before the size, and no limit lifts them" {
   expect Axis.range("n", 0, 1 << 48, max_size: max_size) fails :too_many_points
   flags = List.filled_by(49, i => Axis.of("flag {i}", [0, 1]))
   expect Grid.of(flags, max_size) fails :too_many_points
+}
+
+const splitting = [Promise("n", :no_gain_from_splitting)]
+
+// A card fee of 2.9%, rounded, plus 30 cents.
+fn card_fees(up_to: Int) -> Table {
+  Table.of(Grid.of([Axis.range("n", 1, up_to)]), inputs => (29 * inputs[0] + 500) / 1000 + 30)
+}
+
+test "splitting a card fee on a million amounts is refused at once" {
+  expect Report.of(card_fees(1_000_000), splitting) fails _
 }
