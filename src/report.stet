@@ -1,6 +1,6 @@
 // Checks a table against all of its promises.
 
-import ./axis { max_points }
+import ./axis { NonNegative, max_points }
 import ./correction {
   Change, Correction, are_differences, changes, corrected, directions_of, follows, has_no_reversal,
   no_reversal_is_left,
@@ -9,7 +9,7 @@ import ./grid { Grid }
 import ./promise { Promise }
 import ./regions { Region, regions }
 import ./search { violations }
-import ./splits { fits_in_totals, totals_to_search }
+import ./splits { fits_in_totals, fits_in_work, totals_to_search }
 import ./tables { Table }
 import ./violation { is_broken_at }
 
@@ -22,6 +22,11 @@ pub data Options {
   // A search for splits keeps a running total for each multiple of the quantities' greatest common
   // divisor, up to the largest quantity. This stops a small but sparse axis from filling memory.
   max_split_totals: TotalsLimit = 10_000_000,
+
+  // The most work that one splitting promise may need, which limits the time that its search takes.
+  // A line of the grid needs its quantities times its totals, both counted up to the last quantity
+  // that costs more for each unit than a smaller one.
+  max_split_work: NonNegative = 10_000_000_000,
 }
 
 pub type CheckError =
@@ -30,6 +35,10 @@ pub type CheckError =
   | too_many_totals(Text, TotalsLimit)
   // An axis whose search would need more totals than any options allow.
   | too_sparse(Text)
+  // An axis's name, and how much work a search of it would need.
+  | too_much_work(Text, NonNegative)
+  // An axis whose search would need more work than any options allow.
+  | work_beyond_any_limit(Text)
 
 pub CheckError is Shown {
   fn text(self) -> Text {
@@ -37,6 +46,9 @@ pub CheckError is Shown {
       :unknown_axis(name) => "the grid has no axis named \"{name}\""
       :too_many_totals(name, needed) => "splitting \"{name}\" needs a max_split_totals of {needed}"
       :too_sparse(name) => "splitting \"{name}\" needs more totals than a list can hold"
+      :too_much_work(name, needed) => "splitting \"{name}\" needs a max_split_work of {needed}"
+      :work_beyond_any_limit(name) =>
+        "splitting \"{name}\" needs more work than any max_split_work allows"
     }
   }
 }
@@ -69,9 +81,9 @@ pub fn Report.of(values: Table, promises: [Promise], options: Options = Options 
   claim terminates
 
   // Good promises are never refused, and a refusal gives a true reason.
-  claim succeeds == every promise in promises { can_check(values.grid, promise, options) }
+  claim succeeds == every promise in promises { can_check(values, promise, options) }
   claim if fails reason {
-    any promise in promises { reason.is_true_of(values.grid, promise, options) }
+    any promise in promises { reason.is_true_of(values, promise, options) }
   }
 
   // Each violation is real, none is missed, and each is in just one region.
@@ -106,7 +118,7 @@ pub fn Report.of(values: Table, promises: [Promise], options: Options = Options 
   claim if succeeds { are_differences(result.changes, values, result.corrected) }
 
   for promise in promises {
-    if refusal(values.grid, promise, options) is some(reason) { fail reason }
+    if refusal(values, promise, options) is some(reason) { fail reason }
   }
 
   var found = List<Region>()
@@ -126,10 +138,11 @@ pub fn Report.of(values: Table, promises: [Promise], options: Options = Options 
   Report { regions: found, changes: changes(values, mended), corrected: mended }
 }
 
-fn refusal(grid: Grid, promise: Promise, options: Options) -> CheckError? {
-  claim (result is none) == can_check(grid, promise, options)
-  claim if result is some(reason) { reason.is_true_of(grid, promise, options) }
+fn refusal(values: Table, promise: Promise, options: Options) -> CheckError? {
+  claim (result is none) == can_check(values, promise, options)
+  claim if result is some(reason) { reason.is_true_of(values, promise, options) }
 
+  grid = values.grid
   axis = grid.axis_named(promise.axis) else return :unknown_axis(promise.axis)
   if promise.rule is not :no_gain_from_splitting { return none }
   needed =
@@ -137,18 +150,20 @@ fn refusal(grid: Grid, promise: Promise, options: Options) -> CheckError? {
   if needed > options.max_split_totals { :too_many_totals(promise.axis, needed) } else { none }
 }
 
-// Whether a promise's axis exists, and any search for splits fits in the options' limit.
-pub spec fn can_check(grid: Grid, promise: Promise, options: Options) -> Bool {
-  any axis in grid.axes {
+// Whether a promise's axis exists, and any search for splits fits in the options' limits.
+pub spec fn can_check(values: Table, promise: Promise, options: Options) -> Bool {
+  any at, axis in values.grid.axes {
     axis.name == promise.axis
       and (promise.rule is not :no_gain_from_splitting
-        or fits_in_totals(axis.values, options.max_split_totals))
+        or (fits_in_totals(axis.values, options.max_split_totals)
+          and fits_in_work(values, at, options.max_split_work)))
   }
 }
 
 // Whether an error names the promise's axis, and any limit that it asks for is the least that would
-// do.
-pub spec fn CheckError.is_true_of(self, grid: Grid, promise: Promise, options: Options) -> Bool {
+// do. Work is only the reason if the totals fit.
+pub spec fn CheckError.is_true_of(self, values: Table, promise: Promise, options: Options) -> Bool {
+  grid = values.grid
   match self {
     :unknown_axis(name) => name == promise.axis and every axis in grid.axes { axis.name != name }
     :too_many_totals(name, needed) => promise == Promise(name, :no_gain_from_splitting)
@@ -161,6 +176,20 @@ pub spec fn CheckError.is_true_of(self, grid: Grid, promise: Promise, options: O
     :too_sparse(name) => promise == Promise(name, :no_gain_from_splitting)
       and any axis in grid.axes {
         axis.name == name and every limit: TotalsLimit { not fits_in_totals(axis.values, limit) }
+      }
+    :too_much_work(name, needed) => promise == Promise(name, :no_gain_from_splitting)
+      and needed > options.max_split_work
+      and any at, axis in grid.axes {
+        axis.name == name
+          and fits_in_totals(axis.values, options.max_split_totals)
+          and fits_in_work(values, at, needed)
+          and not fits_in_work(values, at, needed - 1)
+      }
+    :work_beyond_any_limit(name) => promise == Promise(name, :no_gain_from_splitting)
+      and any at, axis in grid.axes {
+        axis.name == name
+          and fits_in_totals(axis.values, options.max_split_totals)
+          and not fits_in_work(values, at, Int.max_value())
       }
   }
 }

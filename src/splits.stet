@@ -79,6 +79,49 @@ pub spec fn fits_in_totals(quantities: [Int], limit: Int) -> Bool {
   }
 }
 
+// Whether there's a unit in which each positive quantity is a whole number, and the work of all the
+// lines along an axis is within a limit.
+pub spec fn fits_in_work(values: Table, axis: Size, limit: Int) -> Bool {
+  require axis < values.grid.axes.size
+
+  any unit: Positive {
+    (every each in values.grid.axes[axis].values { each <= 0 or each % unit == 0 })
+      and work_before(values, axis, values.grid.size()) <= limit * unit
+  }
+}
+
+// The work of the lines that start before a point, with a unit of 1.
+spec fn work_before(values: Table, axis: Size, end: Size) -> Int {
+  require axis < values.grid.axes.size, end <= values.grid.size()
+
+  range_list(0, end).sum(point => {
+    if values.grid.position(point, axis) == 0 { line_work(values, axis, point) } else { 0 }
+  })
+}
+
+spec fn line_work(values: Table, axis: Size, start: Size) -> Int {
+  require axis < values.grid.axes.size, start < values.grid.size()
+
+  quantities = values.grid.axes[axis].values
+  last = range_list(0, quantities.size)
+      .find_last_where(at => is_poor_value(values, axis, start, at))
+    else return 0
+  quantities[..last + 1].count(each => each > 0) * quantities[last]
+}
+
+// Whether a line's quantity costs more for each unit than some smaller, positive one.
+spec fn is_poor_value(values: Table, axis: Size, start: Size, at: Size) -> Bool {
+  require axis < values.grid.axes.size, start < values.grid.size()
+  require at < values.grid.axes[axis].values.size
+
+  quantities = values.grid.axes[axis].values
+  any smaller in 0..at {
+    quantities[smaller] > 0
+      and values.results[values.grid.moved(start, axis, at)] * quantities[smaller]
+        > values.results[values.grid.moved(start, axis, smaller)] * quantities[at]
+  }
+}
+
 // The points that differ from `start` only in one axis, with the cheapest way to buy each total.
 type Line { axis: Size, start: Size, scale: Scale, cheapest: Cheapest }
 

@@ -139,11 +139,32 @@ fn all_splits(offers: [(Int, Int)], quantity: Int) -> List<Split> {
   splits
 }
 
-// How many running totals a search for splits needs.
-fn World.totals(self, axis: Size) -> Int {
+// The greatest common divisor of the positive quantities, or 0 if there are none.
+fn World.unit(self, axis: Size) -> Int {
   var unit = 0
   for value in @axes[axis].filter(value => value > 0) { unit = unit.gcd(value) }
-  if unit == 0 { 0 } else { @axes[axis][@axes[axis].size - 1] / unit }
+  unit
+}
+
+// How many running totals a search for splits needs.
+fn World.totals(self, axis: Size) -> Int {
+  if @unit(axis) == 0 { 0 } else { @axes[axis][@axes[axis].size - 1] / @unit(axis) }
+}
+
+// How much work it needs.
+fn World.work(self, axis: Size) -> i128 {
+  quantities = @axes[axis].filter(value => value > 0)
+  var work: i128 = 0
+  for start in @results.keys().filter(point => @position(point, axis) == 0) {
+    offers = quantities.map(q => (i128(@at_value(start, axis, q)), i128(q)))
+    dearer = offers.filter(
+      offer => offers.any(other => other.1 < offer.1 and not is_at_most(offer, other))
+    )
+    (_, last) = dearer.last() else continue
+    work += quantities.count(q => q <= last) * (last / @unit(axis))
+  }
+
+  work
 }
 
 fn World.touches(self, a: [Int], b: [Int]) -> Bool {
@@ -237,12 +258,15 @@ fn axis_of(promise: Promise) -> Size {
 fn World.refusal(self, promise: Promise, options: Options) -> CheckError? {
   axis = axis_of(promise)
   if axis >= @axes.size { return :unknown_axis(promise.axis) }
-  if promise.rule is :no_gain_from_splitting and @totals(axis) > options.max_split_totals {
+  if promise.rule is not :no_gain_from_splitting { return none }
+  if @totals(axis) > options.max_split_totals {
     if @totals(axis) >= 1 << 48 { return :too_sparse(promise.axis) }
     return :too_many_totals(promise.axis, @totals(axis))
   }
 
-  none
+  work = @work(axis)
+  if work > Int.max_value() { return :work_beyond_any_limit(promise.axis) }
+  if work > options.max_split_work { :too_much_work(promise.axis, Int(work)) } else { none }
 }
 
 test "the regions are the model's" (seed: u64, change: u64, per: u64) {
@@ -257,6 +281,23 @@ test "the regions are the model's" (seed: u64, change: u64, per: u64) {
       } else {
         world.expect_regions(world.report([promise], options).regions, [promise])
       }
+    }
+  }
+}
+
+test "a search is allowed with the model's work, and with no less" (seed: u64) {
+  world = random_world(seed, each(Kind.all))
+  for axis in 0..world.axes.size {
+    if world.totals(axis) > max_split_totals { continue }
+    splitting = [Promise("{axis}", :no_gain_from_splitting)]
+    work = Int(world.work(axis))
+    world.expect_regions(
+      world.report(splitting, Options { max_split_work: work }).regions,
+      splitting,
+    )
+    if work > 0 {
+      expect world.report(splitting, Options { max_split_work: work - 1 }) fails reason
+        and reason == :too_much_work("{axis}", work)
     }
   }
 }
@@ -321,7 +362,8 @@ test "a report on several promises at once is the model's" (seed: u64, correctio
   })
 
   limit = if rng.chance(0.2) { rng.below(10) } else { max_split_totals }
-  options = Options { correction, max_split_totals: limit }
+  max_split_work = if rng.chance(0.3) { rng.below(200) } else { Int.max_value() }
+  options = Options { correction, max_split_totals: limit, max_split_work }
   if promises.filter_map(promise => world.refusal(promise, options)).first() is some(expected) {
     expect world.report(promises, options) fails reason and reason == expected
     return
