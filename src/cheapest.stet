@@ -53,7 +53,9 @@ pub fn Cheapest.of(take items: List<Item>, largest: Size) -> Cheapest {
 
   claim result.items == old items and result.largest() == largest
 
-  var best: List<Best?> = [Best { cost: 0, item: 0 }]
+  var best = List<Best?>()
+  best.reserve(largest + 1)
+  best.push(Best { cost: 0, item: 0 })
   for total in 1..largest + 1 {
     invariant best.size == total and is_solved(items, best)
 

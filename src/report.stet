@@ -8,8 +8,8 @@ import ./correction {
 import ./grid { Grid }
 import ./promise { Promise }
 import ./regions { Region, regions }
-import ./search { violations }
-import ./splits { fits_in_totals, fits_in_work, totals_to_search }
+import ./search { has_plan, violations }
+import ./splits { Plan, fits_in_totals, fits_in_work }
 import ./tables { Table }
 import ./violation { is_broken_at }
 
@@ -117,17 +117,14 @@ pub fn Report.of(values: Table, promises: [Promise], options: Options = Options 
 
   claim if succeeds { are_differences(result.changes, values, result.corrected) }
 
-  for promise in promises {
-    if refusal(values, promise, options) is some(reason) { fail reason }
-  }
-
+  plans = plan_searches(values, promises, options)
   var found = List<Region>()
   for at, promise in promises {
     invariant every i in 0..at { is_covered(values, promises[i], found) }
     invariant are_apart(values.grid, found) and are_in_order(promises, found)
     invariant every region in found { promises[..at].has(region.promise) }
 
-    if not promises[..at].has(promise) { found.append(regions_of(values, promise)) }
+    if not promises[..at].has(promise) { found.append(regions_of(values, promise, plans)) }
   }
 
   mended = corrected(values, directions_of(values.grid, promises), options.correction)
@@ -138,16 +135,61 @@ pub fn Report.of(values: Table, promises: [Promise], options: Options = Options 
   Report { regions: found, changes: changes(values, mended), corrected: mended }
 }
 
-fn refusal(values: Table, promise: Promise, options: Options) -> CheckError? {
-  claim (result is none) == can_check(values, promise, options)
-  claim if result is some(reason) { reason.is_true_of(values, promise, options) }
+// Refuses the first promise that can't be checked, or returns a plan for each axis that's to be
+// split.
+fn plan_searches(values: Table, promises: [Promise], options: Options) -> Map<Size, Plan>
+    fails CheckError {
+  claim succeeds == every promise in promises { can_check(values, promise, options) }
+  claim if fails reason {
+    any promise in promises { reason.is_true_of(values, promise, options) }
+  }
 
-  grid = values.grid
-  axis = grid.axis_named(promise.axis) else return :unknown_axis(promise.axis)
-  if promise.rule is not :no_gain_from_splitting { return none }
-  needed =
-    TotalsLimit.of(totals_to_search(grid.axes[axis].values)) else return :too_sparse(promise.axis)
-  if needed > options.max_split_totals { :too_many_totals(promise.axis, needed) } else { none }
+  claim if succeeds {
+    every promise in promises { is_planned(values, promise, result) }
+  }
+
+  var plans = Map<Size, Plan>()
+  for at, promise in promises {
+    invariant every i in 0..at {
+      can_check(values, promises[i], options) and is_planned(values, promises[i], plans)
+    }
+
+    invariant every axis, _ in plans {
+      axis < values.grid.axes.size
+        and has_plan(plans, values, axis)
+        and can_check(
+          values,
+          Promise(values.grid.axes[axis].name, :no_gain_from_splitting),
+          options,
+        )
+    }
+
+    axis = values.grid.axis_named(promise.axis) else fail :unknown_axis(promise.axis)
+    if promise.rule is :no_gain_from_splitting and not plans.has(axis) {
+      plans[axis] = plan_within_limits(values, promise, axis, options)
+    }
+  }
+
+  plans
+}
+
+fn plan_within_limits(values: Table, promise: Promise, axis: Size, options: Options) -> Plan
+    fails CheckError {
+  proved require values.grid.axis_named(promise.axis) == axis
+    and promise.rule is :no_gain_from_splitting
+  claim succeeds == can_check(values, promise, options)
+  claim if fails reason { reason.is_true_of(values, promise, options) }
+  claim if succeeds { result.is_for(values, axis) and result.totals() < max_points }
+
+  plan = Plan.of(values, axis)
+  totals = TotalsLimit.of(plan.totals()) else fail :too_sparse(promise.axis)
+  if totals > options.max_split_totals { fail :too_many_totals(promise.axis, totals) }
+  plan
+}
+
+spec fn is_planned(values: Table, promise: Promise, plans: Map<Size, Plan>) -> Bool {
+  values.grid.axis_named(promise.axis) is some(axis)
+    and (promise.rule is not :no_gain_from_splitting or has_plan(plans, values, axis))
 }
 
 // Whether a promise's axis exists, and any search for splits fits in the options' limits.
@@ -194,15 +236,13 @@ pub spec fn CheckError.is_true_of(self, values: Table, promise: Promise, options
   }
 }
 
-fn regions_of(values: Table, promise: Promise) -> List<Region> {
-  proved require values.grid.axis_named(promise.axis) is some(axis)
-    and (promise.rule is not :no_gain_from_splitting
-      or totals_to_search(values.grid.axes[axis].values) < max_points)
+fn regions_of(values: Table, promise: Promise, plans: Map<Size, Plan>) -> List<Region> {
+  proved require is_planned(values, promise, plans)
   claim every region in result { region.promise == promise and is_true_of(values, region) }
   claim is_covered(values, promise, result) and are_apart(values.grid, result)
 
   axis = values.grid.axis_named(promise.axis) else panic("an unknown axis has been refused")
-  regions(values.grid, promise, violations(values, promise, axis))
+  regions(values.grid, promise, violations(values, promise, axis, plans))
 }
 
 // Whether a region is one connected piece of real violations, with the right worst and bounds.

@@ -3,16 +3,20 @@
 import ./axis { max_points }
 import ./neighbors { bend_violation, step_violation }
 import ./promise { Promise }
-import ./splits { split_violations, totals_to_search }
+import ./splits { Plan, split_violations }
 import ./tables { Table }
 import ./violation { Violation, is_broken_at }
 
-// Returns the violations by the point that each is found at.
-pub fn violations(values: Table, promise: Promise, axis: Size) -> Map<Size, Violation> {
+// Returns the violations by the point that each is found at. A splitting promise needs its axis's
+// plan.
+pub fn violations(
+  values: Table,
+  promise: Promise,
+  axis: Size,
+  plans: Map<Size, Plan>,
+) -> Map<Size, Violation> {
   require axis < values.grid.axes.size
-  proved require if promise.rule is :no_gain_from_splitting {
-    totals_to_search(values.grid.axes[axis].values) < max_points
-  }
+  proved require if promise.rule is :no_gain_from_splitting { has_plan(plans, values, axis) }
 
   claim every point, found in result { found.is_true_at(values, promise, axis, point) }
 
@@ -20,7 +24,11 @@ pub fn violations(values: Table, promise: Promise, axis: Size) -> Map<Size, Viol
     result.has(point) == is_broken_at(values, axis, promise.rule, point)
   }
 
-  if promise.rule is :no_gain_from_splitting { return split_violations(values, promise, axis) }
+  if promise.rule is :no_gain_from_splitting {
+    plan = plans.get(axis) else panic("each search for splits has been planned")
+    return split_violations(values, promise, axis, plan)
+  }
+
   var found = Map<Size, Violation>()
   for point in 0..values.grid.size() {
     here = if promise.rule is :diminishing_increments {
@@ -33,4 +41,8 @@ pub fn violations(values: Table, promise: Promise, axis: Size) -> Map<Size, Viol
   }
 
   found
+}
+
+pub spec fn has_plan(plans: Map<Size, Plan>, values: Table, axis: Size) -> Bool {
+  plans.get(axis) is some(plan) and plan.is_for(values, axis) and plan.totals() < max_points
 }

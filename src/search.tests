@@ -5,7 +5,7 @@ const least = Int.min_value()
 const most = Int.max_value()
 
 fn found_in(pairs: [(Int, Int)], rule: Rule) -> List<Violation> {
-  violations(line(pairs), Promise("x", rule), 0).values()
+  violations(line(pairs), Promise("x", rule), 0, Map()).values()
 }
 
 fn excesses(pairs: [(Int, Int)], rule: Rule) -> List<i128> {

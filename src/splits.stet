@@ -8,7 +8,7 @@ part proofs/splits
 
 import ./axis { NonNegative, Positive, is_ascending, max_points }
 import ./cheapest { Cheapest, Item, Pick, adding_is_no_cheaper }
-import ./grid { inputs_are_distinct, line_from }
+import ./grid { Grid, inputs_are_distinct, line_from }
 import ./promise { Promise }
 import ./tables { Sample, Table }
 import ./violation { Part, Violation, cost, is_broken_at, is_smaller_order, is_split, quantity }
@@ -57,19 +57,119 @@ fn common_divisor(numbers: [Int]) -> Positive {
 
 fn Scale.largest(self) -> Int { @sizes.last() else 0 }
 
-// How many running totals a search of these quantities has to keep in memory.
-pub fn totals_to_search(quantities: [Int]) -> Int {
-  proved require is_ascending(quantities)
-  claim every limit: NonNegative { (result <= limit) == fits_in_totals(quantities, limit) }
+// A line along an axis, from its first point up to the position `last`.
+data Stretch { start: Size, last: Size }
 
-  scale = Scale.of(quantities)
-  prove every limit: NonNegative {
-    (scale.largest() <= limit) == fits_in_totals(quantities, limit)
-  } by {
-    largest_size_is_needed(scale, quantities, limit)
+// What a search for splits along one axis has to cover. It takes one pass over the table to find.
+pub type Plan { axis: Size, scale: Scale, stretches: List<Stretch> }
+
+pub spec fn Plan.is_for(self, values: Table, axis: Size) -> Bool {
+  @axis == axis
+    and axis < values.grid.axes.size
+    and @scale.measures(values.grid.axes[axis].values)
+    and (every stretch in @stretches { stretch.ends_at_poor_value(values, axis) })
+    and every point in 0..values.grid.size() {
+      if is_broken_at(values, axis, :no_gain_from_splitting, point) {
+        any stretch in @stretches { stretch.has(values.grid, axis, point) }
+      }
+    }
+}
+
+// Searching is slow, so it goes no further than the last quantity that a split might beat.
+spec fn Stretch.ends_at_poor_value(self, values: Table, axis: Size) -> Bool {
+  require axis < values.grid.axes.size
+
+  @start < values.grid.size()
+    and values.grid.position(@start, axis) == 0
+    and @last < values.grid.axes[axis].values.size
+    and is_poor_value(values, axis, @start, @last)
+}
+
+spec fn Stretch.has(self, grid: Grid, axis: Size, point: Size) -> Bool {
+  require axis < grid.axes.size, point < grid.size()
+
+  grid.moved(point, axis, 0) == @start and grid.position(point, axis) <= @last
+}
+
+pub fn Plan.of(values: Table, axis: Size) -> Plan {
+  require axis < values.grid.axes.size
+  claim result.is_for(values, axis)
+  claim every limit: NonNegative {
+    (result.totals() <= limit) == fits_in_totals(values.grid.axes[axis].values, limit)
   }
 
-  scale.largest()
+  scale = Scale.of(values.grid.axes[axis].values)
+  prove every limit: NonNegative {
+    (scale.largest() <= limit) == fits_in_totals(values.grid.axes[axis].values, limit)
+  } by {
+    largest_size_is_needed(scale, values.grid.axes[axis].values, limit)
+  }
+
+  var stretches = List<Stretch>()
+  for start in 0..values.grid.size() {
+    invariant every stretch in stretches { stretch.ends_at_poor_value(values, axis) }
+    invariant every point in 0..values.grid.size() {
+      if values.grid.moved(point, axis, 0) < start
+          and is_broken_at(values, axis, :no_gain_from_splitting, point) {
+        any stretch in stretches { stretch.has(values.grid, axis, point) }
+      }
+    }
+
+    if values.grid.position(start, axis) != 0 { continue }
+    last = last_poor_value(values, axis, start, scale.first)
+    prove every point in 0..values.grid.size() {
+      if values.grid.moved(point, axis, 0) == start
+          and is_broken_at(values, axis, :no_gain_from_splitting, point) {
+        last is some(end) and values.grid.position(point, axis) <= end
+      }
+    } by {
+      only_poor_value_is_split(values, axis, point)
+    }
+
+    if last is some(end) { stretches.push(Stretch { start, last: end }) }
+  }
+
+  Plan { axis, scale, stretches }
+}
+
+// How many running totals the search may have to keep in memory.
+pub fn Plan.totals(self) -> Int { @scale.largest() }
+
+// Finds the position of a line's last quantity that costs more for each unit than a smaller one.
+// The positive quantities start at `first`.
+fn last_poor_value(values: Table, axis: Size, start: Size, first: Size) -> Size? {
+  proved require axis < values.grid.axes.size and start < values.grid.size()
+  proved require every at, each in values.grid.axes[axis].values { (each > 0) == (at >= first) }
+  proved require first <= values.grid.axes[axis].values.size
+
+  spec size = values.grid.axes[axis].values.size
+  claim if result is some(at) { at < size and is_poor_value(values, axis, start, at) }
+  claim every at in 0..size {
+    if is_poor_value(values, axis, start, at) { result is some(last) and at <= last }
+  }
+
+  quantities = values.grid.axes[axis].values
+  var best = first, last: Size? = none
+  for at in first..quantities.size {
+    // No quantity so far is better value than the best.
+    invariant first <= best
+      and (best == first or best < at)
+      and every i in first..at { not costs_more(values, axis, start, best, i) }
+    invariant if last is some(end) { end < at and is_poor_value(values, axis, start, end) }
+    invariant every i in 0..at {
+      if is_poor_value(values, axis, start, i) { last is some(end) and i <= end }
+    }
+
+    price = values.results[values.grid.moved(start, axis, at)]
+    best_price = values.results[values.grid.moved(start, axis, best)]
+    if i128(price) * quantities[best] <= i128(best_price) * quantities[at] {
+      best = at
+    } else {
+      last = at
+    }
+  }
+
+  last
 }
 
 // Whether there's a unit in which each positive quantity is a whole number, up to a limit.
@@ -114,81 +214,56 @@ spec fn is_poor_value(values: Table, axis: Size, start: Size, at: Size) -> Bool 
   require axis < values.grid.axes.size, start < values.grid.size()
   require at < values.grid.axes[axis].values.size
 
-  quantities = values.grid.axes[axis].values
   any smaller in 0..at {
-    quantities[smaller] > 0
-      and values.results[values.grid.moved(start, axis, at)] * quantities[smaller]
-        > values.results[values.grid.moved(start, axis, smaller)] * quantities[at]
+    values.grid.axes[axis].values[smaller] > 0 and costs_more(values, axis, start, at, smaller)
   }
 }
 
+// Whether the quantity at a costs more for each unit than that at b, if both are positive.
+spec fn costs_more(values: Table, axis: Size, start: Size, a: Size, b: Size) -> Bool {
+  require axis < values.grid.axes.size, start < values.grid.size()
+  require a < values.grid.axes[axis].values.size, b < values.grid.axes[axis].values.size
+
+  quantities = values.grid.axes[axis].values
+  values.results[values.grid.moved(start, axis, a)] * quantities[b]
+    > values.results[values.grid.moved(start, axis, b)] * quantities[a]
+}
+
 // The points that differ from `start` only in one axis, with the cheapest way to buy each total.
-type Line { axis: Size, start: Size, scale: Scale, cheapest: Cheapest }
+type Line { axis: Size, start: Size, scale: read Scale, cheapest: Cheapest }
 
 spec fn Line.is_of(self, values: Table) -> Bool {
   @axis < values.grid.axes.size
     and @start < values.grid.size()
     and @scale.measures(values.grid.axes[@axis].values)
-    and @cheapest.items.size == @scale.sizes.size
-    and every item in 0..@scale.sizes.size {
+    and @cheapest.items.size <= @scale.sizes.size
+    and every item in 0..@cheapest.items.size {
       @cheapest.items[item].size == @scale.sizes[item]
-        and (@scale.sizes[item] <= @cheapest.largest() or is_best_value(@cheapest.items, item))
+        and @scale.sizes[item] <= @cheapest.largest()
         and @cheapest.items[item].price == values.results[@point(values, item)]
     }
 }
 
-fn Line.of(values: Table, axis: Size, start: Size, scale: Scale) -> Line {
-  proved require axis < values.grid.axes.size and start < values.grid.size()
+fn Line.of(values: Table, axis: Size, stretch: Stretch, scale: Scale) -> Line {
+  proved require axis < values.grid.axes.size and stretch.ends_at_poor_value(values, axis)
   proved require scale.measures(values.grid.axes[axis].values) and scale.largest() < max_points
   claim result.is_of(values)
     and result.axis == axis
-    and result.start == start
+    and result.start == stretch.start
     and result.scale == scale
 
-  // Searching is slow, so it goes no further than the last quantity that a split might beat.
-  claim result.cheapest.largest() == 0 or any at, item in result.cheapest.items {
-    item.size == result.cheapest.largest() and not is_best_value(result.cheapest.items, at)
-  }
+  // The search goes no further than the stretch.
+  claim scale.first + result.cheapest.items.size == stretch.last + 1
+    and result.cheapest.largest() == scale.sizes[stretch.last - scale.first]
 
-  items = List.filled_by(scale.sizes.size, item => Item {
+  Stretch { start, last } = stretch
+  items = List.filled_by(last - scale.first + 1, item => Item {
     size: scale.sizes[item],
     price: values.results[values.grid.moved(start, axis, scale.first + item)],
   })
 
-  largest = if last_poor_value(items) is some(at) { items[at].size } else { 0 }
-  Line { axis, start, scale, cheapest: Cheapest.of(items, largest) }
+  Line { axis, start, scale, cheapest: Cheapest.of(items, scale.sizes[last - scale.first]) }
 }
-
-// Finds the last item that costs more for each unit than one before it.
-fn last_poor_value(items: [Item]) -> Size? {
-  claim if result is some(at) { at < items.size and not is_best_value(items, at) }
-  claim every at in 0..items.size {
-    is_best_value(items, at) or (result is some(last) and at <= last)
-  }
-
-  var best: Size = 0, last: Size? = none
-  for at, item in items {
-    // No item so far is better value than the best.
-    invariant (best == 0 or best < at) and every i in 0..at { is_no_worse(items[best], items[i]) }
-
-    if i128(item.price) * items[best].size <= i128(items[best].price) * item.size {
-      best = at
-    } else {
-      last = at
-    }
-  }
-
-  last
-}
-
-// Whether an item costs no more for each unit than any before it.
-spec fn is_best_value(items: [Item], at: Size) -> Bool {
-  require at < items.size
-
-  every i in 0..at { is_no_worse(items[at], items[i]) }
-}
-
-spec fn is_no_worse(a: Item, b: Item) -> Bool { a.price * b.size <= b.price * a.size }
 
 fn Line.point(self, values: Table, item: Size) -> Size {
   proved require @axis < values.grid.axes.size and @start < values.grid.size()
@@ -199,7 +274,7 @@ fn Line.point(self, values: Table, item: Size) -> Size {
 
 fn Line.violation(self, values: Table, promise: Promise, item: Size) -> Violation? {
   proved require @is_of(values)
-    and item < @scale.sizes.size
+    and item < @cheapest.items.size
     and promise.rule is :no_gain_from_splitting
   claim (result is not none) == is_broken_at(values, @axis, promise.rule, @point(values, item))
   claim if result is some(found) {
@@ -208,16 +283,6 @@ fn Line.violation(self, values: Table, promise: Promise, item: Size) -> Violatio
 
   Item { size, price } = @cheapest.items[item]
   spec whole = values.sample(@point(values, item))
-  if size > @cheapest.largest() {
-    prove every parts: List<Part> {
-      if is_split(values, @axis, whole, parts) { price <= cost(parts) }
-    } by {
-      no_split_beats_the_best_value(self, values, item, parts)
-    }
-
-    return none
-  }
-
   proof adding_is_no_cheaper(@cheapest, 0, @cheapest.items[item], 1)
   least = @cheapest.cost(size) else panic("a quantity can be bought whole")
   prove every parts: List<Part> {
@@ -238,8 +303,7 @@ fn Line.violation(self, values: Table, promise: Promise, item: Size) -> Violatio
 
 // Returns the cheapest parts of an item that's cheaper when it's split.
 fn Line.parts(self, values: Table, item: Size) -> List<Part> {
-  proved require @is_of(values) and item < @scale.sizes.size
-  proved require @scale.sizes[item] <= @cheapest.largest()
+  proved require @is_of(values) and item < @cheapest.items.size
   proved require @cheapest.cost(@scale.sizes[item]) is some(least)
     and least < @cheapest.items[item].price
   claim is_split(values, @axis, values.sample(@point(values, item)), result)
@@ -266,34 +330,52 @@ fn Line.parts(self, values: Table, item: Size) -> List<Part> {
   parts
 }
 
-pub fn split_violations(values: Table, promise: Promise, axis: Size) -> Map<Size, Violation> {
-  require axis < values.grid.axes.size
+pub fn split_violations(
+  values: Table,
+  promise: Promise,
+  axis: Size,
+  plan: Plan,
+) -> Map<Size, Violation> {
   proved require promise.rule is :no_gain_from_splitting
-  proved require totals_to_search(values.grid.axes[axis].values) < max_points
+  proved require plan.is_for(values, axis) and plan.totals() < max_points
   claim every point, found in result { found.is_true_at(values, promise, axis, point) }
 
   claim every point in 0..values.grid.size() {
     result.has(point) == is_broken_at(values, axis, promise.rule, point)
   }
 
-  scale = Scale.of(values.grid.axes[axis].values)
   var found = Map<Size, Violation>()
-  for start in 0..values.grid.size() {
-    invariant every point in 0..values.grid.size() {
-      found.has(point)
-        == (values.grid.moved(point, axis, 0) < start
-          and is_broken_at(values, axis, promise.rule, point))
+  for at, stretch in plan.stretches {
+    invariant every point, violation in found {
+      violation.is_true_at(values, promise, axis, point)
+        and is_broken_at(values, axis, promise.rule, point)
     }
 
-    proof line_from(values.grid, start, axis)
-    if values.grid.position(start, axis) != 0 { continue }
-    line = Line.of(values, axis, start, scale)
-    for item in 0..scale.sizes.size {
+    invariant every i in 0..at {
+      every point in 0..values.grid.size() {
+        if plan.stretches[i].has(values.grid, axis, point)
+            and is_broken_at(values, axis, promise.rule, point) {
+          found.has(point)
+        }
+      }
+    }
+
+    proof line_from(values.grid, stretch.start, axis)
+    line = Line.of(values, axis, stretch, plan.scale)
+    spec before = found
+    for item in 0..line.cheapest.items.size {
+      invariant every point, violation in found {
+        violation.is_true_at(values, promise, axis, point)
+          and is_broken_at(values, axis, promise.rule, point)
+      }
+
+      invariant every point, _ in before { found.has(point) }
       invariant every point in 0..values.grid.size() {
-        found.has(point)
-          == ((values.grid.moved(point, axis, 0), values.grid.position(point, axis))
-              < (start, scale.first + item)
-            and is_broken_at(values, axis, promise.rule, point))
+        if values.grid.moved(point, axis, 0) == stretch.start
+            and values.grid.position(point, axis) < plan.scale.first + item
+            and is_broken_at(values, axis, promise.rule, point) {
+          found.has(point)
+        }
       }
 
       if line.violation(values, promise, item) is some(violation) {

@@ -10,7 +10,7 @@ spec fn Line.item_for(self, values: Table, order: Sample) -> Int {
 }
 
 proof fn order_is_an_item(line: Line, values: Table, whole: Size, order: Sample) {
-  require line.is_of(values), whole < line.scale.sizes.size
+  require line.is_of(values), whole < line.cheapest.items.size
   require is_smaller_order(values, line.axis, values.sample(line.point(values, whole)), order)
 
   spec item = line.item_for(values, order)
@@ -35,7 +35,7 @@ spec fn Line.units_in(self, values: Table, parts: [Part]) -> Int {
 }
 
 proof fn parts_cost_no_less(line: Line, values: Table, whole: Size, parts: [Part]) {
-  require line.is_of(values), whole < line.scale.sizes.size
+  require line.is_of(values), whole < line.cheapest.items.size
   require every each in parts {
     is_smaller_order(values, line.axis, values.sample(line.point(values, whole)), each.sample)
   }
@@ -60,8 +60,7 @@ proof fn parts_cost_no_less(line: Line, values: Table, whole: Size, parts: [Part
 }
 
 proof fn no_split_is_cheaper(line: Line, values: Table, whole: Size, parts: [Part]) {
-  require line.is_of(values), whole < line.scale.sizes.size
-  require line.scale.sizes[whole] <= line.cheapest.largest()
+  require line.is_of(values), whole < line.cheapest.items.size
   require is_split(values, line.axis, values.sample(line.point(values, whole)), parts)
   claim line.cheapest.cost(line.scale.sizes[whole]) is some(least) and least <= cost(parts)
 
@@ -69,35 +68,57 @@ proof fn no_split_is_cheaper(line: Line, values: Table, whole: Size, parts: [Par
 }
 
 // If no part is better value than the whole, then neither are all of them together.
-proof fn parts_are_no_better_value(line: Line, values: Table, whole: Size, parts: [Part]) {
-  require line.is_of(values), whole < line.scale.sizes.size
-  require is_best_value(line.cheapest.items, whole)
-  require every each in parts {
-    is_smaller_order(values, line.axis, values.sample(line.point(values, whole)), each.sample)
-  }
+proof fn parts_are_no_better_value(
+  values: Table,
+  axis: Size,
+  start: Size,
+  at: Size,
+  parts: [Part],
+) {
+  require axis < values.grid.axes.size, start < values.grid.size()
+  require at < values.grid.axes[axis].values.size, not is_poor_value(values, axis, start, at)
 
-  spec best = line.cheapest.items[whole]
-  claim best.price * line.units_in(values, parts) <= cost(parts) * best.size
+  spec whole = values.sample(values.grid.moved(start, axis, at))
+
+  require every each in parts { is_smaller_order(values, axis, whole, each.sample) }
+
+  claim whole.result * quantity(parts, axis) <= cost(parts) * whole.inputs[axis]
+  claim parts.is_empty() or whole.inputs[axis] > 0
 
   decreases parts.size
 
   if parts.last() is some(last) {
-    parts_are_no_better_value(line, values, whole, parts[..parts.size - 1])
-    order_is_an_item(line, values, whole, last.sample)
-    item = line.cheapest.items[line.item_for(values, last.sample)]
-    prove is_no_worse(best, item)
+    parts_are_no_better_value(values, axis, start, at, parts[..parts.size - 1])
+    point = values.grid.point_of(last.sample.inputs) else 0
+    smaller = values.grid.position(point, axis)
+    prove values.grid.inputs_at(point) == last.sample.inputs
+    prove values.grid.inputs_at(values.grid.moved(start, axis, smaller)) == last.sample.inputs
+    inputs_are_distinct(values.grid, point, values.grid.moved(start, axis, smaller))
+    prove smaller < at
+    prove whole.result * last.sample.inputs[axis] <= last.sample.result * whole.inputs[axis]
   }
 }
 
-proof fn no_split_beats_the_best_value(line: Line, values: Table, whole: Size, parts: [Part]) {
-  require line.is_of(values), whole < line.scale.sizes.size
-  require is_best_value(line.cheapest.items, whole)
-  require is_split(values, line.axis, values.sample(line.point(values, whole)), parts)
-  claim line.cheapest.items[whole].price <= cost(parts)
+// So a split can only beat a quantity that costs more for each unit than a smaller one.
+proof fn only_poor_value_is_split(values: Table, axis: Size, point: Size) {
+  require axis < values.grid.axes.size, point < values.grid.size()
+  require is_broken_at(values, axis, :no_gain_from_splitting, point)
 
-  parts_cost_no_less(line, values, whole, parts)
-  parts_are_no_better_value(line, values, whole, parts)
-  prove line.units_in(values, parts) == line.scale.sizes[whole]
+  spec start = values.grid.moved(point, axis, 0)
+  spec at = values.grid.position(point, axis)
+  claim is_poor_value(values, axis, start, at)
+
+  line_from(values.grid, start, axis)
+  prove values.grid.moved(start, axis, at) == point
+  if not is_poor_value(values, axis, start, at) {
+    prove every parts: List<Part> {
+      if is_split(values, axis, values.sample(point), parts) {
+        values.results[point] <= cost(parts)
+      }
+    } by {
+      parts_are_no_better_value(values, axis, start, at, parts)
+    }
+  }
 }
 
 proof fn largest_size_is_needed(scale: Scale, quantities: [Int], limit: NonNegative) {
