@@ -24,6 +24,7 @@
 - An axis's values may be given in any order, and repeats are dropped. A range has its last value only if a step lands on it.
 - An axis with no values, two axes with one name, a range or a grid of over 2^48 points and a promise about an unknown axis are refused. If several promises are refused, the error is about the first.
 - A range or a grid that has one of those faults gets that error, even if it's also over its `max_size`.
+- A splitting promise that's over both its limits is refused for its totals. The limit that an error asks for lifts just that refusal, so a later promise may need more.
 - A grid with no axes has one point.
 - A promise that's given twice is checked once.
 - A violation's point is a step's end, a bend's middle or a split's whole.

@@ -184,6 +184,8 @@ fn plan_within_limits(values: Table, promise: Promise, axis: Size, options: Opti
   plan = Plan.of(values, axis)
   totals = TotalsLimit.of(plan.totals()) else fail :too_sparse(promise.axis)
   if totals > options.max_split_totals { fail :too_many_totals(promise.axis, totals) }
+  work = plan.work() else fail :work_beyond_any_limit(promise.axis)
+  if work > options.max_split_work { fail :too_much_work(promise.axis, work) }
   plan
 }
 

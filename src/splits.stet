@@ -68,11 +68,20 @@ pub spec fn Plan.is_for(self, values: Table, axis: Size) -> Bool {
     and axis < values.grid.axes.size
     and @scale.measures(values.grid.axes[axis].values)
     and (every stretch in @stretches { stretch.ends_at_poor_value(values, axis) })
-    and every point in 0..values.grid.size() {
-      if is_broken_at(values, axis, :no_gain_from_splitting, point) {
-        any stretch in @stretches { stretch.has(values.grid, axis, point) }
-      }
+    and have_every_gain(@stretches, values, axis, values.grid.size())
+}
+
+// Whether the stretches have each point that's cheaper when split, on the lines that start before
+// `end`.
+spec fn have_every_gain(stretches: [Stretch], values: Table, axis: Size, end: Int) -> Bool {
+  require axis < values.grid.axes.size
+
+  every point in 0..values.grid.size() {
+    if values.grid.moved(point, axis, 0) < end
+        and is_broken_at(values, axis, :no_gain_from_splitting, point) {
+      any stretch in stretches { stretch.has(values.grid, axis, point) }
     }
+  }
 }
 
 // Searching is slow, so it goes no further than the last quantity that a split might beat.
@@ -98,6 +107,10 @@ pub fn Plan.of(values: Table, axis: Size) -> Plan {
     (result.totals() <= limit) == fits_in_totals(values.grid.axes[axis].values, limit)
   }
 
+  claim every limit: NonNegative {
+    (result.exact_work() <= limit) == fits_in_work(values, axis, limit)
+  }
+
   scale = Scale.of(values.grid.axes[axis].values)
   prove every limit: NonNegative {
     (scale.largest() <= limit) == fits_in_totals(values.grid.axes[axis].values, limit)
@@ -105,15 +118,63 @@ pub fn Plan.of(values: Table, axis: Size) -> Plan {
     largest_size_is_needed(scale, values.grid.axes[axis].values, limit)
   }
 
+  stretches = stretches_to_search(values, axis, scale)
+  prove every limit: NonNegative {
+    (scale.work_in(stretches) <= limit) == fits_in_work(values, axis, limit)
+  } by {
+    coarsest_unit_is_least_work(values, axis, scale, scale.work_in(stretches), limit)
+  }
+
+  Plan { axis, scale, stretches }
+}
+
+// How many running totals the search may have to keep in memory.
+pub fn Plan.totals(self) -> Int { @scale.largest() }
+
+// Returns how much work the search needs, or none if that's more than any limit.
+pub fn Plan.work(self) -> NonNegative? {
+  proved require every stretch in @stretches {
+    0 <= stretch.last - @scale.first < @scale.sizes.size
+  }
+
+  claim if result is some(work) { work == @exact_work() } else { @exact_work() > Int.max_value() }
+
+  var work: NonNegative = 0
+  for at, stretch in @stretches {
+    invariant work == @scale.work_in(@stretches[..at])
+
+    count = stretch.last - @scale.first + 1
+    work = try work.checked_add(try count.checked_mul(@scale.sizes[count - 1]))
+  }
+
+  work
+}
+
+pub spec fn Plan.exact_work(self) -> Int { @scale.work_in(@stretches) }
+
+// Each stretch tries each of its quantities at each total up to its last.
+spec fn Scale.work_in(self, stretches: [Stretch]) -> Int {
+  stretches.sum(stretch => @work_up_to(stretch.last))
+}
+
+spec fn Scale.work_up_to(self, last: Size) -> Int {
+  claim result >= 0
+
+  size = @sizes.get(last - @first) else return 0
+  (last - @first + 1) * size
+}
+
+fn stretches_to_search(values: Table, axis: Size, scale: Scale) -> List<Stretch> {
+  proved require axis < values.grid.axes.size and scale.measures(values.grid.axes[axis].values)
+  claim every stretch in result { stretch.ends_at_poor_value(values, axis) }
+  claim have_every_gain(result, values, axis, values.grid.size())
+  claim scale.work_in(result) * scale.unit == work_before(values, axis, values.grid.size())
+
   var stretches = List<Stretch>()
   for start in 0..values.grid.size() {
     invariant every stretch in stretches { stretch.ends_at_poor_value(values, axis) }
-    invariant every point in 0..values.grid.size() {
-      if values.grid.moved(point, axis, 0) < start
-          and is_broken_at(values, axis, :no_gain_from_splitting, point) {
-        any stretch in stretches { stretch.has(values.grid, axis, point) }
-      }
-    }
+    invariant scale.work_in(stretches) * scale.unit == work_before(values, axis, start)
+    invariant have_every_gain(stretches, values, axis, start)
 
     if values.grid.position(start, axis) != 0 { continue }
     last = last_poor_value(values, axis, start, scale.first)
@@ -126,14 +187,19 @@ pub fn Plan.of(values: Table, axis: Size) -> Plan {
       only_poor_value_is_split(values, axis, point)
     }
 
+    proof stretch_is_the_lines_work(
+      values,
+      axis,
+      start,
+      scale,
+      last,
+      values.grid.axes[axis].values.size,
+    )
     if last is some(end) { stretches.push(Stretch { start, last: end }) }
   }
 
-  Plan { axis, scale, stretches }
+  stretches
 }
-
-// How many running totals the search may have to keep in memory.
-pub fn Plan.totals(self) -> Int { @scale.largest() }
 
 // Finds the position of a line's last quantity that costs more for each unit than a smaller one.
 // The positive quantities start at `first`.
@@ -191,22 +257,28 @@ pub spec fn fits_in_work(values: Table, axis: Size, limit: Int) -> Bool {
 }
 
 // The work of the lines that start before a point, with a unit of 1.
-spec fn work_before(values: Table, axis: Size, end: Size) -> Int {
-  require axis < values.grid.axes.size, end <= values.grid.size()
+spec fn work_before(values: Table, axis: Size, end: Int) -> Int {
+  require axis < values.grid.axes.size, 0 <= end <= values.grid.size()
 
-  range_list(0, end).sum(point => {
-    if values.grid.position(point, axis) == 0 { line_work(values, axis, point) } else { 0 }
-  })
+  if end == 0 { return 0 }
+  earlier = work_before(values, axis, end - 1)
+  if values.grid.position(end - 1, axis) != 0 { return earlier }
+  earlier + line_work(values, axis, end - 1, values.grid.axes[axis].values.size)
 }
 
-spec fn line_work(values: Table, axis: Size, start: Size) -> Int {
+// The work of a line's quantities before the position `end`. That's how many positive ones there
+// are up to the last poor value, times that quantity.
+spec fn line_work(values: Table, axis: Size, start: Size, end: Int) -> Int {
   require axis < values.grid.axes.size, start < values.grid.size()
+  require 0 <= end <= values.grid.axes[axis].values.size
 
   quantities = values.grid.axes[axis].values
-  last = range_list(0, quantities.size)
-      .find_last_where(at => is_poor_value(values, axis, start, at))
-    else return 0
-  quantities[..last + 1].count(each => each > 0) * quantities[last]
+  if end == 0 { return 0 }
+  if not is_poor_value(values, axis, start, end - 1) {
+    return line_work(values, axis, start, end - 1)
+  }
+
+  quantities[..end].count(each => each > 0) * quantities[end - 1]
 }
 
 // Whether a line's quantity costs more for each unit than some smaller, positive one.

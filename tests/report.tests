@@ -98,6 +98,9 @@ test "a refusal's text says what to change" {
   expect "{CheckError.too_many_totals("n", 1000)}"
     == `splitting "n" needs a max_split_totals of 1000`
   expect "{CheckError.too_sparse("n")}" == `splitting "n" needs more totals than a list can hold`
+  expect "{CheckError.too_much_work("n", 9)}" == `splitting "n" needs a max_split_work of 9`
+  expect "{CheckError.work_beyond_any_limit("n")}"
+    == `splitting "n" needs more work than any max_split_work allows`
 }
 
 test "the default options refuse a search of over 10 million totals" {

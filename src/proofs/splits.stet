@@ -132,3 +132,58 @@ proof fn largest_size_is_needed(scale: Scale, quantities: [Int], limit: NonNegat
     }
   }
 }
+
+// A line's work, as the rule counts it, is that of its stretch up to `last`, or else nothing.
+proof fn stretch_is_the_lines_work(
+  values: Table,
+  axis: Size,
+  start: Size,
+  scale: Scale,
+  last: Size?,
+  end: Int,
+) {
+  require axis < values.grid.axes.size, start < values.grid.size()
+
+  spec quantities = values.grid.axes[axis].values
+
+  require scale.measures(quantities), 0 <= end <= quantities.size
+  require if last is some(at) { at < end and is_poor_value(values, axis, start, at) }
+  require every i in 0..end {
+    if is_poor_value(values, axis, start, i) { last is some(at) and i <= at }
+  }
+
+  claim line_work(values, axis, start, end)
+    == if last is some(at) { scale.work_up_to(at) * scale.unit } else { 0 }
+
+  decreases end
+
+  if last == end - 1 {
+    prove quantities[..scale.first].count(each => each > 0) == 0
+    prove quantities[scale.first..end].count(each => each > 0) == end - scale.first
+    prove quantities[..end].count(each => each > 0) == end - scale.first
+    prove scale.sizes[end - 1 - scale.first] * scale.unit == quantities[end - 1]
+  } else if end > 0 {
+    stretch_is_the_lines_work(values, axis, start, scale, last, end - 1)
+  }
+}
+
+proof fn coarsest_unit_is_least_work(
+  values: Table,
+  axis: Size,
+  scale: Scale,
+  work: Int,
+  limit: NonNegative,
+) {
+  require axis < values.grid.axes.size
+
+  spec quantities = values.grid.axes[axis].values
+
+  require scale.measures(quantities), scale.is_coarsest(quantities)
+  require work * scale.unit == work_before(values, axis, values.grid.size())
+  require work == 0 or scale.sizes.size > 0
+
+  claim (work <= limit) == fits_in_work(values, axis, limit)
+
+  prove every i in 0..scale.sizes.size { quantities[scale.first + i] % scale.unit == 0 }
+  prove every each in quantities { each <= 0 or each % scale.unit == 0 }
+}
