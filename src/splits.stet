@@ -172,7 +172,6 @@ fn stretches_to_search(values: Table, axis: Size, scale: Scale) -> List<Stretch>
 
   var stretches = List<Stretch>()
   for start in 0..values.grid.size() {
-    invariant every stretch in stretches { stretch.ends_at_poor_value(values, axis) }
     invariant scale.work_in(stretches) * scale.unit == work_before(values, axis, start)
     invariant have_every_gain(stretches, values, axis, start)
 
@@ -221,7 +220,6 @@ fn last_poor_value(values: Table, axis: Size, start: Size, first: Size) -> Size?
     invariant first <= best
       and (best == first or best < at)
       and every i in first..at { not costs_more(values, axis, start, best, i) }
-    invariant if last is some(end) { end < at and is_poor_value(values, axis, start, end) }
     invariant every i in 0..at {
       if is_poor_value(values, axis, start, i) { last is some(end) and i <= end }
     }

@@ -91,10 +91,7 @@ proof fn parts_are_no_better_value(
     parts_are_no_better_value(values, axis, start, at, parts[..parts.size - 1])
     point = values.grid.point_of(last.sample.inputs) else 0
     smaller = values.grid.position(point, axis)
-    prove values.grid.inputs_at(point) == last.sample.inputs
-    prove values.grid.inputs_at(values.grid.moved(start, axis, smaller)) == last.sample.inputs
     inputs_are_distinct(values.grid, point, values.grid.moved(start, axis, smaller))
-    prove smaller < at
     prove whole.result * last.sample.inputs[axis] <= last.sample.result * whole.inputs[axis]
   }
 }
@@ -108,8 +105,6 @@ proof fn only_poor_value_is_split(values: Table, axis: Size, point: Size) {
   spec at = values.grid.position(point, axis)
   claim is_poor_value(values, axis, start, at)
 
-  line_from(values.grid, start, axis)
-  prove values.grid.moved(start, axis, at) == point
   if not is_poor_value(values, axis, start, at) {
     prove every parts: List<Part> {
       if is_split(values, axis, values.sample(point), parts) {
@@ -160,8 +155,6 @@ proof fn stretch_is_the_lines_work(
   if last == end - 1 {
     prove quantities[..scale.first].count(each => each > 0) == 0
     prove quantities[scale.first..end].count(each => each > 0) == end - scale.first
-    prove quantities[..end].count(each => each > 0) == end - scale.first
-    prove scale.sizes[end - 1 - scale.first] * scale.unit == quantities[end - 1]
   } else if end > 0 {
     stretch_is_the_lines_work(values, axis, start, scale, last, end - 1)
   }
@@ -184,6 +177,5 @@ proof fn coarsest_unit_is_least_work(
 
   claim (work <= limit) == fits_in_work(values, axis, limit)
 
-  prove every i in 0..scale.sizes.size { quantities[scale.first + i] % scale.unit == 0 }
   prove every each in quantities { each <= 0 or each % scale.unit == 0 }
 }
