@@ -37,4 +37,16 @@ fn main() {
     timed("powers of ten to split", Table.of(powers, inputs => inputs[0] * inputs[0]), splitting),
     [7],
   )
+
+  // This is the most points that the defaults allow.
+  longest = Table.of(Grid.of([Axis.range("n", 1, 10_000_000)]), inputs => 9 * inputs[0] + 30)
+  expect_counts(
+    timed("ten million points", longest, splitting + [Promise("n", :never_decreases)]),
+    [],
+  )
+
+  // And this rounded percentage is the most work.
+  amounts = Grid.of([Axis.range("n", 1, 100_000)])
+  fees = Table.of(amounts, inputs => (29 * inputs[0] + 500) / 1000 + 30)
+  expect_counts(timed("100,000 card fees to split", fees, splitting), [])
 }
