@@ -92,4 +92,5 @@ These hold for any grid, and any 64-bit inputs and results. The claims are on `A
 
 tests/model.tests also compares whole reports with a slow model that shares no code with the package. It draws up to five axes, numbers up to the ends of 64 bits, and up to eight promises at once. It only tries splits on axes of up to 100 totals, and test/large.stet counts the violations on much larger grids.
 
-test/add.sh checks that `stet add` succeeds in an empty project with an empty cache. That proves the package without the proofs saved in proofs/, so it can fail where `stet prove --thorough` passes. `stet test --scripts` runs it, in under a minute on four cores. If it fails, add a `prove` step to the proof that it names.
+## Changing this package
+Run `slow/add.sh` before you land any change to the package's code or proofs, and after upgrading Stet. It checks that `stet add` succeeds in an empty project with an empty cache, and takes a minute or two. A user doesn't get the proofs saved in proofs/, so an edit anywhere can make it fail while `stet prove --thorough` passes. If it does, add a `prove` step to the proof that it names.

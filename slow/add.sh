@@ -3,7 +3,7 @@
 # saved in proofs/, so it can fail where `stet prove --thorough` passes.
 set -eu
 
-package=$PWD
+package=$(cd "$(dirname "$0")/.." && pwd)
 scratch=$(mktemp -d)
 trap 'rm -rf "$scratch"' EXIT
 
