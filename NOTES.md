@@ -1,13 +1,7 @@
 # Notes
 
 ## Open questions about the spec
-- **Which way is a "conservative" correction?** For a price it's downward, so that nobody pays more, and for an allowance it's upward, so that nobody gets less. The caller chooses, and the default is downward.
-- **What does "stays smooth" allow?** The spec gives no size for a cliff, so the promise carries one: the most that the result may change, up or down, for a given distance along the axis.
-- **Does "flattens" allow for rounding?** It doesn't here, since the spec speaks of exact results. A straight line that's rounded to whole numbers breaks the promise of diminishing increments, by 1.
-- **Should a check that's too big be refused?** The spec gives no limit. A grid of 10^12 points is accepted, and the program then stops for lack of memory. A search for splits has no limit on time, and takes about 15 seconds for a rounded percentage on 100,000 quantities, or a hundred times that for a million. Options for the most points and the most work could refuse both at once.
-- **Should a promise that the grid can't test be refused?** It passes here. That happens to splitting on the quantities 50 to 99, to increments on an axis of two values, and to any promise about an axis of one.
-- **Should a correction keep the other promises?** It only mends reversals. Lowering the prices 10, 4, 13 for one to three items gives 4, 4, 13, where three are newly cheaper when split. The caller has to check the corrected table again to learn that.
-- **Is one steep threshold one region?** Here only points that touch are connected. Free delivery from quantity × price >= 500, at five prices from 10 to 50, gives five regions of one violation each.
+None.
 
 ## Rules that must always hold
 1. Every violation lists real inputs of the grid, with my formula's exact results, and those break the promise that it names.
@@ -19,8 +13,14 @@
 7. Nothing is evaluated or claimed outside the grid.
 8. A check is refused for its size exactly when it's over a limit, and before the memory or time is spent.
 9. Any limit that an error asks for can be set, and is the least that lifts that refusal.
+10. `stet add` of this package succeeds in an empty project.
 
 ## Other rules
+- A correction lowers by default, so that nobody pays more, and raises on request. It mends only reversals, and may break other promises.
+- The caller gives a cliff's size as a rate.
+- Results are compared exactly, rounded or not. So a straight line that's rounded to whole numbers breaks the promise of diminishing increments, by 1.
+- A promise that the grid can't test passes, such as splitting on 50 to 99, increments on an axis of two values, or any promise about an axis of one.
+- Only points that touch are one region, so one steep threshold can give several.
 - An axis's values may be given in any order, and repeats are dropped. A range has its last value only if a step lands on it.
 - An axis with no values, two axes with one name, a range or a grid of over 2^48 points and a promise about an unknown axis are refused. If several promises are refused, the error is about the first.
 - A range or a grid that has one of those faults gets that error, even if it's also over its `max_size`.

@@ -47,19 +47,32 @@ A promise is about one axis, whatever the other inputs are held at. A split's pa
 - Violations of one promise are connected if their points are a step apart on one axis, or diagonally on two.
 - `corrected` is a table without the reversals, which you read with `get(inputs)`, and `changes` lists where it differs. It only lowers results, so nobody pays more. To only raise them, as suits an allowance, pass `Options { correction: :raise }` to `Report.of`. It doesn't mend cliffs, bends or splits, and may make new ones, so check it again with `Report.of(report.corrected, promises)`.
 
-## Size
-A million points take about 10 ms for each promise that holds, apart from splitting. A million violations take about a second and 600 MB.
+## Size and limits
+A check that's too big is refused before the memory or time is spent. The error gives the least limit that would lift that refusal. You can set each limit lower or higher, and exactly the limit is allowed.
 
-Splitting is about as quick if the price for each unit never rises, as with a fixed fee or a bulk discount. Otherwise each line of the grid is searched, up to its last quantity that costs more for each unit than a smaller one. Rounding can cause that anywhere. The search takes time in proportion to the number of quantities times the number of *totals*, which is the largest quantity divided by the quantities' greatest common divisor. So the quantities 1 to 20,000 take about a second, and 1 to 100,000 about 15 seconds.
+| What's limited | Default | To change it | The error |
+|-|-|-|-|
+| A range's values | 10,000,000 | `Axis.range(name, first, last, max_size: n)` | `:range_too_large(name, size)` |
+| A grid's points | 10,000,000 | `Grid.of(axes, max_size: n)` | `:grid_too_large(size)` |
+| A splitting promise's work | 10,000,000,000 | `Options { max_split_work: n }` | `:too_much_work(axis, needed)` |
+| A splitting promise's totals | 10,000,000 | `Options { max_split_totals: n }` | `:too_many_totals(axis, needed)` |
 
-An axis such as 1 and 10^12 could fill memory, so `Report.of` refuses to split one with over 10 million totals, whatever its prices, unless you raise `max_split_totals` in the options. That has to be under 2^48, and an axis that needs more is refused as `:too_sparse`.
+Pass the options to `Report.of`. A longer range needs a higher `max_size` on its grid too. No limit allows over 2^48 points (`:too_many_points`), 2^48 totals or more (`:too_sparse`), or more work than an Int holds (`:work_beyond_any_limit`).
+
+**Points.** Ten million take about half a second and 300 MB to tabulate and check, if the promises hold and your formula is quick. Each million violations adds about a second and 600 MB, so a promise that's broken at all ten million takes about 6 GB.
+
+**Work.** Splitting needs none if the price for each unit never rises, as with a fixed fee or a bulk discount. Rounding can make it rise anywhere. Work is counted over positive quantities only. On each line of the grid along the promised axis, take the last quantity that costs more for each unit than some smaller one. The line's work is the number of quantities up to and including that one, times that quantity divided by the greatest common divisor of the axis's quantities. A promise's work is the sum over its lines.
+
+The default allows a rounded percentage on 1 to 100,000, which takes about 15 seconds. That much work can take a minute or two if the axis is sparse or most quantities are cheaper when split. Time grows in step with work, so taking every tenth quantity, as in 10, 20, 30, is a hundred times as fast.
+
+**Totals** are an axis's largest quantity divided by that same divisor. An axis such as 1 and 10^12 could fill memory, so this limit applies whatever the prices are. The default allows a search of about 250 MB.
 
 ## What's proved
 These hold for any grid, and any 64-bit inputs and results. The claims are on `Axis.of`, `Axis.range`, `Grid.of` and `Report.of`, and in proved.stet.
 
 **Grids and tables**
 - An axis has exactly the values that you gave, or that its range steps on, in ascending order. A grid has one point for each combination of them.
-- An axis or a grid is refused only if an axis is empty, two axes have one name, or there are over 2^48 points. Those are always refused, with that reason.
+- An axis or a grid is refused only if an axis is empty, two axes have one name, there are over 2^48 points, or a range or a grid is over its `max_size`. Those are always refused, with the first reason that applies. An error about `max_size` gives the exact size, which is the least limit that would do.
 - A table gives the formula's exact result at each point of the grid, and nothing anywhere else. The formula is never called outside the grid. Both are proved for a formula that looks its inputs up in a Map or a Set, whatever is in it, and tested for others.
 
 **Violations**
@@ -79,18 +92,20 @@ These hold for any grid, and any 64-bit inputs and results. The claims are on `A
 - `changes` has exactly the points at which the corrected table differs, once each and in the grid's order, with the result before and after.
 
 **Refusals and panics**
-- `Report.of` fails only if a promise names an unknown axis, or a search for splits needs more totals than the options allow. It always refuses those. The error names that axis, and any `max_split_totals` that it asks for is the least that would do for that axis.
+- `Report.of` fails only if a promise names an unknown axis, or a search for splits needs more totals or more work than the options allow. It always refuses those. The error names that axis, and is only about work if the totals fit.
+- Any `max_split_totals` or `max_split_work` that an error asks for can be set, and is the least that would do for that axis. It only says that no limit would do when that's so.
 - `Report.of` always ends, and never overflows or panics. So none of the rules above rests on a check at run time.
 
-**Where the proofs stop.** They say nothing about time or memory. A grid far below 2^48 points, such as a range of 10^12 values, isn't refused and can run out of memory. A panic in your own formula isn't covered either.
+**Where the proofs stop.** They say nothing about time or memory. If you raise a limit, or have millions of violations, you can still run out of memory. A panic in your own formula isn't covered either.
 
 ## What's only tested
 - That a split's parts are listed largest first and once each, and which split is chosen when several tie for cheapest.
 - That the grid's order is that of nested loops, and that the formula is called just once for each point.
-- Which error you get when several promises are refused, and the options' defaults.
+- Which error you get when several promises are refused, and the defaults of the limits and options.
+- That a refusal comes before the memory or time is spent, and before any promise is searched.
 - The text of reports and errors.
 
-tests/model.tests also compares whole reports with a slow model that shares no code with the package. It draws up to five axes, numbers up to the ends of 64 bits, and up to eight promises at once. It only tries splits on axes of up to 100 totals, and test/large.stet counts the violations on much larger grids.
+tests/model.tests also compares whole reports and refusals with a slow model that shares no code with the package. It draws up to five axes, numbers up to the ends of 64 bits, and up to eight promises at once. It only tries splits on axes of up to 100 totals, and test/large.stet counts the violations on much larger grids.
 
 ## Changing this package
 Run `slow/add.sh` before you land any change to the package's code or proofs, and after upgrading Stet. It checks that `stet add` succeeds in an empty project with an empty cache, and takes a minute or two. A user doesn't get the proofs saved in proofs/, so an edit anywhere can make it fail while `stet prove --thorough` passes. If it does, add a `prove` step to the proof that it names.
