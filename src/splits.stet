@@ -214,11 +214,11 @@ fn last_poor_value(values: Table, axis: Size, start: Size, first: Size) -> Size?
   }
 
   quantities = values.grid.axes[axis].values
+  if first == quantities.size { return none }
   var best = first, last: Size? = none
-  for at in first..quantities.size {
+  for at in first + 1..quantities.size {
     // No quantity so far is better value than the best.
-    invariant first <= best
-      and (best == first or best < at)
+    invariant first <= best < at
       and every i in first..at { not costs_more(values, axis, start, best, i) }
     invariant every i in 0..at {
       if is_poor_value(values, axis, start, i) { last is some(end) and i <= end }
