@@ -1,24 +1,25 @@
 # Notes
 
 ## Open questions about the spec
-None.
+1. Is it all right that one kind of old program needs an edit? A program that gives no tolerance has to build as it is, and it does, unless it takes a promise apart with the pattern `Promise { axis, rule }`. Stet then asks for a `..`, since a promise has a third field. A region's promise has to hold its tolerance somewhere, and a new case of `Rule` would break every full `match` on a rule instead, so I chose the field.
 
 ## Rules that must always hold
 1. Every violation lists real inputs of the grid, with my formula's exact results, and those break the promise that it names.
-2. If a promise is broken anywhere on the grid, I'm told.
-3. A cheaper split adds up to the original quantity, and no other split is cheaper still.
+2. If a promise is broken anywhere on the grid, I'm told. Small slips never add up unseen: with a tolerance, I'm told of every point that's off by more than its rule allows, however far apart the evidence is, and of no other.
+3. A cheaper split adds up to the original quantity, and no other split is cheaper still, when any tolerance is counted for each order after the first.
 4. Each violation is in exactly one connected region, and none in a region is worse than its worst example.
-5. The corrected table never goes the wrong way in a promised direction.
+5. The corrected table never goes the wrong way in a promised direction, whatever the promise's tolerance.
 6. A correction only moves a value the way that I chose, and no further than it has to.
 7. Nothing is evaluated or claimed outside the grid.
 8. A check is refused for its size exactly when it's over a limit, and before the memory or time is spent.
 9. Any limit that an error asks for can be set, and is the least that lifts that refusal.
 10. `stet add` of this package succeeds in an empty project.
+11. A program that gives no tolerance gets the reports and refusals that it got before there were tolerances, no slower.
 
 ## Other rules
 - A correction lowers by default, so that nobody pays more, and raises on request. It mends only reversals, and may break other promises.
 - The caller gives a cliff's size as a rate.
-- Results are compared exactly, rounded or not. So a straight line that's rounded to whole numbers breaks the promise of diminishing increments, by 1.
+- Results are compared exactly, rounded or not. So a straight line that's rounded to whole numbers breaks the promise of diminishing increments by 1, unless that has a tolerance of 1 or more.
 - A promise that the grid can't test passes, such as splitting on 50 to 99, increments on an axis of two values, or any promise about an axis of one.
 - Only points that touch are one region, so one steep threshold can give several.
 - An axis's values may be given in any order, and repeats are dropped. A range has its last value only if a step lands on it.
@@ -26,10 +27,16 @@ None.
 - A range or a grid that has one of those faults gets that error, even if it's also over its `max_size`.
 - A splitting promise that's over both its limits is refused for its totals. The limit that an error asks for lifts just that refusal, so a later promise may need more.
 - A grid with no axes has one point.
-- A promise that's given twice is checked once.
+- A promise that's given twice is checked once. Promises that differ only in tolerance are different promises, each with its own regions and its own work, and no tolerance differs from 0.
 - A violation's point is a step's end, a bend's middle or a split's whole.
 - Regions are in the order of the promises, and then of the grid, where the last axis varies fastest. Of violations that tie for worst, the first is chosen.
-- A split has to add up exactly, so buying more than is needed isn't one. A split that costs the same as the whole is no gain.
+- A split has to add up exactly, so buying more than is needed isn't one. A split that costs the same as the whole, with any tolerance for its extra orders, is no gain.
 - Zero and negative quantities are never split, and are never parts.
 - A split's parts are listed largest first, and of splits that tie for cheapest, the one with the largest parts is chosen.
 - If an axis is promised both never to decrease and never to increase, the corrected table is flat along it.
+- With a tolerance, a reversal is measured from the highest earlier result on its line (the lowest, for never increases), and from the nearest if several tie.
+- With a tolerance, a bend is measured from the pair of points on its line whose straight line passes highest above it. Of pairs that tie, the nearest point on each side is chosen.
+- A cliff is between neighbors even with a tolerance, so every step gets the whole tolerance.
+- A splitting promise's work is counted with its tolerance added to every price. Its totals don't depend on the tolerance.
+- A refusal names a promise's axis, and not its tolerance.
+- A violation's excess is what's left beyond the tolerance.
