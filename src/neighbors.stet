@@ -17,13 +17,14 @@ pub fn step_violation(values: Table, promise: Promise, axis: Size, point: Size) 
   inputs = values.grid.axes[axis].values
   rise = i128(values.results[point]) - values.results[before]
   run = i128(inputs[position]) - inputs[position - 1]
-  excess = match promise.rule {
+  off_by = match promise.rule {
     :never_decreases => -rise
     :never_increases => rise
     :no_cliffs(rate) => cliff_height(rise.abs(), run, rate)
     else => panic("only these rules are about one step")
   }
 
+  excess = off_by - promise.slack()
   if excess <= 0 { return none }
   Violation { promise, evidence: :step(values.sample(before), values.sample(point)), excess }
 }

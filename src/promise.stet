@@ -16,18 +16,35 @@ pub type Rule =
   | no_gain_from_splitting
 
 // A promise that a rule holds as one input grows, whatever the others are held at.
-pub data Promise { axis: Text, rule: Rule }
+pub data Promise {
+  axis: Text,
+  rule: Rule,
 
-pub fn Promise.new(axis: Str, rule: Rule) -> Promise { Promise { axis, rule } }
+  // How far a result may be off, or for splitting, what each order after the first counts as
+  // costing. With any tolerance, even 0, reversals and bends are measured against the whole line of
+  // the grid and not just between neighbors, so that small slips can't add up.
+  tolerance: NonNegative? = none,
+}
+
+pub fn Promise.new(axis: Str, rule: Rule, tolerance: NonNegative? = none) -> Promise {
+  Promise { axis, rule, tolerance }
+}
+
+// How much is tolerated, which is nothing if there's no tolerance.
+internal fn Promise.slack(self) -> NonNegative { @tolerance else 0 }
 
 pub Promise is Shown {
   fn text(self) -> Text {
-    match @rule {
+    exact: Text = match @rule {
       :never_decreases => "never decreases with {@axis}"
       :never_increases => "never increases with {@axis}"
       :no_cliffs(rate) => "changes by at most {rate.change} per {rate.per} of {@axis}"
       :diminishing_increments => "has diminishing increments in {@axis}"
       :no_gain_from_splitting => "gives no gain from splitting {@axis}"
     }
+
+    tolerance = @tolerance else return exact
+    each_order = if @rule is :no_gain_from_splitting { " for each extra order" } else { "" }
+    "{exact}, within {tolerance}{each_order}"
   }
 }
