@@ -45,13 +45,13 @@ pub fn passes(values: Table, promises: [Promise], options: Options) -> Bool fail
   if report.regions.first() is some(region) {
     prove not is_kept(values, region.promise) by {
       axis = values.grid.axis_named(region.promise.axis) else 0
-      prove shows_broken(values, axis, region.promise.rule, region.worst.evidence)
+      prove shows_broken(values, axis, region.promise, region.worst.evidence)
     }
   } else {
     prove every promise in promises { is_kept(values, promise) } by {
       axis = values.grid.axis_named(promise.axis) else 0
-      prove every evidence: Evidence { not shows_broken(values, axis, promise.rule, evidence) } by {
-        neighbors_are_enough(values, axis, promise.rule, evidence)
+      prove every evidence: Evidence { not shows_broken(values, axis, promise, evidence) } by {
+        neighbors_are_enough(values, axis, promise, evidence)
       }
     }
   }

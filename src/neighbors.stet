@@ -8,7 +8,7 @@ import ./violation { Evidence, Violation, is_broken_at }
 pub fn step_violation(values: Table, promise: Promise, axis: Size, point: Size) -> Violation? {
   require axis < values.grid.axes.size, point < values.grid.size()
   proved require promise.rule is :never_decreases | :never_increases | :no_cliffs(_)
-  claim (result is not none) == is_broken_at(values, axis, promise.rule, point)
+  claim (result is not none) == is_broken_at(values, axis, promise, point)
   claim if result is some(found) { found.is_true_at(values, promise, axis, point) }
 
   position = values.grid.position(point, axis)
@@ -42,7 +42,7 @@ fn cliff_height(change: i128, distance: i128, rate: Rate) -> i128 {
 pub fn bend_violation(values: Table, promise: Promise, axis: Size, point: Size) -> Violation? {
   require axis < values.grid.axes.size, point < values.grid.size()
   proved require promise.rule is :diminishing_increments
-  claim (result is not none) == is_broken_at(values, axis, promise.rule, point)
+  claim (result is not none) == is_broken_at(values, axis, promise, point)
   claim if result is some(found) { found.is_true_at(values, promise, axis, point) }
 
   position = values.grid.position(point, axis)

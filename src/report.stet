@@ -282,7 +282,7 @@ pub spec fn are_in_order(promises: [Promise], found: [Region]) -> Bool {
 // Whether some region has a violation for each point at which a promise is broken.
 pub spec fn is_covered(values: Table, promise: Promise, found: [Region]) -> Bool {
   values.grid.axis_named(promise.axis) is some(axis) and every point in 0..values.grid.size() {
-    if is_broken_at(values, axis, promise.rule, point) {
+    if is_broken_at(values, axis, promise, point) {
       any region in found {
         any violation in region.violations {
           violation.promise == promise and violation.found_at() == values.sample(point)

@@ -21,7 +21,7 @@ pub fn violations(
   claim every point, found in result { found.is_true_at(values, promise, axis, point) }
 
   claim every point in 0..values.grid.size() {
-    result.has(point) == is_broken_at(values, axis, promise.rule, point)
+    result.has(point) == is_broken_at(values, axis, promise, point)
   }
 
   if promise.rule is :no_gain_from_splitting {

@@ -11,7 +11,9 @@ import ./cheapest { Cheapest, Item, Pick, adding_is_no_cheaper }
 import ./grid { Grid, inputs_are_distinct, line_from }
 import ./promise { Promise }
 import ./tables { Sample, Table }
-import ./violation { Part, Violation, cost, is_broken_at, is_smaller_order, is_split, quantity }
+import ./violation {
+  Part, Violation, cost, has_cheaper_split, is_broken_at, is_smaller_order, is_split, quantity,
+}
 
 // An axis's positive quantities start at the position `first`, and are these sizes times the unit.
 type Scale { first: Size, unit: Positive, sizes: List<Positive> }
@@ -77,8 +79,7 @@ spec fn have_every_gain(stretches: [Stretch], values: Table, axis: Size, end: In
   require axis < values.grid.axes.size
 
   every point in 0..values.grid.size() {
-    if values.grid.moved(point, axis, 0) < end
-        and is_broken_at(values, axis, :no_gain_from_splitting, point) {
+    if values.grid.moved(point, axis, 0) < end and has_cheaper_split(values, axis, point) {
       any stretch in stretches { stretch.has(values.grid, axis, point) }
     }
   }
@@ -178,8 +179,7 @@ fn stretches_to_search(values: Table, axis: Size, scale: Scale) -> List<Stretch>
     if values.grid.position(start, axis) != 0 { continue }
     last = last_poor_value(values, axis, start, scale.first)
     prove every point in 0..values.grid.size() {
-      if values.grid.moved(point, axis, 0) == start
-          and is_broken_at(values, axis, :no_gain_from_splitting, point) {
+      if values.grid.moved(point, axis, 0) == start and has_cheaper_split(values, axis, point) {
         last is some(end) and values.grid.position(point, axis) <= end
       }
     } by {
@@ -346,7 +346,7 @@ fn Line.violation(self, values: Table, promise: Promise, item: Size) -> Violatio
   proved require @is_of(values)
     and item < @cheapest.items.size
     and promise.rule is :no_gain_from_splitting
-  claim (result is not none) == is_broken_at(values, @axis, promise.rule, @point(values, item))
+  claim (result is not none) == is_broken_at(values, @axis, promise, @point(values, item))
   claim if result is some(found) {
     found.is_true_at(values, promise, @axis, @point(values, item))
   }
@@ -411,20 +411,20 @@ pub fn split_violations(
   claim every point, found in result { found.is_true_at(values, promise, axis, point) }
 
   claim every point in 0..values.grid.size() {
-    result.has(point) == is_broken_at(values, axis, promise.rule, point)
+    result.has(point) == is_broken_at(values, axis, promise, point)
   }
 
   var found = Map<Size, Violation>()
   for at, stretch in plan.stretches {
     invariant every point, violation in found {
       violation.is_true_at(values, promise, axis, point)
-        and is_broken_at(values, axis, promise.rule, point)
+        and is_broken_at(values, axis, promise, point)
     }
 
     invariant every i in 0..at {
       every point in 0..values.grid.size() {
         if plan.stretches[i].has(values.grid, axis, point)
-            and is_broken_at(values, axis, promise.rule, point) {
+            and is_broken_at(values, axis, promise, point) {
           found.has(point)
         }
       }
@@ -436,14 +436,14 @@ pub fn split_violations(
     for item in 0..line.cheapest.items.size {
       invariant every point, violation in found {
         violation.is_true_at(values, promise, axis, point)
-          and is_broken_at(values, axis, promise.rule, point)
+          and is_broken_at(values, axis, promise, point)
       }
 
       invariant every point, _ in before { found.has(point) }
       invariant every point in 0..values.grid.size() {
         if values.grid.moved(point, axis, 0) == stretch.start
             and values.grid.position(point, axis) < plan.scale.first + item
-            and is_broken_at(values, axis, promise.rule, point) {
+            and is_broken_at(values, axis, promise, point) {
           found.has(point)
         }
       }

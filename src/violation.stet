@@ -69,21 +69,22 @@ pub spec fn Violation.is_true_at(
 pub spec fn Violation.is_true_of(self, values: Table, promise: Promise, axis: Size) -> Bool {
   @promise == promise
     and @excess >= 1
-    and shows_broken(values, axis, promise.rule, @evidence)
+    and shows_broken(values, axis, promise, @evidence)
     and is_between_neighbors(values, axis, @evidence)
     and is_cheapest(values, axis, @evidence)
-    and is_mended_by(axis, promise.rule, @evidence, @excess)
-    and not is_mended_by(axis, promise.rule, @evidence, @excess - 1)
+    and is_mended_by(axis, promise, @evidence, @excess)
+    and not is_mended_by(axis, promise, @evidence, @excess - 1)
 }
 
 // Whether the evidence would keep the rule, if the result at its point moved by an amount. That's
 // toward the result before it for a step, up for a bend and down for a split.
-pub spec fn is_mended_by(axis: Size, rule: Rule, evidence: Evidence, amount: Int) -> Bool {
+pub spec fn is_mended_by(axis: Size, promise: Promise, evidence: Evidence, amount: Int) -> Bool {
   match evidence {
-    :step(a, b) => precedes(a, b, axis) and match rule {
+    :step(a, b) => precedes(a, b, axis) and match promise.rule {
       :never_decreases => b.result + amount >= a.result
       :never_increases => b.result - amount <= a.result
-      :no_cliffs(rate) => (max(b.result - a.result, a.result - b.result) - amount) * rate.per
+      :no_cliffs(rate) => (max(b.result - a.result, a.result - b.result) - amount - promise.slack())
+          * rate.per
         <= rate.change * (b.inputs[axis] - a.inputs[axis])
       else => false
     }
@@ -113,44 +114,54 @@ pub spec fn is_just_before(values: Table, axis: Size, a: Sample, b: Sample) -> B
 }
 
 // Whether there's a violation to be found at a point.
-pub spec fn is_broken_at(values: Table, axis: Size, rule: Rule, point: Size) -> Bool {
+pub spec fn is_broken_at(values: Table, axis: Size, promise: Promise, point: Size) -> Bool {
   require axis < values.grid.axes.size, point < values.grid.size()
 
   position = values.grid.position(point, axis)
   if position == 0 { return false }
   before = values.sample(values.grid.moved(point, axis, position - 1))
   here = values.sample(point)
-  match rule {
+  match promise.rule {
     :never_decreases | :never_increases | :no_cliffs(_) =>
-      shows_broken(values, axis, rule, :step(before, here))
+      shows_broken(values, axis, promise, :step(before, here))
     :diminishing_increments => {
       if position + 1 == values.grid.axes[axis].values.size { return false }
       after = values.sample(values.grid.moved(point, axis, position + 1))
-      shows_broken(values, axis, rule, :bend(before, here, after))
+      shows_broken(values, axis, promise, :bend(before, here, after))
     }
-    :no_gain_from_splitting => any parts: List<Part> {
-      is_split(values, axis, here, parts) and cost(parts) < here.result
-    }
+    :no_gain_from_splitting => has_cheaper_split(values, axis, point)
+  }
+}
+
+pub spec fn has_cheaper_split(values: Table, axis: Size, point: Size) -> Bool {
+  require axis < values.grid.axes.size, point < values.grid.size()
+
+  whole = values.sample(point)
+  values.grid.position(point, axis) > 0 and any parts: List<Part> {
+    is_split(values, axis, whole, parts) and cost(parts) < whole.result
   }
 }
 
 // Whether no points of the grid, neighbors or not, show a promise to be broken.
 pub spec fn is_kept(values: Table, promise: Promise) -> Bool {
   values.grid.axis_named(promise.axis) is some(axis)
-    and every evidence: Evidence { not shows_broken(values, axis, promise.rule, evidence) }
+    and every evidence: Evidence { not shows_broken(values, axis, promise, evidence) }
 }
 
 // Whether the evidence is made of the table's exact results, and they break the rule.
-pub spec fn shows_broken(values: Table, axis: Size, rule: Rule, evidence: Evidence) -> Bool {
+pub spec fn shows_broken(values: Table, axis: Size, promise: Promise, evidence: Evidence) -> Bool {
   match evidence {
-    :step(a, b) => values.has(a) and values.has(b) and precedes(a, b, axis) and match rule {
+    :step(a, b) => values.has(a) and values.has(b) and precedes(a, b, axis) and match promise.rule {
       :never_decreases => b.result < a.result
       :never_increases => b.result > a.result
-      :no_cliffs(rate) => max(b.result - a.result, a.result - b.result) * rate.per
-        > rate.change * (b.inputs[axis] - a.inputs[axis])
+      :no_cliffs(rate) => (max(b.result - a.result, a.result - b.result) - promise.slack())
+            * rate.per
+          > rate.change * (b.inputs[axis] - a.inputs[axis])
+        // A cliff's tolerance is for one step.
+        and (promise.tolerance is none or is_just_before(values, axis, a, b))
       else => false
     }
-    :bend(a, b, c) => rule is :diminishing_increments
+    :bend(a, b, c) => promise.rule is :diminishing_increments
       and values.has(a)
       and values.has(b)
       and values.has(c)
@@ -158,7 +169,7 @@ pub spec fn shows_broken(values: Table, axis: Size, rule: Rule, evidence: Eviden
       and precedes(b, c, axis)
       and (c.result - b.result) * (b.inputs[axis] - a.inputs[axis])
         > (b.result - a.result) * (c.inputs[axis] - b.inputs[axis])
-    :split(whole, parts) => rule is :no_gain_from_splitting
+    :split(whole, parts) => promise.rule is :no_gain_from_splitting
       and values.has(whole)
       and is_split(values, axis, whole, parts)
       and cost(parts) < whole.result

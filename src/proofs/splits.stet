@@ -99,7 +99,7 @@ proof fn parts_are_no_better_value(
 // So a split can only beat a quantity that costs more for each unit than a smaller one.
 proof fn only_poor_value_is_split(values: Table, axis: Size, point: Size) {
   require axis < values.grid.axes.size, point < values.grid.size()
-  require is_broken_at(values, axis, :no_gain_from_splitting, point)
+  require has_cheaper_split(values, axis, point)
 
   spec start = values.grid.moved(point, axis, 0)
   spec at = values.grid.position(point, axis)

@@ -2,24 +2,24 @@
 
 part of violation
 
-pub proof fn neighbors_are_enough(values: Table, axis: Size, rule: Rule, evidence: Evidence) {
+pub proof fn neighbors_are_enough(values: Table, axis: Size, promise: Promise, evidence: Evidence) {
   require axis < values.grid.axes.size
-  require every point in 0..values.grid.size() { not is_broken_at(values, axis, rule, point) }
-  claim not shows_broken(values, axis, rule, evidence)
+  require every point in 0..values.grid.size() { not is_broken_at(values, axis, promise, point) }
+  claim not shows_broken(values, axis, promise, evidence)
 
-  if not shows_broken(values, axis, rule, evidence) { return }
+  if not shows_broken(values, axis, promise, evidence) { return }
   grid = values.grid
   match evidence {
     :step(a, b) => {
       line = Line { values, axis, from: grid.point_of(a.inputs) else 0 }
-      steps_add_up(line, rule, line.position_of(a), line.position_of(b))
+      steps_add_up(line, promise, line.position_of(a), line.position_of(b))
     }
     :bend(a, b, c) => {
       line = Line { values, axis, from: grid.point_of(a.inputs) else 0 }
       is_on_line(line, a)
       is_on_line(line, b)
       is_on_line(line, c)
-      prove line.is_concave() by { neighbors_make_concave(line) }
+      prove line.is_concave() by { neighbors_make_concave(line, promise) }
       slopes_fall(line, line.position_of(a), line.position_of(b), line.position_of(c))
     }
     :split(whole, parts) => {
@@ -67,9 +67,9 @@ spec fn Line.position_of(self, sample: Sample) -> Size {
   @values.grid.position(@values.grid.point_of(sample.inputs) else 0, @axis)
 }
 
-spec fn Line.is_unbroken(self, rule: Rule) -> Bool {
+spec fn Line.is_unbroken(self, promise: Promise) -> Bool {
   @is_valid()
-    and every point in 0..@values.grid.size() { not is_broken_at(@values, @axis, rule, point) }
+    and every point in 0..@values.grid.size() { not is_broken_at(@values, @axis, promise, point) }
 }
 
 proof fn is_on_line(line: Line, sample: Sample) {
@@ -86,11 +86,11 @@ proof fn is_on_line(line: Line, sample: Sample) {
 }
 
 // Whether the results at two positions keep a rule that's about steps.
-spec fn Line.keeps(self, rule: Rule, i: Int, j: Int) -> Bool {
+spec fn Line.keeps(self, promise: Promise, i: Int, j: Int) -> Bool {
   require @is_valid(), 0 <= i <= j < @size()
 
   rise = @result(j) - @result(i)
-  match rule {
+  match promise.rule {
     :never_decreases => rise >= 0
     :never_increases => rise <= 0
     :no_cliffs(rate) => max(rise, -rise) * rate.per <= rate.change * (@input(j) - @input(i))
@@ -98,20 +98,20 @@ spec fn Line.keeps(self, rule: Rule, i: Int, j: Int) -> Bool {
   }
 }
 
-proof fn steps_add_up(line: Line, rule: Rule, i: Int, j: Int) {
-  require line.is_unbroken(rule), 0 <= i <= j < line.size()
-  claim line.keeps(rule, i, j)
+proof fn steps_add_up(line: Line, promise: Promise, i: Int, j: Int) {
+  require line.is_unbroken(promise), 0 <= i <= j < line.size()
+  claim line.keeps(promise, i, j)
   decreases j
 
   if i == j { return }
-  steps_add_up(line, rule, i, j - 1)
+  steps_add_up(line, promise, i, j - 1)
   prove line.values.grid.moved(line.point(j), line.axis, j - 1) == line.point(j - 1)
   prove precedes(
     line.values.sample(line.point(j - 1)),
     line.values.sample(line.point(j)),
     line.axis,
   )
-  prove line.keeps(rule, j - 1, j)
+  prove line.keeps(promise, j - 1, j)
 }
 
 // Whether the line is no steeper from j to k than from i to j.
@@ -126,14 +126,14 @@ spec fn Line.is_concave(self) -> Bool {
   @is_valid() and every j in 1..@size() - 1 { @flattens(j - 1, j, j + 1) }
 }
 
-proof fn neighbors_make_concave(line: Line) {
-  require line.is_unbroken(:diminishing_increments)
+proof fn neighbors_make_concave(line: Line, promise: Promise) {
+  require line.is_unbroken(promise), promise.rule is :diminishing_increments
   claim line.is_concave()
 
   prove every j in 1..line.size() - 1 { line.flattens(j - 1, j, j + 1) } by {
     prove line.values.grid.moved(line.point(j), line.axis, j - 1) == line.point(j - 1)
     prove line.values.grid.moved(line.point(j), line.axis, j + 1) == line.point(j + 1)
-    prove not is_broken_at(line.values, line.axis, :diminishing_increments, line.point(j))
+    prove not is_broken_at(line.values, line.axis, promise, line.point(j))
     prove precedes(
       line.values.sample(line.point(j - 1)),
       line.values.sample(line.point(j)),
