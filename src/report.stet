@@ -25,7 +25,7 @@ pub data Options {
 
   // The most work that one splitting promise may need, which limits the time that its search takes.
   // A line of the grid needs its quantities times its totals, both counted up to the last quantity
-  // that costs more for each unit than a smaller one.
+  // that costs more for each unit than a smaller one. Any tolerance is added to every price first.
   max_split_work: NonNegative = 10_000_000_000,
 }
 
@@ -135,9 +135,9 @@ pub fn Report.of(values: Table, promises: [Promise], options: Options = Options 
   Report { regions: found, changes: changes(values, mended), corrected: mended }
 }
 
-// Refuses the first promise that can't be checked, or returns a plan for each axis that's to be
-// split.
-fn plan_searches(values: Table, promises: [Promise], options: Options) -> Map<Size, Plan>
+// Refuses the first promise that can't be checked, or returns a plan for each that's about
+// splitting.
+fn plan_searches(values: Table, promises: [Promise], options: Options) -> Map<Promise, Plan>
     fails CheckError {
   claim succeeds == every promise in promises { can_check(values, promise, options) }
   claim if fails reason {
@@ -148,25 +148,19 @@ fn plan_searches(values: Table, promises: [Promise], options: Options) -> Map<Si
     every promise in promises { is_planned(values, promise, result) }
   }
 
-  var plans = Map<Size, Plan>()
+  var plans = Map<Promise, Plan>()
   for at, promise in promises {
     invariant every i in 0..at {
       can_check(values, promises[i], options) and is_planned(values, promises[i], plans)
     }
 
-    invariant every axis, _ in plans {
-      axis < values.grid.axes.size
-        and has_plan(plans, values, axis)
-        and can_check(
-          values,
-          Promise(values.grid.axes[axis].name, :no_gain_from_splitting),
-          options,
-        )
+    invariant every planned, _ in plans {
+      can_check(values, planned, options) and is_planned(values, planned, plans)
     }
 
     axis = values.grid.axis_named(promise.axis) else fail :unknown_axis(promise.axis)
-    if promise.rule is :no_gain_from_splitting and not plans.has(axis) {
-      plans[axis] = plan_within_limits(values, promise, axis, options)
+    if promise.rule is :no_gain_from_splitting and not plans.has(promise) {
+      plans[promise] = plan_within_limits(values, promise, axis, options)
     }
   }
 
@@ -179,9 +173,11 @@ fn plan_within_limits(values: Table, promise: Promise, axis: Size, options: Opti
     and promise.rule is :no_gain_from_splitting
   claim succeeds == can_check(values, promise, options)
   claim if fails reason { reason.is_true_of(values, promise, options) }
-  claim if succeeds { result.is_for(values, axis) and result.totals() < max_points }
+  claim if succeeds {
+    result.is_for(values, axis, promise.slack()) and result.totals() < max_points
+  }
 
-  plan = Plan.of(values, axis)
+  plan = Plan.of(values, axis, promise.slack())
   totals = TotalsLimit.of(plan.totals()) else fail :too_sparse(promise.axis)
   if totals > options.max_split_totals { fail :too_many_totals(promise.axis, totals) }
   work = plan.work() else fail :work_beyond_any_limit(promise.axis)
@@ -189,9 +185,9 @@ fn plan_within_limits(values: Table, promise: Promise, axis: Size, options: Opti
   plan
 }
 
-spec fn is_planned(values: Table, promise: Promise, plans: Map<Size, Plan>) -> Bool {
+spec fn is_planned(values: Table, promise: Promise, plans: Map<Promise, Plan>) -> Bool {
   values.grid.axis_named(promise.axis) is some(axis)
-    and (promise.rule is not :no_gain_from_splitting or has_plan(plans, values, axis))
+    and (promise.rule is not :no_gain_from_splitting or has_plan(plans, values, promise, axis))
 }
 
 // Whether a promise's axis exists, and any search for splits fits in the options' limits.
@@ -200,7 +196,7 @@ pub spec fn can_check(values: Table, promise: Promise, options: Options) -> Bool
     axis.name == promise.axis
       and (promise.rule is not :no_gain_from_splitting
         or (fits_in_totals(axis.values, options.max_split_totals)
-          and fits_in_work(values, at, options.max_split_work)))
+          and fits_in_work(values, at, promise.slack(), options.max_split_work)))
   }
 }
 
@@ -210,35 +206,38 @@ pub spec fn CheckError.is_true_of(self, values: Table, promise: Promise, options
   grid = values.grid
   match self {
     :unknown_axis(name) => name == promise.axis and every axis in grid.axes { axis.name != name }
-    :too_many_totals(name, needed) => promise == Promise(name, :no_gain_from_splitting)
+    :too_many_totals(name, needed) => promise
+        == Promise(name, :no_gain_from_splitting, promise.tolerance)
       and needed > options.max_split_totals
       and any axis in grid.axes {
         axis.name == name
           and fits_in_totals(axis.values, needed)
           and not fits_in_totals(axis.values, needed - 1)
       }
-    :too_sparse(name) => promise == Promise(name, :no_gain_from_splitting)
+    :too_sparse(name) => promise == Promise(name, :no_gain_from_splitting, promise.tolerance)
       and any axis in grid.axes {
         axis.name == name and every limit: TotalsLimit { not fits_in_totals(axis.values, limit) }
       }
-    :too_much_work(name, needed) => promise == Promise(name, :no_gain_from_splitting)
+    :too_much_work(name, needed) => promise
+        == Promise(name, :no_gain_from_splitting, promise.tolerance)
       and needed > options.max_split_work
       and any at, axis in grid.axes {
         axis.name == name
           and fits_in_totals(axis.values, options.max_split_totals)
-          and fits_in_work(values, at, needed)
-          and not fits_in_work(values, at, needed - 1)
+          and fits_in_work(values, at, promise.slack(), needed)
+          and not fits_in_work(values, at, promise.slack(), needed - 1)
       }
-    :work_beyond_any_limit(name) => promise == Promise(name, :no_gain_from_splitting)
+    :work_beyond_any_limit(name) => promise
+        == Promise(name, :no_gain_from_splitting, promise.tolerance)
       and any at, axis in grid.axes {
         axis.name == name
           and fits_in_totals(axis.values, options.max_split_totals)
-          and not fits_in_work(values, at, Int.max_value())
+          and not fits_in_work(values, at, promise.slack(), Int.max_value())
       }
   }
 }
 
-fn regions_of(values: Table, promise: Promise, plans: Map<Size, Plan>) -> List<Region> {
+fn regions_of(values: Table, promise: Promise, plans: Map<Promise, Plan>) -> List<Region> {
   proved require is_planned(values, promise, plans)
   claim every region in result { region.promise == promise and is_true_of(values, region) }
   claim is_covered(values, promise, result) and are_apart(values.grid, result)

@@ -7,16 +7,17 @@ import ./splits { Plan, split_violations }
 import ./tables { Table }
 import ./violation { Violation, is_broken_at }
 
-// Returns the violations by the point that each is found at. A splitting promise needs its axis's
-// plan.
+// Returns the violations by the point that each is found at. A splitting promise needs its plan.
 pub fn violations(
   values: Table,
   promise: Promise,
   axis: Size,
-  plans: Map<Size, Plan>,
+  plans: Map<Promise, Plan>,
 ) -> Map<Size, Violation> {
   require axis < values.grid.axes.size
-  proved require if promise.rule is :no_gain_from_splitting { has_plan(plans, values, axis) }
+  proved require if promise.rule is :no_gain_from_splitting {
+    has_plan(plans, values, promise, axis)
+  }
 
   claim every point, found in result { found.is_true_at(values, promise, axis, point) }
 
@@ -25,7 +26,7 @@ pub fn violations(
   }
 
   if promise.rule is :no_gain_from_splitting {
-    plan = plans.get(axis) else panic("each search for splits has been planned")
+    plan = plans.get(promise) else panic("each search for splits has been planned")
     return split_violations(values, promise, axis, plan)
   }
 
@@ -43,6 +44,13 @@ pub fn violations(
   found
 }
 
-pub spec fn has_plan(plans: Map<Size, Plan>, values: Table, axis: Size) -> Bool {
-  plans.get(axis) is some(plan) and plan.is_for(values, axis) and plan.totals() < max_points
+pub spec fn has_plan(
+  plans: Map<Promise, Plan>,
+  values: Table,
+  promise: Promise,
+  axis: Size,
+) -> Bool {
+  plans.get(promise) is some(plan)
+    and plan.is_for(values, axis, promise.slack())
+    and plan.totals() < max_points
 }

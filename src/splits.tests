@@ -2,7 +2,7 @@ import ./helpers { at, line }
 
 fn found_in(pairs: [(Int, Int)]) -> List<Violation> {
   values = line(pairs)
-  split_violations(values, Promise("x", :no_gain_from_splitting), 0, Plan.of(values, 0)).values()
+  split_violations(values, Promise("x", :no_gain_from_splitting), 0, Plan.of(values, 0, 0)).values()
 }
 
 fn times(count: Positive, input: Int, result: Int) -> Part {
@@ -31,7 +31,7 @@ test "a part that's dear itself is split further" {
 
 test "huge quantities with a large common divisor need little search" {
   unit = 1 << 60
-  expect Plan.of(line([(0, 0), (2 * unit, 0), (3 * unit, 0), (7 * unit, 0)]), 0).totals() == 7
+  expect Plan.of(line([(0, 0), (2 * unit, 0), (3 * unit, 0), (7 * unit, 0)]), 0, 0).totals() == 7
   [found] = found_in([(2 * unit, Int.min_value()), (3 * unit, 0), (7 * unit, Int.max_value())])
     else panic("one violation")
   expect found.excess == i128(Int.max_value()) - i128(Int.min_value()) * 2

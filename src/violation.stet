@@ -2,7 +2,7 @@
 
 part proofs/violation
 
-import ./axis { Positive, is_ascending }
+import ./axis { NonNegative, Positive, is_ascending }
 import ./grid { Grid, inputs_are_distinct }
 import ./promise { Promise, Rule }
 import ./tables { Sample, Table }
@@ -71,7 +71,7 @@ pub spec fn Violation.is_true_of(self, values: Table, promise: Promise, axis: Si
     and @excess >= 1
     and shows_broken(values, axis, promise, @evidence)
     and is_between_neighbors(values, axis, @evidence)
-    and is_cheapest(values, axis, @evidence)
+    and is_cheapest(values, axis, promise.slack(), @evidence)
     and is_mended_by(axis, promise, @evidence, @excess)
     and not is_mended_by(axis, promise, @evidence, @excess - 1)
 }
@@ -92,7 +92,7 @@ pub spec fn is_mended_by(axis: Size, promise: Promise, evidence: Evidence, amoun
       and precedes(b, c, axis)
       and (c.result - b.result - amount) * (b.inputs[axis] - a.inputs[axis])
         <= (b.result + amount - a.result) * (c.inputs[axis] - b.inputs[axis])
-    :split(whole, parts) => whole.result - amount <= cost(parts)
+    :split(whole, parts) => whole.result + promise.slack() - amount <= cost(parts, promise.slack())
   }
 }
 
@@ -129,16 +129,16 @@ pub spec fn is_broken_at(values: Table, axis: Size, promise: Promise, point: Siz
       after = values.sample(values.grid.moved(point, axis, position + 1))
       shows_broken(values, axis, promise, :bend(before, here, after))
     }
-    :no_gain_from_splitting => has_cheaper_split(values, axis, point)
+    :no_gain_from_splitting => has_cheaper_split(values, axis, promise.slack(), point)
   }
 }
 
-pub spec fn has_cheaper_split(values: Table, axis: Size, point: Size) -> Bool {
+pub spec fn has_cheaper_split(values: Table, axis: Size, fee: NonNegative, point: Size) -> Bool {
   require axis < values.grid.axes.size, point < values.grid.size()
 
   whole = values.sample(point)
   values.grid.position(point, axis) > 0 and any parts: List<Part> {
-    is_split(values, axis, whole, parts) and cost(parts) < whole.result
+    is_split(values, axis, whole, parts) and cost(parts, fee) < whole.result + fee
   }
 }
 
@@ -172,7 +172,7 @@ pub spec fn shows_broken(values: Table, axis: Size, promise: Promise, evidence: 
     :split(whole, parts) => promise.rule is :no_gain_from_splitting
       and values.has(whole)
       and is_split(values, axis, whole, parts)
-      and cost(parts) < whole.result
+      and cost(parts, promise.slack()) < whole.result + promise.slack()
   }
 }
 
@@ -192,13 +192,17 @@ pub spec fn quantity(parts: [Part], axis: Size) -> Int {
   parts.sum(each => each.count * (each.sample.inputs.get(axis) else 0))
 }
 
-pub spec fn cost(parts: [Part]) -> Int { parts.sum(each => each.count * each.sample.result) }
+// What the parts cost with a fee for every order. The whole is one order and pays that fee once, so
+// only the orders after the first count against a split.
+pub spec fn cost(parts: [Part], fee: NonNegative) -> Int {
+  parts.sum(each => each.count * (each.sample.result + fee))
+}
 
 // Whether, if the evidence is a split, no other split of the same whole costs less.
-pub spec fn is_cheapest(values: Table, axis: Size, evidence: Evidence) -> Bool {
+pub spec fn is_cheapest(values: Table, axis: Size, fee: NonNegative, evidence: Evidence) -> Bool {
   :split(whole, parts) = evidence else return true
   every others: List<Part> {
-    if is_split(values, axis, whole, others) { cost(parts) <= cost(others) }
+    if is_split(values, axis, whole, others) { cost(parts, fee) <= cost(others, fee) }
   }
 }
 

@@ -1,6 +1,9 @@
 // Promises that have a tolerance.
 
-import shapecheck { Axis, Grid, NonNegative, Promise, Rate, Report, Rule, Table }
+import shapecheck { Axis, Grid, NonNegative, Options, Promise, Rate, Report, Rule, Table }
+
+const least = Int.min_value()
+const most = Int.max_value()
 
 // A table with one axis, x.
 fn line(inputs: [Int], results: [Int]) -> Table {
@@ -13,6 +16,12 @@ fn line(inputs: [Int], results: [Int]) -> Table {
 fn slips(values: Table, rule: Rule, tolerance: NonNegative?) -> List<(Int, i128)> {
   Report.of(values, [Promise("x", rule, tolerance)]).regions
     .flat_map(region => region.violations.map(found => (found.found_at().inputs[0], found.excess)))
+}
+
+// The worst example of the only region.
+fn worst(values: Table, rule: Rule, tolerance: NonNegative?) -> Text {
+  [region] = Report.of(values, [Promise("x", rule, tolerance)]).regions else panic("one region")
+  "{region.worst}"
 }
 
 test "a promise has no tolerance unless it's given one, and that differs from 0" {
@@ -37,8 +46,46 @@ test "each step may change by the tolerance more than the rate allows" {
   expect worst(values, rule, 1) == "f(2) = 26, then f(4) = 53"
 }
 
-// The worst example of the only region.
-fn worst(values: Table, rule: Rule, tolerance: NonNegative?) -> Text {
-  [region] = Report.of(values, [Promise("x", rule, tolerance)]).regions else panic("one region")
-  "{region.worst}"
+fn packs() -> Table { line([1, 3, 6], [10, 31, 70]) }
+
+fn splitting(tolerance: NonNegative?) -> Promise {
+  Promise("x", :no_gain_from_splitting, tolerance)
+}
+
+test "each extra order counts as costing the tolerance more, which can change the split" {
+  expect slips(packs(), :no_gain_from_splitting, each(none, 0)) == [(3, 1), (6, 10)]
+  expect worst(packs(), :no_gain_from_splitting, none) == "f(6) = 70, against 6 of f(1) = 10"
+  expect slips(packs(), :no_gain_from_splitting, 2) == [(6, 6)]
+  expect worst(packs(), :no_gain_from_splitting, 2) == "f(6) = 70, against 2 of f(3) = 31"
+}
+
+test "work is counted with the tolerance added to every price" {
+  expect Report.of(packs(), [splitting(2)], Options { max_split_work: 17 }) fails :too_much_work(
+    "x",
+    18,
+  )
+  expect not Report.of(packs(), [splitting(2)], Options { max_split_work: 18 }).is_clean()
+  expect Report.of(packs(), [splitting(8)], Options { max_split_work: 0 }).is_clean()
+}
+
+test "splitting promises that differ in tolerance each have their own work and regions" {
+  promises = [splitting(8), splitting(2), splitting(none), splitting(0)]
+  expect Report.of(packs(), promises, Options { max_split_work: 17 }) fails :too_much_work("x", 18)
+  report = Report.of(packs(), promises, Options { max_split_work: 18 })
+  expect report.regions.map(region => (region.promise, region.worst.excess))
+    == [(splitting(2), 6), (splitting(none), 10), (splitting(0), 10)]
+}
+
+test "a tolerance doesn't lift the limit on totals" {
+  expect Report.of(packs(), [splitting(8)], Options { max_split_totals: 5 }) fails :too_many_totals(
+    "x",
+    6,
+  )
+}
+
+test "splitting is exact with the largest tolerance" {
+  values = line([1, 2], [least, most])
+  expect slips(values, :no_gain_from_splitting, most) == [(2, i128(1) << 64)]
+  expect worst(values, :no_gain_from_splitting, most)
+    == "f(2) = {most}, against 2 of f(1) = {least}"
 }
