@@ -33,6 +33,12 @@ pub fn Promise.new(axis: Str, rule: Rule, tolerance: NonNegative? = none) -> Pro
 // How much is tolerated, which is nothing if there's no tolerance.
 internal fn Promise.slack(self) -> NonNegative { @tolerance else 0 }
 
+// Whether a point is measured against its whole line, where it would otherwise be measured against
+// its neighbors.
+internal fn Promise.is_about_whole_lines(self) -> Bool {
+  @tolerance is not none and @rule is :never_decreases | :never_increases
+}
+
 pub Promise is Shown {
   fn text(self) -> Text {
     exact: Text = match @rule {

@@ -1,6 +1,7 @@
 // Finds every violation of one promise.
 
 import ./axis { max_points }
+import ./drift { drift_violations }
 import ./neighbors { bend_violation, step_violation }
 import ./promise { Promise }
 import ./splits { Plan, split_violations }
@@ -29,6 +30,8 @@ pub fn violations(
     plan = plans.get(promise) else panic("each search for splits has been planned")
     return split_violations(values, promise, axis, plan)
   }
+
+  if promise.is_about_whole_lines() { return drift_violations(values, promise, axis) }
 
   var found = Map<Size, Violation>()
   for point in 0..values.grid.size() {

@@ -7,9 +7,9 @@ import ./grid { Grid, inputs_are_distinct }
 import ./promise { Promise, Rule }
 import ./tables { Sample, Table }
 
-// The samples differ only in the promised axis. Neighbors are in ascending order of it.
+// The samples differ only in the promised axis. Those of a step or a bend ascend along it.
 pub type Evidence =
-  // A reversal or a cliff, between two neighbors.
+  // A reversal or a cliff, between two neighbors. With a tolerance, a reversal's may be far apart.
   | step(Sample, Sample)
   // Three neighbors, where the second step is steeper than the first.
   | bend(Sample, Sample, Sample)
@@ -19,7 +19,8 @@ pub type Evidence =
 // A smaller order, and how many times it's placed.
 pub data Part { sample: Sample, count: Positive }
 
-// The excess is how far one result would have to move to mend this violation, so it's at least 1.
+// The excess is how far one result would have to move to mend this violation, or to bring it
+// within the promise's tolerance, so it's at least 1.
 pub data Violation { promise: Promise, evidence: Evidence, excess: i128 }
 
 pub Violation is Shown {

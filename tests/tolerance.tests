@@ -89,3 +89,61 @@ test "splitting is exact with the largest tolerance" {
   expect worst(values, :no_gain_from_splitting, most)
     == "f(2) = {most}, against 2 of f(1) = {least}"
 }
+
+const sagging = [10, 10, 9, 8, 7, 8, 12]
+
+fn seven(results: [Int]) -> Table { line([1, 2, 3, 4, 5, 6, 7], results) }
+
+test "a point is compared with the highest earlier result, and the nearest of those that tie" {
+  values = seven(sagging)
+  expect slips(values, :never_decreases, none) == [(3, 1), (4, 1), (5, 1)]
+  expect slips(values, :never_decreases, 0) == [(3, 1), (4, 2), (5, 3), (6, 2)]
+  expect slips(values, :never_decreases, 1) == [(4, 1), (5, 2), (6, 1)]
+  expect slips(values, :never_decreases, 3) == []
+  expect Report.of(values, [Promise("x", :never_decreases, 1)]).regions[0].violations
+      .map(found => "{found}")
+    == ["f(2) = 10, then f(4) = 8", "f(2) = 10, then f(5) = 7", "f(2) = 10, then f(6) = 8"]
+}
+
+test "never increases is the mirror of that" {
+  values = seven(sagging.map(result => -result))
+  expect slips(values, :never_increases, 1) == [(4, 1), (5, 2), (6, 1)]
+  expect worst(values, :never_increases, 1) == "f(2) = -10, then f(5) = -7"
+}
+
+test "corrections ignore the tolerance, so a clean report can list changes" {
+  tolerance: NonNegative? = each(none, 0, 1, 3)
+  report = Report.of(seven(sagging), [Promise("x", :never_decreases, tolerance)])
+  expect report.corrected.results == [7, 7, 7, 7, 7, 8, 12] and report.changes.size == 4
+  expect report.is_clean() == (tolerance == 3)
+}
+
+test "promises that differ only in tolerance have their own regions" {
+  (one, two) = (Promise("x", :never_decreases, 1), Promise("x", :never_decreases, 2))
+  expect Report.of(seven(sagging), [one, two, one]).regions
+      .map(region => (region.promise, region.bounds[0].low, region.bounds[0].high))
+    == [(one, 4, 6), (two, 5, 5)]
+}
+
+fn take_home_pay(income: Int, children: Int) -> Int {
+  income - max(income - 12_570, 0) / 5 + if income <= 16_000 { 1500 * children } else { 0 }
+}
+
+test "a tolerance of 0 shows the whole stretch that's worse off after a drop" {
+  grid = Grid.of([Axis.range("income", 0, 30_000, step: 100), Axis.range("children", 0, 2)])
+  pay = Table.of(grid, inputs => take_home_pay(inputs[0], inputs[1]))
+  report = Report.of(pay, [Promise("income", :never_decreases, tolerance: 0)])
+  expect "{report}" == """
+    Broken: never decreases with income, within 0
+      55 violations at income 16100 to 19700, children 1 to 2
+      worst is off by 2920: f(16000, 2) = 18314, then f(16100, 2) = 15394
+    """
+
+  last = report.regions[0].violations[54]
+  expect last.excess == 40 and "{last.found_at()}" == "f(19700, 2) = 18274"
+}
+
+test "a reversal is exact with the largest tolerance" {
+  expect slips(line([1, 2], [most, least]), :never_decreases, most) == [(2, i128(1) << 63)]
+  expect slips(line([1, 2], [least, most]), :never_increases, most) == [(2, i128(1) << 63)]
+}

@@ -1,0 +1,34 @@
+// The points of a table that differ from one point only in one axis. They're named by their
+// positions on that axis.
+
+import ./tables { Sample, Table }
+
+pub data Line { values: read Table, axis: Size, from: Size }
+
+pub spec fn Line.is_valid(self) -> Bool {
+  @axis < @values.grid.axes.size and @from < @values.grid.size()
+}
+
+pub fn Line.size(self) -> Size {
+  proved require @is_valid()
+
+  @values.grid.axes[@axis].values.size
+}
+
+pub fn Line.point(self, position: Size) -> Size {
+  proved require @is_valid() and position < @size()
+
+  @values.grid.moved(@from, @axis, position)
+}
+
+pub fn Line.result(self, position: Size) -> Int {
+  proved require @is_valid() and position < @size()
+
+  @values.results[@point(position)]
+}
+
+pub fn Line.sample(self, position: Size) -> Sample {
+  proved require @is_valid() and position < @size()
+
+  @values.sample(@point(position))
+}
