@@ -15,6 +15,12 @@ pub fn Line.size(self) -> Size {
   @values.grid.axes[@axis].values.size
 }
 
+pub fn Line.input(self, position: Size) -> Int {
+  proved require @is_valid() and position < @size()
+
+  @values.grid.axes[@axis].values[position]
+}
+
 pub fn Line.point(self, position: Size) -> Size {
   proved require @is_valid() and position < @size()
 

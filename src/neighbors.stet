@@ -63,7 +63,7 @@ pub fn bend_violation(values: Table, promise: Promise, axis: Size, point: Size) 
 
 // How far b is below the straight line from a to c, rounded up. Each is an input and its result.
 // Cross-multiplying the two slopes would be simpler, but could overflow even an i128.
-fn sag(a: (Int, Int), b: (Int, Int), c: (Int, Int)) -> i128 {
+pub fn sag(a: (Int, Int), b: (Int, Int), c: (Int, Int)) -> i128 {
   require a.0 < b.0 < c.0
   claim (result > 0) == ((c.1 - b.1) * (b.0 - a.0) > (b.1 - a.1) * (c.0 - b.0))
   claim (c.1 - b.1 - result) * (b.0 - a.0) <= (b.1 + result - a.1) * (c.0 - b.0)

@@ -36,7 +36,7 @@ internal fn Promise.slack(self) -> NonNegative { @tolerance else 0 }
 // Whether a point is measured against its whole line, where it would otherwise be measured against
 // its neighbors.
 internal fn Promise.is_about_whole_lines(self) -> Bool {
-  @tolerance is not none and @rule is :never_decreases | :never_increases
+  @tolerance is not none and @rule is :never_decreases | :never_increases | :diminishing_increments
 }
 
 pub Promise is Shown {

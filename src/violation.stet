@@ -11,7 +11,8 @@ import ./tables { Sample, Table }
 pub type Evidence =
   // A reversal or a cliff, between two neighbors. With a tolerance, a reversal's may be far apart.
   | step(Sample, Sample)
-  // Three neighbors, where the second step is steeper than the first.
+  // Three neighbors, where the second step is steeper than the first. With a tolerance, they may be
+  // far apart.
   | bend(Sample, Sample, Sample)
   // A whole quantity, and the cheapest parts that add up to it, largest first.
   | split(Sample, List<Part>)

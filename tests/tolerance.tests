@@ -147,3 +147,49 @@ test "a reversal is exact with the largest tolerance" {
   expect slips(line([1, 2], [most, least]), :never_decreases, most) == [(2, i128(1) << 63)]
   expect slips(line([1, 2], [least, most]), :never_increases, most) == [(2, i128(1) << 63)]
 }
+
+test "slight bends add up" {
+  squares = Table.of(Grid.of([Axis.range("x", 0, 6)]), inputs => inputs[0] * inputs[0])
+  expect slips(squares, :diminishing_increments, none) == [(1, 1), (2, 1), (3, 1), (4, 1), (5, 1)]
+  expect slips(squares, :diminishing_increments, 1) == [(1, 4), (2, 7), (3, 8), (4, 7), (5, 4)]
+  expect worst(squares, :diminishing_increments, 1) == "f(0) = 0, then f(3) = 9, then f(6) = 36"
+  expect slips(squares, :diminishing_increments, 8) == [(3, 1)]
+  expect slips(squares, :diminishing_increments, 9) == []
+}
+
+test "of the pairs that pass equally high above a point, the nearest is shown" {
+  values = line([0, 1, 2, 3, 4, 5], [0, 10, 20, 25, 40, 50])
+  expect slips(values, :diminishing_increments, 2) == [(3, 3)]
+  expect worst(values, :diminishing_increments, 2) == "f(2) = 20, then f(3) = 25, then f(4) = 40"
+}
+
+test "pairs are compared exactly, and not by their rounded heights" {
+  values = line([0, 1, 2, 3], [0, 0, 1, 2])
+  expect slips(values, :diminishing_increments, 0) == [(1, 1), (2, 1)]
+  expect worst(values, :diminishing_increments, 0) == "f(0) = 0, then f(1) = 0, then f(3) = 2"
+}
+
+test "a bend is exact with the largest tolerance" {
+  values = line([least, 0, most], [most, least, most])
+  expect slips(values, :diminishing_increments, most) == [(0, i128(1) << 63)]
+}
+
+// The first 1,000 units cost 12.75 each and the rest 9.35, rounded to a whole number.
+fn graduated_prices(up_to: Int) -> Table {
+  Table.of(Grid.of([Axis.range("x", 1, up_to)]), inputs => {
+    (1275 * min(inputs[0], 1000) + 935 * max(inputs[0] - 1000, 0) + 50) / 100
+  })
+}
+
+const sound: List<Rule> = [:never_decreases, :diminishing_increments, :no_gain_from_splitting]
+
+test "a rounded graduated price is clean within 1" {
+  prices = graduated_prices(5000)
+  expect Report.of(prices, sound.map(rule => Promise("x", rule))).regions.size == 1653
+  expect Report.of(prices, sound.map(rule => Promise("x", rule, tolerance: 1))).is_clean()
+}
+
+test "and a million of its quantities are checked in good time" {
+  promises = sound[..2].map(rule => Promise("x", rule, tolerance: 1))
+  expect Report.of(graduated_prices(1_000_000), promises).is_clean()
+}
