@@ -3,7 +3,8 @@
 import big { Integer }
 import random
 import shapecheck {
-  Axis, CheckError, Correction, Grid, Options, Promise, Rate, Region, Report, Rule, Sample, Table,
+  Axis, CheckError, Correction, Grid, NonNegative, Options, Promise, Rate, Region, Report, Rule,
+  Sample, Table,
 }
 
 // Each axis's values in ascending order, and the formula's result for every combination of them.
@@ -88,24 +89,71 @@ fn World.at_value(self, point: [Int], axis: Size, value: Int) -> Int {
   @at(other)
 }
 
-// Whether a point keeps a rule, once its result has moved by some amount.
-fn World.is_mended(self, point: [Int], axis: Size, rule: Rule, by: i128) -> Bool {
+// The inputs and results that a point is compared with, before and after it, nearest first.
+data Around { before: List<(Int, Int)>, after: List<(Int, Int)> }
+
+fn World.around(self, point: [Int], axis: Size, promise: Promise) -> Around {
+  line = @axes[axis].map(x => (x, @at_value(point, axis, x)))
+  reach = if promise.tolerance is none or promise.rule is :no_cliffs(_) { 1 } else { line.size }
   position = @position(point, axis)
-  if position == 0 { return true }
-  (x, y) = (i128(point[axis]), i128(@at(point)))
-  x0 = @axes[axis][position - 1]
-  y0 = @at_value(point, axis, x0)
-  match rule {
-    :never_decreases => y + by >= y0
-    :never_increases => y - by <= y0
-    :no_cliffs(rate) => is_at_most(((y - y0).abs() - by, x - x0), (rate.change, rate.per))
-    :diminishing_increments => {
-      x1 = @axes[axis].get(position + 1) else return true
-      y1 = @at_value(point, axis, x1)
-      is_at_most((y1 - y - by, x1 - x), (y + by - y0, x - x0))
-    }
-    :no_gain_from_splitting => @splits(point, axis).all(split => y - by <= split.cost)
+  Around {
+    before: line[..position].reversed().first_items(reach),
+    after: line[position + 1..].first_items(reach),
   }
+}
+
+// Whether a point keeps a promise, once its result has moved by some amount.
+fn World.is_mended(self, point: [Int], axis: Size, promise: Promise, moved: i128) -> Bool {
+  Around { before, after } = @around(point, axis, promise)
+  (x, y) = (i128(point[axis]), i128(@at(point)))
+  by = moved + (promise.tolerance else 0)
+  match promise.rule {
+    :never_decreases => before.all(((_, y0)) => y + by >= y0)
+    :never_increases => before.all(((_, y0)) => y - by <= y0)
+    :no_cliffs(rate) =>
+      before.all(((x0, y0)) => is_at_most(((y - y0).abs() - by, x - x0), (rate.change, rate.per)))
+    :diminishing_increments => before.all(((x0, y0)) => {
+      after.all(((x1, y1)) => is_at_most((y1 - y - by, x1 - x), (y + by - y0, x - x0)))
+    })
+    :no_gain_from_splitting => @splits(point, axis, promise).all(split => y - moved <= split.cost)
+  }
+}
+
+// The inputs and results that a step or a bend has to show, beside its own point.
+fn World.evidence(self, point: [Int], axis: Size, promise: Promise) -> List<(Int, Int)> {
+  Around { before, after } = @around(point, axis, promise)
+  if promise.rule is not :diminishing_increments {
+    return [
+      before.sorted_by(((_, y)) => if promise.rule is :never_decreases {
+        -i128(y)
+      } else {
+        i128(y)
+      })[0],
+    ]
+  }
+
+  var best = (before[0], after[0])
+  for a in before {
+    for c in after {
+      if passes_higher((a, c), best, point[axis]) { best = (a, c) }
+    }
+  }
+
+  [best.0, best.1]
+}
+
+type Pair = ((Int, Int), (Int, Int))
+
+// Whether one pair's straight line is higher than another's at x.
+fn passes_higher(pair: Pair, other: Pair, x: Int) -> Bool {
+  ((height, width), (other_height, other_width)) = (height_at(pair, x), height_at(other, x))
+  height.mul(other_width).compare(other_height.mul(width)) > 0
+}
+
+// A numerator and a denominator.
+fn height_at(pair: Pair, x: Int) -> (Integer, Integer) {
+  ((x0, y0), (x1, y1)) = pair
+  (product(y0, i128(x1) - x).add(product(y1, i128(x) - x0)), Integer.from_i128(i128(x1) - x0))
 }
 
 // Compares two fractions, whose products may not fit in 128 bits.
@@ -115,13 +163,16 @@ fn is_at_most(a: (i128, i128), b: (i128, i128)) -> Bool {
 
 fn product(a: i128, b: i128) -> Integer { Integer.from_i128(a).mul(Integer.from_i128(b)) }
 
-// The parts are listed one by one, largest first.
+// The parts are listed one by one, largest first. The cost includes any tolerance for each extra
+// order.
 data Split { parts: List<Int>, cost: i128 }
 
-fn World.splits(self, point: [Int], axis: Size) -> List<Split> {
+fn World.splits(self, point: [Int], axis: Size, promise: Promise) -> List<Split> {
   if point[axis] <= 0 { return [] }
   smaller = @axes[axis].filter(q => 0 < q < point[axis])
-  all_splits(smaller.map(q => (q, @at_value(point, axis, q))), point[axis])
+  all_splits(smaller.map(q => (q, @at_value(point, axis, q))), point[axis]).map(split => {
+    Split { ..split, cost: split.cost + i128(split.parts.size - 1) * (promise.tolerance else 0) }
+  })
 }
 
 // Every way to make up a quantity, from offers of a size and its price in ascending order of size.
@@ -152,11 +203,11 @@ fn World.totals(self, axis: Size) -> Int {
 }
 
 // How much work it needs.
-fn World.work(self, axis: Size) -> i128 {
+fn World.work(self, axis: Size, tolerance: NonNegative?) -> i128 {
   quantities = @axes[axis].filter(value => value > 0)
   var work: i128 = 0
   for start in @results.keys().filter(point => @position(point, axis) == 0) {
-    offers = quantities.map(q => (i128(@at_value(start, axis, q)), i128(q)))
+    offers = quantities.map(q => (i128(@at_value(start, axis, q)) + (tolerance else 0), i128(q)))
     dearer = offers.filter(
       offer => offers.any(other => other.1 < offer.1 and not is_at_most(offer, other))
     )
@@ -187,20 +238,29 @@ fn World.groups(self, points: [List<Int>]) -> List<List<List<Int>>> {
 fn World.expect_region(self, region: Region, axis: Size) {
   for violation in region.violations {
     point = violation.found_at().inputs
-    expect @is_mended(point, axis, region.promise.rule, violation.excess)
-    expect not @is_mended(point, axis, region.promise.rule, violation.excess - 1)
+    expect @is_mended(point, axis, region.promise, violation.excess)
+    expect not @is_mended(point, axis, region.promise, violation.excess - 1)
     samples: List<Sample> = match violation.evidence {
-      :step(a, b) => [a, b]
-      :bend(a, b, c) => [a, b, c]
+      :step(a, b) => {
+        expect [(a.inputs[axis], a.result)] == @evidence(point, axis, region.promise)
+        [a, b]
+      }
+      :bend(a, b, c) => {
+        expect [(a.inputs[axis], a.result), (c.inputs[axis], c.result)]
+          == @evidence(point, axis, region.promise)
+        [a, b, c]
+      }
       :split(whole, parts) => {
         expect parts.sum(each => each.count * each.sample.inputs[axis]) == whole.inputs[axis]
-        expect whole.result - parts.sum(each => i128(each.count) * each.sample.result)
+        trouble = i128(parts.sum(each => each.count) - 1) * (region.promise.tolerance else 0)
+        expect whole.result - parts.sum(each => i128(each.count) * each.sample.result) - trouble
           == violation.excess
         sizes = parts.map(each => each.sample.inputs[axis])
         expect sizes == Set.of(sizes).keys().sorted().reversed()
 
         // Of the splits that tie for cheapest, it's the one with the largest parts.
-        ties = @splits(point, axis).filter(split => whole.result - split.cost == violation.excess)
+        ties = @splits(point, axis, region.promise)
+          .filter(split => whole.result - split.cost == violation.excess)
         listed = parts.flat_map(each => List.filled(each.count, each.sample.inputs[axis]))
         expect listed == ties.map(split => split.parts).sorted().last()
         parts.map(each => each.sample) + [whole]
@@ -234,6 +294,15 @@ fn rules_for(kind: Kind, change: u64, per: u64) -> List<Rule> {
   ]
 }
 
+// So is a tolerance.
+fn random_tolerance(edit rng: random.Rng, kind: Kind) -> NonNegative {
+  match kind {
+    :extreme => max(any_int(edit rng), 0)
+    :stretched => max(Int.max_value() / 255 * rng.below(4) - rng.below(1000), 0)
+    :small | :crowded | :many_axes => rng.below(6)
+  }
+}
+
 // Only an extreme axis needs more totals than this, which the model couldn't try one by one.
 const max_split_totals = 100
 
@@ -242,7 +311,7 @@ fn World.expect_regions(self, regions: [Region], promises: [Promise]) {
   var expected = List<(Promise, List<List<Int>>)>()
   for promise in Set.of(promises) {
     axis = axis_of(promise)
-    broken = @results.keys().filter(point => not @is_mended(point, axis, promise.rule, 0))
+    broken = @results.keys().filter(point => not @is_mended(point, axis, promise, 0))
     for group in @groups(broken) { expected.push((promise, group)) }
   }
 
@@ -264,7 +333,7 @@ fn World.refusal(self, promise: Promise, options: Options) -> CheckError? {
     return :too_many_totals(promise.axis, @totals(axis))
   }
 
-  work = @work(axis)
+  work = @work(axis, promise.tolerance)
   if work > Int.max_value() { return :work_beyond_any_limit(promise.axis) }
   if work > options.max_split_work { :too_much_work(promise.axis, Int(work)) } else { none }
 }
@@ -272,10 +341,12 @@ fn World.refusal(self, promise: Promise, options: Options) -> CheckError? {
 test "the regions are the model's" (seed: u64, change: u64, per: u64) {
   kind = each(Kind.all)
   world = random_world(seed, kind)
+  var rng = random.stream(seed, 1)
+  tolerance: NonNegative? = each(none, random_tolerance(edit rng, kind))
   options = Options { max_split_totals }
   for axis in 0..world.axes.size {
     for rule in rules_for(kind, change, per) {
-      promise = Promise("{axis}", rule)
+      promise = Promise("{axis}", rule, tolerance)
       if world.refusal(promise, options) is some(expected) {
         expect world.report([promise], options) fails reason and reason == expected
       } else {
@@ -286,11 +357,14 @@ test "the regions are the model's" (seed: u64, change: u64, per: u64) {
 }
 
 test "a search is allowed with the model's work, and with no less" (seed: u64) {
-  world = random_world(seed, each(Kind.all))
+  kind = each(Kind.all)
+  world = random_world(seed, kind)
+  var rng = random.stream(seed, 1)
+  tolerance: NonNegative? = each(none, random_tolerance(edit rng, kind))
   for axis in 0..world.axes.size {
     if world.totals(axis) > max_split_totals { continue }
-    splitting = [Promise("{axis}", :no_gain_from_splitting)]
-    work = Int(world.work(axis))
+    splitting = [Promise("{axis}", :no_gain_from_splitting, tolerance)]
+    work = Int(world.work(axis, tolerance))
     world.expect_regions(
       world.report(splitting, Options { max_split_work: work }).regions,
       splitting,
@@ -300,6 +374,23 @@ test "a search is allowed with the model's work, and with no less" (seed: u64) {
         and reason == :too_much_work("{axis}", work)
     }
   }
+}
+
+// A slowly bending walk has a hull with many points, and many pairs that tie.
+test "a long line with a tolerance has the model's regions" (seed: u64) {
+  var rng = random.new(seed), results = Map<List<Int>, Int>(), x = 0, y = 0, slope = 3
+  for _ in 0..25 {
+    run = 1 + rng.below(2)
+    if rng.chance(0.3) { slope += rng.below(4) - 2 }
+    x += run
+    y += slope * run
+    results[[x]] = y - if rng.chance(0.3) { rng.below(5) } else { 0 }
+  }
+
+  world = World { axes: [results.keys().map(point => point[0])], results }
+  rules: List<Rule> = [:never_decreases, :never_increases, :diminishing_increments]
+  promises = rules.map(rule => Promise("0", rule, tolerance: rng.below(3)))
+  world.expect_regions(world.report(promises, Options {}).regions, promises)
 }
 
 data Promised { rises: Bool, falls: Bool }
@@ -353,12 +444,14 @@ test "a report on several promises at once is the model's" (seed: u64, correctio
   kind = each(Kind.all)
   world = random_world(seed, kind)
 
-  // Promises often repeat, or differ only in a rate. A few are about an axis that isn't there.
+  // Promises often repeat, or differ only in a rate or a tolerance. A few are about an axis that
+  // isn't there.
   var rng = random.stream(seed, 1)
   rules = rules_for(kind, rng.next(), rng.next()) + rules_for(kind, rng.next(), rng.next())
+  tolerances: List<NonNegative?> = [none, none, 0, random_tolerance(edit rng, kind)]
   promises = List.filled_by(rng.below(9), _ => {
     axis = if rng.chance(0.02) { world.axes.size } else { rng.below(world.axes.size) }
-    Promise("{axis}", rules[rng.below(rules.size)])
+    Promise("{axis}", rules[rng.below(rules.size)], tolerances[rng.below(tolerances.size)])
   })
 
   limit = if rng.chance(0.2) { rng.below(10) } else { max_split_totals }
@@ -372,8 +465,8 @@ test "a report on several promises at once is the model's" (seed: u64, correctio
   report = world.report(promises, options)
   world.expect_regions(report.regions, promises)
   promised = List.filled_by(world.axes.size, axis => Promised {
-    rises: promises.has(Promise("{axis}", :never_decreases)),
-    falls: promises.has(Promise("{axis}", :never_increases)),
+    rises: promises.any(promise => axis_of(promise) == axis and promise.rule is :never_decreases),
+    falls: promises.any(promise => axis_of(promise) == axis and promise.rule is :never_increases),
   })
 
   world.expect_corrections(report, promised, correction)
@@ -382,5 +475,6 @@ test "a report on several promises at once is the model's" (seed: u64, correctio
   var amended = copy world
   for change in report.changes { amended.results[change.inputs] = change.corrected }
   directions = promises.filter(promise => promise.rule is :never_decreases | :never_increases)
-  expect amended.report(directions, options).is_clean()
+  expect amended.report(directions.map(promise => Promise(promise.axis, promise.rule)), options)
+    .is_clean()
 }

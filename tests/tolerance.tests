@@ -193,3 +193,21 @@ test "and a million of its quantities are checked in good time" {
   promises = sound[..2].map(rule => Promise("x", rule, tolerance: 1))
   expect Report.of(graduated_prices(1_000_000), promises).is_clean()
 }
+
+// README.md gives this advice.
+test "a tolerance of 1 suits any sound price that's rounded once" (
+  fee: u16,
+  rates: [u16; 2],
+  tier: u8,
+  rounding: Round,
+) {
+  (high, low) = (Int(max(rates[0], rates[1])), Int(min(rates[0], rates[1])))
+  prices = Table.of(Grid.of([Axis.range("x", 1, 300)]), inputs => {
+    exact = fee + high * min(inputs[0], tier) + low * max(inputs[0] - tier, 0)
+    exact.mul_div(1, 100, rounding) else panic("a price fits in an Int")
+  })
+
+  rules = sound + [:no_cliffs(Rate { change: high, per: 100 })]
+  expect Report.of(prices, rules.map(rule => Promise("x", rule, tolerance: 1))).is_clean()
+  expect Report.of(prices, [Promise("x", :never_decreases, tolerance: 0)]).is_clean()
+}
