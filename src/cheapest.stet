@@ -1,8 +1,11 @@
 // The cheapest way to make up each total exactly, from items that can be taken any number of times.
 
-import ./axis { NonNegative, Positive, max_points }
+import ./axis { Positive, max_points }
 
-pub data Item { size: Positive, price: Int }
+// A result of the formula, with a tolerance added.
+pub type Price = i128 where -(1 << 63) <= it <= 1 << 64
+
+pub data Item { size: Positive, price: Price }
 
 // Some of one item, which is given by its place in the list of items.
 pub data Pick { item: Size, count: Positive }
@@ -11,85 +14,68 @@ pub data Pick { item: Size, count: Positive }
 // cheapest one for what that item leaves.
 type Best { cost: i128, item: Size }
 
-// The fee is added to an item's price each time that it's taken. best[total] is none if no
-// combination adds up to that total.
-pub type Cheapest {
-  pub readonly items: List<Item>,
-  pub readonly fee: NonNegative,
-  best: List<Best?>,
-}
-  claim is_solved(@items, @fee, @best)
+// best[total] is none if no combination adds up to that total.
+pub type Cheapest { pub readonly items: List<Item>, best: List<Best?> }
+  claim is_solved(@items, @best)
 
-spec fn is_solved(items: [Item], fee: NonNegative, best: [Best?]) -> Bool {
+spec fn is_solved(items: [Item], best: [Best?]) -> Bool {
   best.size >= 1
     and best[0] is some(nothing)
     and nothing.cost == 0
     and every total in 1..best.size {
-      is_attained(items, fee, best, total, best[total])
-        and every item in items { is_no_dearer_than(item, fee, best, total, best[total]) }
+      is_attained(items, best, total, best[total])
+        and every item in items { is_no_dearer_than(item, best, total, best[total]) }
     }
 }
 
 // Whether a choice for a total is an item, added to the best combination for the rest.
-spec fn is_attained(
-  items: [Item],
-  fee: NonNegative,
-  best: [Best?],
-  total: Int,
-  choice: Best?,
-) -> Bool {
+spec fn is_attained(items: [Item], best: [Best?], total: Int, choice: Best?) -> Bool {
   Best { cost, item } = choice else return true
   item < items.size
     and 0 <= total - items[item].size < best.size
     and best[total - items[item].size] is some(rest)
-    and cost == rest.cost + items[item].price + fee
+    and cost == rest.cost + items[item].price
     and -total * (1 << 63) <= cost <= total * (1 << 64)
 }
 
 // Whether a choice for a total is as good as taking an item and the best combination for the rest.
-spec fn is_no_dearer_than(
-  item: Item,
-  fee: NonNegative,
-  best: [Best?],
-  total: Int,
-  choice: Best?,
-) -> Bool {
+spec fn is_no_dearer_than(item: Item, best: [Best?], total: Int, choice: Best?) -> Bool {
   if 0 <= total - item.size < best.size and best[total - item.size] is some(rest) {
-    choice is some(chosen) and chosen.cost <= rest.cost + item.price + fee
+    choice is some(chosen) and chosen.cost <= rest.cost + item.price
   } else {
     true
   }
 }
 
 // Solves every total up to the largest. The items have to be in order of size.
-pub fn Cheapest.of(take items: List<Item>, largest: Size, fee: NonNegative = 0) -> Cheapest {
+pub fn Cheapest.of(take items: List<Item>, largest: Size) -> Cheapest {
   require largest < max_points
   proved require every j in 0..items.size {
     every i in 0..j { items[i].size <= items[j].size }
   }
 
-  claim result.items == old items and result.fee == fee and result.largest() == largest
+  claim result.items == old items and result.largest() == largest
 
   var best = List<Best?>()
   best.reserve(largest + 1)
   best.push(Best { cost: 0, item: 0 })
   for total in 1..largest + 1 {
-    invariant best.size == total and is_solved(items, fee, best)
+    invariant best.size == total and is_solved(items, best)
 
-    best.push(best_for_next_total(items, fee, best))
+    best.push(best_for_next_total(items, best))
   }
 
-  Cheapest { items, fee, best }
+  Cheapest { items, best }
 }
 
-fn best_for_next_total(items: [Item], fee: NonNegative, best: [Best?]) -> Best? {
+fn best_for_next_total(items: [Item], best: [Best?]) -> Best? {
   proved require every j in 0..items.size {
     every i in 0..j { items[i].size <= items[j].size }
   }
 
-  proved require is_solved(items, fee, best)
-  claim is_attained(items, fee, best, best.size, result)
-  claim every item in items { is_no_dearer_than(item, fee, best, best.size, result) }
+  proved require is_solved(items, best)
+  claim is_attained(items, best, best.size, result)
+  claim every item in items { is_no_dearer_than(item, best, best.size, result) }
 
   var choice: Best? = none
   for at, item in items {
@@ -102,9 +88,7 @@ fn best_for_next_total(items: [Item], fee: NonNegative, best: [Best?]) -> Best? 
     choice = Best { cost, item: at }
   }
 
-  // The fee is the same whichever item is chosen, so it's kept out of the loop.
-  chosen = try choice
-  Best { ..chosen, cost: chosen.cost + fee }
+  choice
 }
 
 pub fn Cheapest.largest(self) -> Int { @best.size - 1 }
@@ -122,9 +106,7 @@ pub fn Cheapest.picks(self, total: Size) -> List<Pick> {
   claim every pick in result { pick.item < @items.size }
   claim every pick in result {
     @items[pick.item].size < total
-      or (@items[pick.item].size == total
-        and @cost(total) is some(cost)
-        and cost == @items[pick.item].price + @fee)
+      or (@items[pick.item].size == total and @cost(total) == @items[pick.item].price)
   }
 
   claim result.sum(pick => @size_of(pick)) == total
@@ -158,15 +140,14 @@ pub spec fn Cheapest.size_of(self, pick: Pick) -> Int {
 }
 
 pub spec fn Cheapest.price_of(self, pick: Pick) -> Int {
-  pick.count * ((@items.get(pick.item)?.price else 0) + @fee)
+  pick.count * (@items.get(pick.item)?.price else 0)
 }
 
 // Adding some of any item to a cheapest combination never beats the cheapest for the new total.
 pub proof fn adding_is_no_cheaper(cheapest: Cheapest, total: Size, item: Item, count: Int) {
   require cheapest.items.has(item), count >= 0, total + count * item.size <= cheapest.largest()
   claim if cheapest.cost(total) is some(before) {
-    cheapest.cost(total + count * item.size) is some(after)
-      and after <= before + count * (item.price + cheapest.fee)
+    cheapest.cost(total + count * item.size) is some(after) and after <= before + count * item.price
   }
 
   decreases count

@@ -23,10 +23,3 @@ test "among ties it takes the largest items, and lists each once" {
 test "costs beyond 64 bits are exact" {
   expect solved([(1, Int.min_value())], 1000).cost(1000) == i128(Int.min_value()) * 1000
 }
-
-test "a fee for each item favors fewer of them" {
-  items = [Item { size: 1, price: 10 }, Item { size: 3, price: 31 }]
-  expect Cheapest.of(copy items, 6).picks(6) == [Pick { item: 0, count: 6 }]
-  cheapest = Cheapest.of(copy items, 6, fee: 2)
-  expect cheapest.picks(6) == [Pick { item: 1, count: 2 }] and cheapest.cost(6) == 66
-}

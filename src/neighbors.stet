@@ -24,6 +24,7 @@ pub fn step_violation(values: Table, promise: Promise, axis: Size, point: Size) 
     else => panic("only these rules are about one step")
   }
 
+  if off_by <= 0 { return none }  // Most steps pass, and are quicker without the tolerance.
   excess = off_by - promise.slack()
   if excess <= 0 { return none }
   Violation { promise, evidence: :step(values.sample(before), values.sample(point)), excess }

@@ -235,9 +235,16 @@ fn last_poor_value(values: Table, axis: Size, fee: NonNegative, start: Size, fir
       if is_poor_value(values, axis, fee, start, i) { last is some(end) and i <= end }
     }
 
-    price = i128(values.results[values.grid.moved(start, axis, at)]) + fee
-    best_price = i128(values.results[values.grid.moved(start, axis, best)]) + fee
-    if price * quantities[best] <= best_price * quantities[at] { best = at } else { last = at }
+    price = values.results[values.grid.moved(start, axis, at)]
+    best_price = values.results[values.grid.moved(start, axis, best)]
+
+    // Adding the fee to each price first would need wider multiplications, which are slower.
+    dearer_by = i128(price) * quantities[best] - i128(best_price) * quantities[at]
+    if dearer_by <= 0 or dearer_by <= i128(fee) * (quantities[at] - quantities[best]) {
+      best = at
+    } else {
+      last = at
+    }
   }
 
   last
@@ -314,7 +321,7 @@ spec fn costs_more(
 }
 
 // The points that differ from `start` only in one axis, with the cheapest way to buy each total.
-type Line { axis: Size, start: Size, scale: read Scale, cheapest: Cheapest }
+type Line { axis: Size, fee: NonNegative, start: Size, scale: read Scale, cheapest: Cheapest }
 
 spec fn Line.is_of(self, values: Table) -> Bool {
   @axis < values.grid.axes.size
@@ -324,7 +331,7 @@ spec fn Line.is_of(self, values: Table) -> Bool {
     and every item in 0..@cheapest.items.size {
       @cheapest.items[item].size == @scale.sizes[item]
         and @scale.sizes[item] <= @cheapest.largest()
-        and @cheapest.items[item].price == values.results[@point(values, item)]
+        and @cheapest.items[item].price == values.results[@point(values, item)] + @fee
     }
 }
 
@@ -335,19 +342,22 @@ fn Line.of(values: Table, axis: Size, fee: NonNegative, stretch: Stretch, scale:
     and result.axis == axis
     and result.start == stretch.start
     and result.scale == scale
-    and result.cheapest.fee == fee
+    and result.fee == fee
 
   // The search goes no further than the stretch.
   claim scale.first + result.cheapest.items.size == stretch.last + 1
     and result.cheapest.largest() == scale.sizes[stretch.last - scale.first]
 
   Stretch { start, last } = stretch
+
+  // The stretch starts at position 0, so strides find its points without a division.
+  stride = values.grid.stride(axis)
   items = List.filled_by(last - scale.first + 1, item => Item {
     size: scale.sizes[item],
-    price: values.results[values.grid.moved(start, axis, scale.first + item)],
+    price: i128(values.results[start + (scale.first + item) * stride]) + fee,
   })
 
-  Line { axis, start, scale, cheapest: Cheapest.of(items, scale.sizes[last - scale.first], fee) }
+  Line { axis, fee, start, scale, cheapest: Cheapest.of(items, scale.sizes[last - scale.first]) }
 }
 
 fn Line.point(self, values: Table, item: Size) -> Size {
@@ -361,7 +371,7 @@ fn Line.violation(self, values: Table, promise: Promise, item: Size) -> Violatio
   proved require @is_of(values)
     and item < @cheapest.items.size
     and promise.rule is :no_gain_from_splitting
-    and promise.slack() == @cheapest.fee
+    and promise.slack() == @fee
   claim (result is not none) == is_broken_at(values, @axis, promise, @point(values, item))
   claim if result is some(found) {
     found.is_true_at(values, promise, @axis, @point(values, item))
@@ -372,25 +382,28 @@ fn Line.violation(self, values: Table, promise: Promise, item: Size) -> Violatio
   proof adding_is_no_cheaper(@cheapest, 0, @cheapest.items[item], 1)
   least = @cheapest.cost(size) else panic("a quantity can be bought whole")
   prove every parts: List<Part> {
-    if is_split(values, @axis, whole, parts) { least <= cost(parts, @cheapest.fee) }
+    if is_split(values, @axis, whole, parts) { least <= cost(parts, @fee) }
   } by {
     no_split_is_cheaper(self, values, item, parts)
   }
 
-  excess = i128(price) + @cheapest.fee - least
-  if excess <= 0 { return none }
+  if least >= price { return none }
 
   parts = @parts(values, item)
-  Violation { promise, evidence: :split(values.sample(@point(values, item)), parts), excess }
+  Violation {
+    promise,
+    evidence: :split(values.sample(@point(values, item)), parts),
+    excess: price - least,
+  }
 }
 
 // Returns the cheapest parts of an item that's cheaper when it's split.
 fn Line.parts(self, values: Table, item: Size) -> List<Part> {
   proved require @is_of(values) and item < @cheapest.items.size
   proved require @cheapest.cost(@scale.sizes[item]) is some(least)
-    and least < @cheapest.items[item].price + @cheapest.fee
+    and least < @cheapest.items[item].price
   claim is_split(values, @axis, values.sample(@point(values, item)), result)
-  claim @cheapest.cost(@scale.sizes[item]) is some(least) and cost(result, @cheapest.fee) == least
+  claim @cheapest.cost(@scale.sizes[item]) is some(least) and cost(result, @fee) == least
 
   picks = @cheapest.picks(@scale.sizes[item])
   prove every pick in picks { pick.item < item }
@@ -403,7 +416,7 @@ fn Line.parts(self, values: Table, item: Size) -> List<Part> {
 
     invariant quantity(parts, @axis)
       == picks[..at].sum(each => @cheapest.size_of(each)) * @scale.unit
-    invariant cost(parts, @cheapest.fee) == picks[..at].sum(each => @cheapest.price_of(each))
+    invariant cost(parts, @fee) == picks[..at].sum(each => @cheapest.price_of(each))
 
     sample = values.sample(@point(values, pick.item))
     prove pick.count * sample.inputs[@axis] == @cheapest.size_of(pick) * @scale.unit

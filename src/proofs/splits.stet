@@ -16,7 +16,7 @@ proof fn order_is_an_item(line: Line, values: Table, whole: Size, order: Sample)
   spec item = line.item_for(values, order)
   claim 0 <= item < whole
   claim line.cheapest.items[item].size * line.scale.unit == order.inputs[line.axis]
-  claim line.cheapest.items[item].price == order.result
+  claim line.cheapest.items[item].price == order.result + line.fee
 
   point = values.grid.point_of(order.inputs) else 0
   prove values.grid.inputs_at(point) == order.inputs
@@ -43,7 +43,7 @@ proof fn parts_cost_no_less(line: Line, values: Table, whole: Size, parts: [Part
   spec units = line.units_in(values, parts)
   claim quantity(parts, line.axis) == units * line.scale.unit
   claim if units <= line.cheapest.largest() {
-    line.cheapest.cost(units) is some(least) and least <= cost(parts, line.cheapest.fee)
+    line.cheapest.cost(units) is some(least) and least <= cost(parts, line.fee)
   }
 
   decreases parts.size
@@ -63,7 +63,7 @@ proof fn no_split_is_cheaper(line: Line, values: Table, whole: Size, parts: [Par
   require line.is_of(values), whole < line.cheapest.items.size
   require is_split(values, line.axis, values.sample(line.point(values, whole)), parts)
   claim line.cheapest.cost(line.scale.sizes[whole]) is some(least)
-    and least <= cost(parts, line.cheapest.fee)
+    and least <= cost(parts, line.fee)
 
   parts_cost_no_less(line, values, whole, parts)
 }
