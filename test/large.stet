@@ -45,6 +45,17 @@ fn main() {
     [],
   )
 
+  // With a tolerance, the time still grows in step with the length of a line.
+  tolerant = [Promise("n", :never_decreases, 1), Promise("n", :diminishing_increments, 1)]
+  expect_counts(timed("ten million points, with a tolerance", longest, tolerant), [])
+
+  // The last point is so high that it takes every other but the first off the hull.
+  spike = Table.of(Grid.of([Axis.range("n", 1, 1_000_000)]), inputs => {
+    if inputs[0] == 1_000_000 { Int.max_value() } else { -inputs[0] * inputs[0] }
+  })
+
+  expect_counts(timed("a million far reversals and bends", spike, tolerant), [999_998, 999_998])
+
   // And this rounded percentage is the most work.
   amounts = Grid.of([Axis.range("n", 1, 100_000)])
   fees = Table.of(amounts, inputs => (29 * inputs[0] + 500) / 1000 + 30)
