@@ -41,10 +41,11 @@ pub spec fn follows(grid: Grid, results: [Int], promises: [Promise]) -> Bool {
   }
 }
 
-// Whether no two points of the grid, neighbors or not, show a promised direction to be broken.
+// Whether no two points of the grid, neighbors or not, show a promised direction to be broken by
+// any amount, even one that's tolerated.
 pub spec fn has_no_reversal(values: Table, promise: Promise) -> Bool {
   if promise.rule is not :never_decreases | :never_increases { return true }
-  is_kept(values, promise)
+  is_kept(values, Promise { ..promise, tolerance: none })
 }
 
 pub spec fn never_falls(grid: Grid, results: [Int], direction: Direction) -> Bool {

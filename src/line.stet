@@ -38,3 +38,9 @@ pub fn Line.sample(self, position: Size) -> Sample {
 
   @values.sample(@point(position))
 }
+
+pub spec fn Line.position_of(self, sample: Sample) -> Size {
+  require @is_valid()
+
+  @values.grid.position(@values.grid.point_of(sample.inputs) else 0, @axis)
+}

@@ -8,6 +8,7 @@ import ./violation { Evidence, Violation, is_broken_at }
 pub fn step_violation(values: Table, promise: Promise, axis: Size, point: Size) -> Violation? {
   require axis < values.grid.axes.size, point < values.grid.size()
   proved require promise.rule is :never_decreases | :never_increases | :no_cliffs(_)
+  proved require not promise.is_about_whole_lines()
   claim (result is not none) == is_broken_at(values, axis, promise, point)
   claim if result is some(found) { found.is_true_at(values, promise, axis, point) }
 
@@ -42,7 +43,7 @@ fn cliff_height(change: i128, distance: i128, rate: Rate) -> i128 {
 // Returns the violation if the step after a point is steeper than the step before it.
 pub fn bend_violation(values: Table, promise: Promise, axis: Size, point: Size) -> Violation? {
   require axis < values.grid.axes.size, point < values.grid.size()
-  proved require promise.rule is :diminishing_increments
+  proved require promise.rule is :diminishing_increments and promise.tolerance is none
   claim (result is not none) == is_broken_at(values, axis, promise, point)
   claim if result is some(found) { found.is_true_at(values, promise, axis, point) }
 

@@ -5,6 +5,9 @@ import ./grid { Grid, inputs_are_distinct }
 // A point's inputs, in the order of the grid's axes, and the result there.
 pub data Sample { inputs: List<Int>, result: Int }
 
+// One of the inputs, and the result.
+pub spec fn Sample.on(self, axis: Size) -> (Int, Int) { (@inputs.get(axis) else 0, @result) }
+
 pub Sample is Shown {
   fn text(self) -> Text {
     "f({@inputs.map(input => "{input}").join(", ")}) = {@result}"

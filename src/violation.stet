@@ -4,6 +4,7 @@ part proofs/violation
 
 import ./axis { NonNegative, Positive, is_ascending }
 import ./grid { Grid, inputs_are_distinct }
+import ./line { Line }
 import ./promise { Promise, Rule }
 import ./tables { Sample, Table }
 
@@ -72,29 +73,34 @@ pub spec fn Violation.is_true_of(self, values: Table, promise: Promise, axis: Si
   @promise == promise
     and @excess >= 1
     and shows_broken(values, axis, promise, @evidence)
-    and is_between_neighbors(values, axis, @evidence)
+    and (if promise.is_about_whole_lines() {
+      is_strongest(values, axis, promise.rule, @evidence)
+    } else {
+      is_between_neighbors(values, axis, @evidence)
+    })
     and is_cheapest(values, axis, promise.slack(), @evidence)
     and is_mended_by(axis, promise, @evidence, @excess)
     and not is_mended_by(axis, promise, @evidence, @excess - 1)
 }
 
-// Whether the evidence would keep the rule, if the result at its point moved by an amount. That's
-// toward the result before it for a step, up for a bend and down for a split.
+// Whether the evidence would keep the promise, if the result at its point moved by an amount.
+// That's toward the result before it for a step, up for a bend and down for a split.
 pub spec fn is_mended_by(axis: Size, promise: Promise, evidence: Evidence, amount: Int) -> Bool {
+  slack = promise.slack()
   match evidence {
     :step(a, b) => precedes(a, b, axis) and match promise.rule {
-      :never_decreases => b.result + amount >= a.result
-      :never_increases => b.result - amount <= a.result
-      :no_cliffs(rate) => (max(b.result - a.result, a.result - b.result) - amount - promise.slack())
+      :never_decreases => b.result + amount >= a.result - slack
+      :never_increases => b.result - amount <= a.result + slack
+      :no_cliffs(rate) => (max(b.result - a.result, a.result - b.result) - amount - slack)
           * rate.per
         <= rate.change * (b.inputs[axis] - a.inputs[axis])
       else => false
     }
     :bend(a, b, c) => precedes(a, b, axis)
       and precedes(b, c, axis)
-      and (c.result - b.result - amount) * (b.inputs[axis] - a.inputs[axis])
-        <= (b.result + amount - a.result) * (c.inputs[axis] - b.inputs[axis])
-    :split(whole, parts) => whole.result + promise.slack() - amount <= cost(parts, promise.slack())
+      and (c.result - b.result - amount - slack) * (b.inputs[axis] - a.inputs[axis])
+        <= (b.result + amount + slack - a.result) * (c.inputs[axis] - b.inputs[axis])
+    :split(whole, parts) => whole.result + slack - amount <= cost(parts, slack)
   }
 }
 
@@ -115,9 +121,42 @@ pub spec fn is_just_before(values: Table, axis: Size, a: Sample, b: Sample) -> B
     }
 }
 
+// Whether no other points of the line are further from a step's end or a bend's middle, and any
+// that tie are no nearer to it.
+pub spec fn is_strongest(values: Table, axis: Size, rule: Rule, evidence: Evidence) -> Bool {
+  match evidence {
+    :step(a, b) => precedes(a, b, axis) and every other: Sample {
+      if values.has(other) and precedes(other, b, axis) {
+        lead = if rule is :never_decreases {
+          a.result - other.result
+        } else {
+          other.result - a.result
+        }
+
+        lead > 0 or (lead == 0 and other.inputs[axis] <= a.inputs[axis])
+      }
+    }
+    :bend(a, b, c) => precedes(a, b, axis) and precedes(b, c, axis) and every before: Sample {
+      every after: Sample {
+        if values.has(before)
+            and values.has(after)
+            and precedes(before, b, axis)
+            and precedes(b, after, axis) {
+          outranks(a.on(axis), c.on(axis), before.on(axis), after.on(axis), b.inputs[axis])
+        }
+      }
+    }
+    :split(_, _) => false
+  }
+}
+
 // Whether there's a violation to be found at a point.
 pub spec fn is_broken_at(values: Table, axis: Size, promise: Promise, point: Size) -> Bool {
   require axis < values.grid.axes.size, point < values.grid.size()
+
+  if promise.is_about_whole_lines() {
+    return has_drifted(values, axis, promise, values.sample(point))
+  }
 
   position = values.grid.position(point, axis)
   if position == 0 { return false }
@@ -132,6 +171,15 @@ pub spec fn is_broken_at(values: Table, axis: Size, promise: Promise, point: Siz
       shows_broken(values, axis, promise, :bend(before, here, after))
     }
     :no_gain_from_splitting => has_cheaper_split(values, axis, promise.slack(), point)
+  }
+}
+
+// Whether any points of the grid, however far away, show a reversal or a bend at a sample.
+pub spec fn has_drifted(values: Table, axis: Size, promise: Promise, here: Sample) -> Bool {
+  any before: Sample {
+    shows_broken(values, axis, promise, :step(before, here)) or any after: Sample {
+      shows_broken(values, axis, promise, :bend(before, here, after))
+    }
   }
 }
 
@@ -150,14 +198,15 @@ pub spec fn is_kept(values: Table, promise: Promise) -> Bool {
     and every evidence: Evidence { not shows_broken(values, axis, promise, evidence) }
 }
 
-// Whether the evidence is made of the table's exact results, and they break the rule.
+// Whether the evidence is made of the table's exact results, and they break the promise by more
+// than its tolerance.
 pub spec fn shows_broken(values: Table, axis: Size, promise: Promise, evidence: Evidence) -> Bool {
+  slack = promise.slack()
   match evidence {
     :step(a, b) => values.has(a) and values.has(b) and precedes(a, b, axis) and match promise.rule {
-      :never_decreases => b.result < a.result
-      :never_increases => b.result > a.result
-      :no_cliffs(rate) => (max(b.result - a.result, a.result - b.result) - promise.slack())
-            * rate.per
+      :never_decreases => b.result < a.result - slack
+      :never_increases => b.result > a.result + slack
+      :no_cliffs(rate) => (max(b.result - a.result, a.result - b.result) - slack) * rate.per
           > rate.change * (b.inputs[axis] - a.inputs[axis])
         // A cliff's tolerance is for one step.
         and (promise.tolerance is none or is_just_before(values, axis, a, b))
@@ -169,12 +218,12 @@ pub spec fn shows_broken(values: Table, axis: Size, promise: Promise, evidence: 
       and values.has(c)
       and precedes(a, b, axis)
       and precedes(b, c, axis)
-      and (c.result - b.result) * (b.inputs[axis] - a.inputs[axis])
-        > (b.result - a.result) * (c.inputs[axis] - b.inputs[axis])
+      and (c.result - b.result - slack) * (b.inputs[axis] - a.inputs[axis])
+        > (b.result + slack - a.result) * (c.inputs[axis] - b.inputs[axis])
     :split(whole, parts) => promise.rule is :no_gain_from_splitting
       and values.has(whole)
       and is_split(values, axis, whole, parts)
-      and cost(parts, promise.slack()) < whole.result + promise.slack()
+      and cost(parts, slack) < whole.result + slack
   }
 }
 
@@ -206,6 +255,14 @@ pub spec fn is_cheapest(values: Table, axis: Size, fee: NonNegative, evidence: E
   every others: List<Part> {
     if is_split(values, axis, whole, others) { cost(parts, fee) <= cost(others, fee) }
   }
+}
+
+// Whether the straight line from a to c passes higher at x than that from d to e, or as high with
+// ends that are no further from x. Each point is an input and its result.
+pub spec fn outranks(a: (Int, Int), c: (Int, Int), d: (Int, Int), e: (Int, Int), x: Int) -> Bool {
+  lead = (a.1 * (c.0 - x) + c.1 * (x - a.0)) * (e.0 - d.0)
+    - (d.1 * (e.0 - x) + e.1 * (x - d.0)) * (c.0 - a.0)
+  lead > 0 or (lead == 0 and d.0 <= a.0 and c.0 <= e.0)
 }
 
 // Whether a has less of one input than b, and the same of all the others.

@@ -95,7 +95,7 @@ pub proof fn no_reversal_is_left(values: Table, promise: Promise) {
 
   direction = direction_of(values.grid, promise) else return
   prove every evidence: Evidence {
-    not shows_broken(values, direction.axis, promise, evidence)
+    not shows_broken(values, direction.axis, Promise { ..promise, tolerance: none }, evidence)
   } by {
     if evidence is :step(a, b)
         and values.has(a)

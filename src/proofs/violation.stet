@@ -9,6 +9,25 @@ pub proof fn neighbors_are_enough(values: Table, axis: Size, promise: Promise, e
 
   if not shows_broken(values, axis, promise, evidence) { return }
   grid = values.grid
+  if promise.tolerance is not none {
+    // The evidence is then a violation as it stands.
+    here = match evidence {
+      :step(_, sample) | :bend(_, sample, _) | :split(sample, _) => sample
+    }
+
+    point = grid.point_of(here.inputs) else 0
+    prove values.sample(point) == here
+    if promise.is_about_whole_lines() { prove is_broken_at(values, axis, promise, point) }
+    if evidence is :step(a, _) and promise.rule is :no_cliffs(_) {
+      line = Line { values, axis, from: grid.point_of(a.inputs) else 0 }
+      is_on_line(line, a)
+      is_on_line(line, here)
+      prove line.position_of(a) + 1 == line.position_of(here)
+      prove values.sample(grid.moved(point, axis, grid.position(point, axis) - 1)) == a
+      prove is_broken_at(values, axis, promise, point)
+    }
+  }
+
   match evidence {
     :step(a, b) => {
       line = Line { values, axis, from: grid.point_of(a.inputs) else 0 }
@@ -19,7 +38,7 @@ pub proof fn neighbors_are_enough(values: Table, axis: Size, promise: Promise, e
       is_on_line(line, a)
       is_on_line(line, b)
       is_on_line(line, c)
-      prove line.is_concave() by { neighbors_make_concave(line, promise) }
+      prove is_concave(line) by { neighbors_make_concave(line, promise) }
       slopes_fall(line, line.position_of(a), line.position_of(b), line.position_of(c))
     }
     :split(whole, parts) => {
@@ -30,46 +49,10 @@ pub proof fn neighbors_are_enough(values: Table, axis: Size, promise: Promise, e
   }
 }
 
-// The points that differ from one point only in one axis.
-spec data Line { values: Table, axis: Size, from: Size }
-
-spec fn Line.is_valid(self) -> Bool {
-  @axis < @values.grid.axes.size and @from < @values.grid.size()
-}
-
-spec fn Line.size(self) -> Int {
-  require @is_valid()
-
-  @values.grid.axes[@axis].values.size
-}
-
-spec fn Line.input(self, position: Int) -> Int {
-  require @is_valid(), 0 <= position < @size()
-
-  @values.grid.axes[@axis].values[position]
-}
-
-spec fn Line.point(self, position: Int) -> Size {
-  require @is_valid(), 0 <= position < @size()
-
-  @values.grid.moved(@from, @axis, position)
-}
-
-spec fn Line.result(self, position: Int) -> Int {
-  require @is_valid(), 0 <= position < @size()
-
-  @values.results[@point(position)]
-}
-
-spec fn Line.position_of(self, sample: Sample) -> Size {
-  require @is_valid()
-
-  @values.grid.position(@values.grid.point_of(sample.inputs) else 0, @axis)
-}
-
-spec fn Line.is_unbroken(self, promise: Promise) -> Bool {
-  @is_valid()
-    and every point in 0..@values.grid.size() { not is_broken_at(@values, @axis, promise, point) }
+spec fn is_unbroken(line: Line, promise: Promise) -> Bool {
+  line.is_valid() and promise.tolerance is none and every point in 0..line.values.grid.size() {
+    not is_broken_at(line.values, line.axis, promise, point)
+  }
 }
 
 proof fn is_on_line(line: Line, sample: Sample) {
@@ -86,21 +69,21 @@ proof fn is_on_line(line: Line, sample: Sample) {
 }
 
 // Whether the results at two positions keep a rule that's about steps.
-spec fn Line.keeps(self, promise: Promise, i: Int, j: Int) -> Bool {
-  require @is_valid(), 0 <= i <= j < @size()
+spec fn keeps(line: Line, promise: Promise, i: Int, j: Int) -> Bool {
+  require line.is_valid(), 0 <= i <= j < line.size()
 
-  rise = @result(j) - @result(i)
+  rise = line.result(j) - line.result(i)
   match promise.rule {
     :never_decreases => rise >= 0
     :never_increases => rise <= 0
-    :no_cliffs(rate) => max(rise, -rise) * rate.per <= rate.change * (@input(j) - @input(i))
+    :no_cliffs(rate) => max(rise, -rise) * rate.per <= rate.change * (line.input(j) - line.input(i))
     else => true
   }
 }
 
 proof fn steps_add_up(line: Line, promise: Promise, i: Int, j: Int) {
-  require line.is_unbroken(promise), 0 <= i <= j < line.size()
-  claim line.keeps(promise, i, j)
+  require is_unbroken(line, promise), 0 <= i <= j < line.size()
+  claim keeps(line, promise, i, j)
   decreases j
 
   if i == j { return }
@@ -111,26 +94,26 @@ proof fn steps_add_up(line: Line, promise: Promise, i: Int, j: Int) {
     line.values.sample(line.point(j)),
     line.axis,
   )
-  prove line.keeps(promise, j - 1, j)
+  prove keeps(line, promise, j - 1, j)
 }
 
 // Whether the line is no steeper from j to k than from i to j.
-spec fn Line.flattens(self, i: Int, j: Int, k: Int) -> Bool {
-  require @is_valid(), 0 <= i < j < k < @size()
+spec fn flattens(line: Line, i: Int, j: Int, k: Int) -> Bool {
+  require line.is_valid(), 0 <= i < j < k < line.size()
 
-  (@result(k) - @result(j)) * (@input(j) - @input(i))
-    <= (@result(j) - @result(i)) * (@input(k) - @input(j))
+  (line.result(k) - line.result(j)) * (line.input(j) - line.input(i))
+    <= (line.result(j) - line.result(i)) * (line.input(k) - line.input(j))
 }
 
-spec fn Line.is_concave(self) -> Bool {
-  @is_valid() and every j in 1..@size() - 1 { @flattens(j - 1, j, j + 1) }
+spec fn is_concave(line: Line) -> Bool {
+  line.is_valid() and every j in 1..line.size() - 1 { flattens(line, j - 1, j, j + 1) }
 }
 
 proof fn neighbors_make_concave(line: Line, promise: Promise) {
-  require line.is_unbroken(promise), promise.rule is :diminishing_increments
-  claim line.is_concave()
+  require is_unbroken(line, promise), promise.rule is :diminishing_increments
+  claim is_concave(line)
 
-  prove every j in 1..line.size() - 1 { line.flattens(j - 1, j, j + 1) } by {
+  prove every j in 1..line.size() - 1 { flattens(line, j - 1, j, j + 1) } by {
     prove line.values.grid.moved(line.point(j), line.axis, j - 1) == line.point(j - 1)
     prove line.values.grid.moved(line.point(j), line.axis, j + 1) == line.point(j + 1)
     prove not is_broken_at(line.values, line.axis, promise, line.point(j))
@@ -148,8 +131,8 @@ proof fn neighbors_make_concave(line: Line, promise: Promise) {
 }
 
 proof fn slopes_fall(line: Line, i: Int, j: Int, k: Int) {
-  require line.is_concave(), 0 <= i < j < k < line.size()
-  claim line.flattens(i, j, k)
+  require is_concave(line), 0 <= i < j < k < line.size()
+  claim flattens(line, i, j, k)
   decreases k - i
 
   if k > j + 1 {
