@@ -3,8 +3,10 @@
 import ./src/grid { Grid, inputs_lead_back }
 import ./src/promise { Promise }
 import ./src/report { CheckError, Options, Report }
-import ./src/tables { Table }
-import ./src/violation { Evidence, is_kept, neighbors_are_enough, shows_broken }
+import ./src/tables { Sample, Table }
+import ./src/violation {
+  Evidence, evidence_is_a_violation, is_kept, neighbors_are_enough, shows_broken,
+}
 
 // Any inputs that a grid gives for a point are that point's, and not another's.
 pub fn found_again(grid: Grid, point: Size) -> Size? {
@@ -57,4 +59,36 @@ pub fn passes(values: Table, promises: [Promise], options: Options) -> Bool fail
   }
 
   report.is_clean()
+}
+
+// Small slips never add up unseen. With a tolerance, a point is reported exactly when some evidence
+// shows it to be off by more, however far away that evidence is.
+pub fn reports(values: Table, promise: Promise, options: Options, here: Sample) -> Bool
+    fails CheckError {
+  require promise.tolerance is not none
+
+  spec axis = values.grid.axis_named(promise.axis) else 0
+  claim if succeeds {
+    result == any evidence: Evidence {
+      evidence.subject() == here and shows_broken(values, axis, promise, evidence)
+    }
+  }
+
+  report = Report.of(values, [promise], options)
+  is_reported =
+    report.regions.any(region => region.violations.any(found => found.found_at() == here))
+  prove every evidence: Evidence {
+    if evidence.subject() == here and shows_broken(values, axis, promise, evidence) { is_reported }
+  } by {
+    evidence_is_a_violation(values, axis, promise, evidence)
+  }
+
+  prove every region in report.regions {
+    every found in region.violations {
+      found.evidence.subject() == found.found_at()
+        and shows_broken(values, axis, promise, found.evidence)
+    }
+  }
+
+  is_reported
 }

@@ -2,7 +2,7 @@
 
 import ./promise { Promise, Rate }
 import ./tables { Table }
-import ./violation { Evidence, Violation, is_broken_at }
+import ./violation { Evidence, Violation, is_broken_at, is_just_before }
 
 // Returns the violation in the step that leads up to a point, if there is one.
 pub fn step_violation(values: Table, promise: Promise, axis: Size, point: Size) -> Violation? {
@@ -25,6 +25,8 @@ pub fn step_violation(values: Table, promise: Promise, axis: Size, point: Size) 
     else => panic("only these rules are about one step")
   }
 
+  // Without this step, the proof needs a long search.
+  prove is_just_before(values, axis, values.sample(before), values.sample(point))
   if off_by <= 0 { return none }  // Most steps pass, and are quicker without the tolerance.
   excess = off_by - promise.slack()
   if excess <= 0 { return none }

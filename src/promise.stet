@@ -31,7 +31,11 @@ pub fn Promise.new(axis: Str, rule: Rule, tolerance: NonNegative? = none) -> Pro
 }
 
 // How much is tolerated, which is nothing if there's no tolerance.
-internal fn Promise.slack(self) -> NonNegative { @tolerance else 0 }
+internal fn Promise.slack(self) -> NonNegative {
+  claim if @tolerance is some(tolerance) { result == tolerance } else { result == 0 }
+
+  @tolerance else 0
+}
 
 // Whether a point is measured against its whole line, where it would otherwise be measured against
 // its neighbors.

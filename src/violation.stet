@@ -43,6 +43,13 @@ pub fn Violation.found_at(self) -> read Sample {
   }
 }
 
+// The same for evidence that needn't be in a report.
+pub spec fn Evidence.subject(self) -> Sample {
+  match self {
+    :step(_, sample) | :bend(_, sample, _) | :split(sample, _) => sample
+  }
+}
+
 // The number of that point in a grid.
 pub spec fn Violation.point_in(self, grid: Grid) -> Size {
   grid.point_of(@found_at().inputs) else 0
@@ -73,10 +80,10 @@ pub spec fn Violation.is_true_of(self, values: Table, promise: Promise, axis: Si
   @promise == promise
     and @excess >= 1
     and shows_broken(values, axis, promise, @evidence)
-    and (if promise.is_about_whole_lines() {
-      is_strongest(values, axis, promise.rule, @evidence)
-    } else {
+    and (if promise.tolerance is none or promise.rule is :no_cliffs(_) {
       is_between_neighbors(values, axis, @evidence)
+    } else {
+      is_strongest(values, axis, promise.rule, @evidence)
     })
     and is_cheapest(values, axis, promise.slack(), @evidence)
     and is_mended_by(axis, promise, @evidence, @excess)
@@ -146,7 +153,7 @@ pub spec fn is_strongest(values: Table, axis: Size, rule: Rule, evidence: Eviden
         }
       }
     }
-    :split(_, _) => false
+    :split(_, _) => true
   }
 }
 
@@ -154,7 +161,7 @@ pub spec fn is_strongest(values: Table, axis: Size, rule: Rule, evidence: Eviden
 pub spec fn is_broken_at(values: Table, axis: Size, promise: Promise, point: Size) -> Bool {
   require axis < values.grid.axes.size, point < values.grid.size()
 
-  if promise.is_about_whole_lines() {
+  if promise.tolerance is not none and promise.rule is not :no_cliffs(_) | :no_gain_from_splitting {
     return has_drifted(values, axis, promise, values.sample(point))
   }
 

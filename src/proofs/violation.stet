@@ -10,22 +10,8 @@ pub proof fn neighbors_are_enough(values: Table, axis: Size, promise: Promise, e
   if not shows_broken(values, axis, promise, evidence) { return }
   grid = values.grid
   if promise.tolerance is not none {
-    // The evidence is then a violation as it stands.
-    here = match evidence {
-      :step(_, sample) | :bend(_, sample, _) | :split(sample, _) => sample
-    }
-
-    point = grid.point_of(here.inputs) else 0
-    prove values.sample(point) == here
-    if promise.is_about_whole_lines() { prove is_broken_at(values, axis, promise, point) }
-    if evidence is :step(a, _) and promise.rule is :no_cliffs(_) {
-      line = Line { values, axis, from: grid.point_of(a.inputs) else 0 }
-      is_on_line(line, a)
-      is_on_line(line, here)
-      prove line.position_of(a) + 1 == line.position_of(here)
-      prove values.sample(grid.moved(point, axis, grid.position(point, axis) - 1)) == a
-      prove is_broken_at(values, axis, promise, point)
-    }
+    evidence_is_a_violation(values, axis, promise, evidence)
+    return
   }
 
   match evidence {
@@ -46,6 +32,34 @@ pub proof fn neighbors_are_enough(values: Table, axis: Size, promise: Promise, e
       prove grid.position(grid.point_of(parts[0].sample.inputs) else 0, axis)
         < grid.position(point, axis)
     }
+  }
+}
+
+// With a tolerance, any evidence at all means that there's a violation at its own point.
+pub proof fn evidence_is_a_violation(
+  values: Table,
+  axis: Size,
+  promise: Promise,
+  evidence: Evidence,
+) {
+  require axis < values.grid.axes.size, promise.tolerance is not none
+  require shows_broken(values, axis, promise, evidence)
+  claim values.grid.point_of(evidence.subject().inputs) is some(point)
+    and values.sample(point) == evidence.subject()
+    and is_broken_at(values, axis, promise, point)
+
+  grid = values.grid
+  here = evidence.subject()
+  point = grid.point_of(here.inputs) else 0
+  prove values.sample(point) == here
+  if evidence is :step(a, _) and promise.rule is :no_cliffs(_) {
+    line = Line { values, axis, from: grid.point_of(a.inputs) else 0 }
+    is_on_line(line, a)
+    is_on_line(line, here)
+    prove values.sample(grid.moved(point, axis, grid.position(point, axis) - 1)) == a
+  } else if evidence is :split(_, parts) {
+    prove grid.position(grid.point_of(parts[0].sample.inputs) else 0, axis)
+      < grid.position(point, axis)
   }
 }
 
