@@ -23,7 +23,6 @@ pub fn drift_violations(values: Table, promise: Promise, axis: Size) -> Map<Size
 
   var found = Map<Size, Violation>()
   for start in 0..values.grid.size() {
-    invariant are_true(found, values, promise, axis)
     invariant every point in 0..values.grid.size() {
       if values.grid.moved(point, axis, 0) < start and is_broken_at(values, axis, promise, point) {
         found.has(point)

@@ -57,8 +57,6 @@ proof fn first_is_unbroken(line: Line, promise: Promise) {
 
   prove every other: Sample {
     if line.values.has(other) { not precedes(other, line.sample(0), line.axis) }
-  } by {
-    if precedes(other, line.sample(0), line.axis) { is_on_line(line, 0, other) }
   }
 }
 
@@ -102,12 +100,7 @@ proof fn peak_decides(line: Line, promise: Promise, peak: Size, at: Size) {
     }
   } by {
     is_on_line(line, at, other)
-    prove setback_at(line, promise.rule, line.position_of(other), peak)
-      >= if line.position_of(other) > peak { 1 } else { 0 }
   }
-
-  prove shows_broken(line.values, line.axis, promise, evidence)
-    == (setback_at(line, promise.rule, at, peak) > promise.slack())
 }
 
 spec fn are_points_of(points: [(Int, Int)], line: Line) -> Bool {
@@ -126,6 +119,8 @@ proof fn chord_is_under(a: (Int, Int), c: (Int, Int), d: (Int, Int), e: (Int, In
   }
 
   lead = depth(a, d, c) * (e.0 - b.0) + depth(a, e, c) * (b.0 - d.0)
+
+  // That's how much higher the first line is at b, as `outranks` counts it.
   prove lead
     == (a.1 * (c.0 - b.0) + c.1 * (b.0 - a.0)) * (e.0 - d.0)
       - (d.1 * (e.0 - b.0) + e.1 * (b.0 - d.0)) * (c.0 - a.0)
@@ -153,6 +148,8 @@ proof fn edge_decides(
   samples_ascend(line, before, at)
   if at < after and depth(points[before], raised, points[after]) > 0 {
     samples_ascend(line, at, after)
+
+    // The edge's own ends are the evidence.
     prove shows_broken(
       line.values,
       line.axis,

@@ -62,8 +62,6 @@ proof fn edge_covers_all(points: [(Int, Int)], hull: [Size], edge: Int) {
   if edge == hull.size - 1 { return }
   edge_covers_all(points, hull, edge + 1)
   (a, b, c) = (points[hull[edge - 1]], points[hull[edge]], points[hull[edge + 1]])
-  prove depth(b, a, c) >= 0
-  prove depth(a, b, c) == -depth(b, a, c)
   prove every i in 0..points.size { depth(a, points[i], b) >= 0 } by {
     taut_corner(a, b, c, points[i])
   }

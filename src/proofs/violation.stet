@@ -53,9 +53,6 @@ pub proof fn evidence_is_a_violation(
   point = grid.point_of(here.inputs) else 0
   prove values.sample(point) == here
   if evidence is :step(a, _) and promise.rule is :no_cliffs(_) {
-    line = Line { values, axis, from: grid.point_of(a.inputs) else 0 }
-    is_on_line(line, a)
-    is_on_line(line, here)
     prove values.sample(grid.moved(point, axis, grid.position(point, axis) - 1)) == a
   } else if evidence is :split(_, parts) {
     prove grid.position(grid.point_of(parts[0].sample.inputs) else 0, axis)
@@ -130,6 +127,8 @@ proof fn neighbors_make_concave(line: Line, promise: Promise) {
   prove every j in 1..line.size() - 1 { flattens(line, j - 1, j, j + 1) } by {
     prove line.values.grid.moved(line.point(j), line.axis, j - 1) == line.point(j - 1)
     prove line.values.grid.moved(line.point(j), line.axis, j + 1) == line.point(j + 1)
+
+    // The samples around j are then the ones that `is_broken_at` compares.
     prove not is_broken_at(line.values, line.axis, promise, line.point(j))
     prove precedes(
       line.values.sample(line.point(j - 1)),
