@@ -41,9 +41,54 @@ A promise is about one axis, whatever the other inputs are held at. A split's pa
 | `:diminishing_increments` | The increase for each unit of input never grows. | `:bend(before, middle, after)` |
 | `:no_gain_from_splitting` | No quantity costs more than smaller, positive quantities of the grid that add up to it. Each may be used any number of times. | `:split(whole, parts)`, with the cheapest parts |
 
+## Tolerances
+Real prices are rounded, and rounding breaks exact promises by a cent all over the grid. So any promise can have a tolerance, which is a whole number from 0 up, in the result's units.
+
+```stet
+import local/shapecheck { Axis, Grid, Promise, Report, Table }
+
+// The first 1,000 units cost 12.75 cents each and the rest 9.35, rounded to the nearest cent.
+fn price(units: Int) -> Int {
+  (1275 * min(units, 1000) + 935 * max(units - 1000, 0) + 50) / 100
+}
+
+fn main() {
+  prices = Table.of(Grid.of([Axis.range("units", 1, 5000)]), inputs => price(inputs[0]))
+  report = Report.of(prices, [
+    Promise("units", :never_decreases, tolerance: 1),
+    Promise("units", :diminishing_increments, tolerance: 1),
+    Promise("units", :no_gain_from_splitting, tolerance: 1),
+  ])
+
+  Console.print("{report}")
+}
+```
+```
+Every promise holds on the grid.
+```
+Without the tolerances, that report has 1,653 regions.
+
+**A tolerance of 1 suits one rounding,** for every rule, if a sound formula's result is rounded down, up or to the nearest whole number. If it's rounded to a multiple of 5, use 5. Rounding once never makes a reversal, so 0 is enough for `:never_decreases` and `:never_increases`. A formula that rounds several times may need more, and so may one that rounds results of both signs toward zero, as `/` does.
+
+A tolerance doesn't just hide small violations, since a price that slips a cent at every step ends up far from what you promised. Below, a *line* is the points that differ only in the promised axis.
+
+| Rule | With a tolerance, a point is a violation if | The `evidence` |
+|-|-|-|
+| `:never_decreases` | It's more than the tolerance below the highest earlier result on its line. | That result, or the nearest if several tie, and the point |
+| `:never_increases` | It's more than the tolerance above the lowest earlier result. | The same |
+| `:no_cliffs` | The step up to it changes by over the tolerance more than the rate allows. Each step gets the whole tolerance. | The two neighbors |
+| `:diminishing_increments` | It's more than the tolerance below the straight line between any earlier and any later point on its line. | The point, between the pair whose straight line passes highest above it, compared exactly. Of pairs that tie, it's the nearest point on each side. |
+| `:no_gain_from_splitting` | Some split is cheaper even when each order after the first counts as costing the tolerance more. So it can also stand for the trouble of placing an order. | The split that's cheapest when counted that way. Its parts show the formula's own results. |
+
+- Having no tolerance is the default, and differs from 0. After a drop, a tolerance of 0 shows the whole stretch that's worse off, and not only the step.
+- A violation's `excess` is what's left beyond the tolerance: the least whole amount that its result would have to move for that evidence to be tolerated.
+- Promises that differ only in tolerance are different promises, each with its own regions and its own work. A promise's text ends in ", within 2", or for splitting in ", within 2 for each extra order".
+- `corrected` and `changes` ignore tolerances, and still mend every reversal. So a clean report can list changes.
+- A promise's `tolerance` is a field, so a pattern that leaves it out needs a `..`, as in `Promise { axis, rule, .. }`.
+
 ## The report
 - `regions` is empty if every promise holds, which `is_clean()` tests. A region has its `promise`, its `bounds` on each axis, all of its `violations` and the `worst` of them.
-- A violation's `evidence` holds samples, each with its `inputs` and `result`. Its `excess` is how far the result at its point (`found_at()`) would have to move to mend it, which for a split is the saving. The worst has the greatest excess.
+- A violation's `evidence` holds samples, each with its `inputs` and `result`. Its `excess` is how far the result at its point (`found_at()`) would have to move to mend it, which for a split is the saving, less any tolerance. The worst has the greatest excess.
 - Violations of one promise are connected if their points are a step apart on one axis, or diagonally on two.
 - `corrected` is a table without the reversals, which you read with `get(inputs)`, and `changes` lists where it differs. It only lowers results, so nobody pays more. To only raise them, as suits an allowance, pass `Options { correction: :raise }` to `Report.of`. It doesn't mend cliffs, bends or splits, and may make new ones, so check it again with `Report.of(report.corrected, promises)`.
 
@@ -59,16 +104,16 @@ A check that's too big is refused before the memory or time is spent. The error 
 
 Pass the options to `Report.of`. A longer range needs a higher `max_size` on its grid too. No limit allows over 2^48 points (`:too_many_points`), 2^48 totals or more (`:too_sparse`), or more work than an Int holds (`:work_beyond_any_limit`).
 
-**Points.** Ten million take about half a second and 300 MB to tabulate and check, if the promises hold and your formula is quick. Each million violations adds about a second and 600 MB, so a promise that's broken at all ten million takes about 6 GB.
+**Points.** Ten million take about half a second and 300 MB to tabulate and check, if the promises hold and your formula is quick. Each million violations adds about a second and 600 MB, so a promise that's broken at all ten million takes about 6 GB. Apart from splitting, time grows about in step with the number of points, with or without a tolerance and however long a line is. Diminishing increments with a tolerance needs up to about 24 more bytes for each point of one line.
 
-**Work.** Splitting needs none if the price for each unit never rises, as with a fixed fee or a bulk discount. Rounding can make it rise anywhere. Work is counted over positive quantities only. On each line of the grid along the promised axis, take the last quantity that costs more for each unit than some smaller one. The line's work is the number of quantities up to and including that one, times that quantity divided by the greatest common divisor of the axis's quantities. A promise's work is the sum over its lines.
+**Work.** Splitting needs none if the price for each unit never rises, as with a fixed fee or a bulk discount. Rounding can make it rise anywhere. Work is counted over positive quantities only. On each line of the grid along the promised axis, take the last quantity that costs more for each unit than some smaller one. The line's work is the number of quantities up to and including that one, times that quantity divided by the greatest common divisor of the axis's quantities. A promise's work is the sum over its lines. Any tolerance is added to every price first, which often leaves less work.
 
 The default allows a rounded percentage on 1 to 100,000, which takes about 15 seconds. That much work can take a minute or two if the axis is sparse or most quantities are cheaper when split. Time grows in step with work, so taking every tenth quantity, as in 10, 20, 30, is a hundred times as fast.
 
 **Totals** are an axis's largest quantity divided by that same divisor. An axis such as 1 and 10^12 could fill memory, so this limit applies whatever the prices are. The default allows a search of about 250 MB.
 
 ## What's proved
-These hold for any grid, and any 64-bit inputs and results. The claims are on `Axis.of`, `Axis.range`, `Grid.of` and `Report.of`, and in proved.stet.
+These hold for any grid, and any 64-bit inputs, results and tolerances. The claims are on `Axis.of`, `Axis.range`, `Grid.of` and `Report.of`, and in proved.stet.
 
 **Grids and tables**
 - An axis has exactly the values that you gave, or that its range steps on, in ascending order. A grid has one point for each combination of them.
@@ -76,11 +121,12 @@ These hold for any grid, and any 64-bit inputs and results. The claims are on `A
 - A table gives the formula's exact result at each point of the grid, and nothing anywhere else. The formula is never called outside the grid. Both are proved for a formula that looks its inputs up in a Map or a Set, whatever is in it, and tested for others.
 
 **Violations**
-- Every violation lists points of the grid with the table's exact results, and they break the promise that it names. Those of a step or a bend are neighbors.
-- Its excess is the least whole amount that the result at its point would have to move to mend it. For a split, that's exactly the saving.
+- Every violation lists points of the grid with the table's exact results, and they break the promise that it names, by more than any tolerance. Those of a cliff are neighbors, and so are those of any step or bend that has no tolerance. With one, a reversal shows the furthest earlier result and a bend the highest pair, and the nearest if several tie.
+- Its excess is the least whole amount that the result at its point would have to move to mend it, or to be tolerated. For a split, that's exactly the saving, less any tolerance for each extra order.
 - No violation is missed: wherever neighbors break a promise, or a quantity has a cheaper split, some region has a violation at that point.
-- A report is clean exactly when no points of the grid break a promise, however far apart they are.
-- A split's parts add up to the whole and cost less than it, and no other split is cheaper.
+- Small slips never add up unseen. With a tolerance, a point is reported exactly when it's off by more than the table of tolerances above allows, however far apart the evidence is.
+- A report is clean exactly when no points of the grid break a promise, however far apart they are. The exception is a cliff with a tolerance, which is only about neighbors.
+- A split's parts add up to the whole and cost less than it, and no other split is cheaper, counting any tolerance for each extra order.
 
 **Regions**
 - Each region is connected, two regions of one promise never touch, and no point is listed twice for a promise, even one that you gave twice.
@@ -88,12 +134,12 @@ These hold for any grid, and any 64-bit inputs and results. The claims are on `A
 - Regions are in the order of the promises and then of the grid, and a region's violations are in the grid's order.
 
 **Corrections**
-- No two points of the corrected table go against a promised direction. Its results only move the way that you chose, and no such table moves any of them less.
+- No two points of the corrected table go against a promised direction, even by a tolerated amount. Its results only move the way that you chose, and no such table moves any of them less.
 - `changes` has exactly the points at which the corrected table differs, once each and in the grid's order, with the result before and after.
 
 **Refusals and panics**
 - `Report.of` fails only if a promise names an unknown axis, or a search for splits needs more totals or more work than the options allow. It always refuses those. The error names that axis, and is only about work if the totals fit.
-- Any `max_split_totals` or `max_split_work` that an error asks for can be set, and is the least that would do for that axis. It only says that no limit would do when that's so.
+- Any `max_split_totals` or `max_split_work` that an error asks for can be set, and is the least that would do for that promise. It only says that no limit would do when that's so.
 - `Report.of` always ends, and never overflows or panics. So none of the rules above rests on a check at run time.
 
 **Where the proofs stop.** They say nothing about time or memory. If you raise a limit, or have millions of violations, you can still run out of memory. A panic in your own formula isn't covered either.
@@ -103,9 +149,10 @@ These hold for any grid, and any 64-bit inputs and results. The claims are on `A
 - That the grid's order is that of nested loops, and that the formula is called just once for each point.
 - Which error you get when several promises are refused, and the defaults of the limits and options.
 - That a refusal comes before the memory or time is spent, and before any promise is searched.
-- The text of reports and errors.
+- That a tolerance of 1 suits one rounding, and that time grows in step with the points.
+- The text of promises, reports and errors.
 
-tests/model.tests also compares whole reports and refusals with a slow model that shares no code with the package. It draws up to five axes, numbers up to the ends of 64 bits, and up to eight promises at once. It only tries splits on axes of up to 100 totals, and test/large.stet counts the violations on much larger grids.
+tests/model.tests also compares whole reports and refusals with a slow model that shares no code with the package. It draws up to five axes, numbers up to the ends of 64 bits, and up to eight promises at once, with and without tolerances. It only tries splits on axes of up to 100 totals, and test/large.stet counts the violations on much larger grids.
 
 ## Changing this package
 Run `slow/add.sh` before you land any change to the package's code or proofs, and after upgrading Stet. It checks that `stet add` succeeds in an empty project with an empty cache, and takes a minute or two. A user doesn't get the proofs saved in proofs/, so an edit anywhere can make it fail while `stet prove --thorough` passes. If it does, add a `prove` step to the proof that it names.
