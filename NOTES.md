@@ -1,23 +1,29 @@
 # Notes
 
 ## Open questions about the spec
-1. Is it all right that one kind of old program needs an edit? A program that gives no tolerance has to build as it is, and it does, unless it takes a promise apart with the pattern `Promise { axis, rule }`. Stet then asks for a `..`, since a promise has a third field. A region's promise has to hold its tolerance somewhere, and a new case of `Rule` would break every full `match` on a rule instead, so I chose the field.
+1. May rounding change a result that would need no correction without it? Lowering 12, 14 and 13 with a multiple of 5 takes 14 to 10, and leaving the 12 would make a new reversal. No table then keeps all of "never the wrong way", "every changed result is a multiple" and "a result that needs no correction stays". The first two must always hold, so I count the 12 as needing correction, which gives 10, 10 and 13. The other choice is to leave the 12, and correct the 14 to an amount that isn't round.
 
 ## Rules that must always hold
 1. Every violation lists real inputs of the grid, with my formula's exact results, and those break the promise that it names.
 2. If a promise is broken anywhere on the grid, I'm told. Small slips never add up unseen: with a tolerance, I'm told of every point that's off by more than its rule allows, however far apart the evidence is, and of no other.
 3. A cheaper split adds up to the original quantity, and no other split is cheaper still, when any tolerance is counted for each order after the first.
 4. Each violation is in exactly one connected region, and none in a region is worse than its worst example.
-5. The corrected table never goes the wrong way in a promised direction, whatever the promise's tolerance.
-6. A correction only moves a value the way that I chose, and no further than it has to.
+5. The corrected table never goes the wrong way in a promised direction, whatever the promise's tolerance or the multiple for corrections.
+6. A correction only moves a value the way that I chose, and no further than it has to in order to keep rules 5 and 12.
 7. Nothing is evaluated or claimed outside the grid.
 8. A check is refused for its size exactly when it's over a limit, and before the memory or time is spent.
 9. Any limit that an error asks for can be set, and is the least that lifts that refusal.
 10. `stet add` of this package succeeds in an empty project.
 11. A program that gives no tolerance gets the reports and refusals that it got before there were tolerances, no slower.
+12. Every changed result is a multiple of the number that I gave for corrections, unless that multiple wouldn't fit in 64 bits.
+13. A program that gives no multiple gets the reports that it got before there was one, no slower.
 
 ## Other rules
 - A correction lowers by default, so that nobody pays more, and raises on request. It mends only reversals, and may break other promises.
+- A changed result is rounded the way that the correction goes, whatever its sign. Where that multiple wouldn't fit in 64 bits, it's corrected without rounding.
+- A result that needs no correction isn't rounded. One that a rounded result passes does need it, and goes to the same multiple.
+- Regions, violations and refusals don't depend on the multiple for corrections.
+- A new field of a promise or of the options may make a program that takes one apart field by field need a `..`.
 - The caller gives a cliff's size as a rate.
 - Results are compared exactly, rounded or not. So a straight line that's rounded to whole numbers breaks the promise of diminishing increments by 1, unless that has a tolerance of 1 or more.
 - A promise that the grid can't test passes, such as splitting on 50 to 99, increments on an axis of two values, or any promise about an axis of one.
