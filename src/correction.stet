@@ -67,49 +67,62 @@ pub spec fn Correction.allows(self, before: [Int], after: [Int]) -> Bool {
 
 internal spec fn Correction.mends(
   self,
-  values: Table,
+  grid: Grid,
   directions: [Direction],
-  results: [Int],
+  before: [Int],
+  after: [Int],
 ) -> Bool {
-  @allows(values.results, results)
-    and every direction in directions { never_falls(values.grid, results, direction) }
+  @allows(before, after) and every direction in directions { never_falls(grid, after, direction) }
 }
 
 pub fn corrected(values: Table, directions: [Direction], correction: Correction) -> Table {
   proved require every direction in directions { direction.axis < values.grid.axes.size }
-  claim identical(result.grid, values.grid) and correction.mends(values, directions, result.results)
+  claim identical(result.grid, values.grid)
+    and correction.mends(values.grid, directions, values.results, result.results)
 
   // Any other way of mending the table moves every result at least as far.
   claim every other: List<Int> {
-    if correction.mends(values, directions, other) { correction.allows(result.results, other) }
+    if correction.mends(values.grid, directions, values.results, other) {
+      correction.allows(result.results, other)
+    }
+  }
+
+  var results = copy values.results
+  correction.mend(values.grid, directions, edit results)
+  values.with_results(results)
+}
+
+fn Correction.mend(self, grid: Grid, directions: [Direction], edit results: List<Int>) {
+  proved require results.size == grid.size()
+  proved require every direction in directions { direction.axis < grid.axes.size }
+  claim @mends(grid, directions, old results, results)
+  claim every other: List<Int> {
+    if @mends(grid, directions, old results, other) { @allows(results, other) }
   }
 
   // One sweep for each direction is enough, since none undoes an earlier one.
-  var results = copy values.results
   for at, direction in directions {
     // The directions so far are mended.
-    invariant correction.mends(values, directions[..at], results)
+    invariant @mends(grid, directions[..at], old results, results)
 
     // No result has moved further than every mended table has to move it.
     invariant every other: List<Int> {
-      if correction.mends(values, directions, other) { correction.allows(results, other) }
+      if @mends(grid, directions, old results, other) { @allows(results, other) }
     }
 
     spec before = results
-    sweep = Sweep { direction, correction }
-    sweep.run(values.grid, edit results)
-    prove every i in 0..at { never_falls(values.grid, results, directions[i]) } by {
-      sweep_keeps(sweep, values.grid, before, results, directions[i])
+    sweep = Sweep { direction, correction: self }
+    sweep.run(grid, edit results)
+    prove every i in 0..at { never_falls(grid, results, directions[i]) } by {
+      sweep_keeps(sweep, grid, before, results, directions[i])
     }
 
     prove every other: List<Int> {
-      if correction.mends(values, directions, other) { correction.allows(results, other) }
+      if @mends(grid, directions, old results, other) { @allows(results, other) }
     } by {
-      sweep_is_least(sweep, values.grid, before, results, other)
+      sweep_is_least(sweep, grid, before, results, other)
     }
   }
-
-  values.with_results(results)
 }
 
 pub data Change { inputs: List<Int>, original: Int, corrected: Int }
