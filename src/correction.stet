@@ -2,6 +2,7 @@
 
 part proofs/correction
 
+import ./axis { Positive }
 import ./grid { Grid, inputs_are_distinct, inputs_lead_back, steps_commute }
 import ./promise { Promise, Rule }
 import ./tables { Sample, Table }
@@ -75,7 +76,13 @@ internal spec fn Correction.mends(
   @allows(before, after) and every direction in directions { never_falls(grid, after, direction) }
 }
 
-pub fn corrected(values: Table, directions: [Direction], correction: Correction) -> Table {
+// A result that changes is rounded to a multiple, the way that the correction goes.
+pub fn corrected(
+  values: Table,
+  directions: [Direction],
+  correction: Correction,
+  multiple: Positive = 1,
+) -> Table {
   proved require every direction in directions { direction.axis < values.grid.axes.size }
   claim identical(result.grid, values.grid)
     and correction.mends(values.grid, directions, values.results, result.results)
@@ -89,7 +96,33 @@ pub fn corrected(values: Table, directions: [Direction], correction: Correction)
 
   var results = copy values.results
   correction.mend(values.grid, directions, edit results)
+  if multiple > 1 {
+    for point, original in values.results {
+      if results[point] != original {
+        results[point] = correction.rounded(results[point], multiple)
+      }
+    }
+
+    // A rounded result can pass one that hadn't changed, as when 12, 14, 13 becomes 12, 10, 13.
+    // Mending that only spreads the rounded amounts, so nothing has to be rounded again.
+    correction.mend(values.grid, directions, edit results)
+  }
+
   values.with_results(results)
+}
+
+// Returns the nearest multiple in the correction's direction, or the value itself if that multiple
+// doesn't fit in an Int.
+fn Correction.rounded(self, value: Int, multiple: Positive) -> Int {
+  rest = value.floor_mod(multiple)
+  if rest == 0 { return value }
+  nearest = if self is :lower {
+    value.checked_sub(rest)
+  } else {
+    value.checked_add(multiple - rest)
+  }
+
+  nearest else value
 }
 
 fn Correction.mend(self, grid: Grid, directions: [Direction], edit results: List<Int>) {

@@ -1,6 +1,6 @@
 // Checks a table against all of its promises.
 
-import ./axis { NonNegative, max_points }
+import ./axis { NonNegative, Positive, max_points }
 import ./correction {
   Change, Correction, are_differences, changes, corrected, directions_of, follows, has_no_reversal,
   no_reversal_is_left,
@@ -18,6 +18,10 @@ pub type TotalsLimit = Int where 0 <= it < max_points
 pub data Options {
   // Which way the corrected table may move a result.
   correction: Correction = :lower,
+
+  // A result that's corrected becomes a multiple of this, rounded the way that the correction goes.
+  // It isn't rounded if that multiple wouldn't fit in 64 bits.
+  correction_multiple: Positive = 1,
 
   // A search for splits keeps a running total for each multiple of the quantities' greatest common
   // divisor, up to the largest quantity. This stops a small but sparse axis from filling memory.
@@ -127,7 +131,8 @@ pub fn Report.of(values: Table, promises: [Promise], options: Options = Options 
     if not promises[..at].has(promise) { found.append(regions_of(values, promise, plans)) }
   }
 
-  mended = corrected(values, directions_of(values.grid, promises), options.correction)
+  directions = directions_of(values.grid, promises)
+  mended = corrected(values, directions, options.correction, options.correction_multiple)
   prove every promise in promises { has_no_reversal(mended, promise) } by {
     no_reversal_is_left(mended, promise)
   }
