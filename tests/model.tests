@@ -3,8 +3,8 @@
 import big { Integer }
 import random
 import shapecheck {
-  Axis, CheckError, Correction, Grid, NonNegative, Options, Promise, Rate, Region, Report, Rule,
-  Sample, Table,
+  Axis, CheckError, Correction, Grid, NonNegative, Options, Positive, Promise, Rate, Region, Report,
+  Rule, Sample, Table,
 }
 
 // Each axis's values in ascending order, and the formula's result for every combination of them.
@@ -405,24 +405,64 @@ fn is_below(a: [Int], b: [Int], promised: [Promised]) -> Bool {
   true
 }
 
-fn World.expect_corrections(self, report: Report, promised: [Promised], correction: Correction) {
+// Of the multiples on either side of a value, the one that the correction goes toward, if it fits.
+fn rounded(value: Int, options: Options) -> Int {
+  multiple = i128(options.correction_multiple)
+  near = [-1, 0, 1].map(offset => (value / multiple + offset) * multiple)
+  chosen = match options.correction {
+    :lower => near.filter(each => each <= value).max()
+    :raise => near.filter(each => each >= value).min()
+  }
+
+  if chosen is some(amount) and Int.min_value() <= amount <= Int.max_value() {
+    Int(amount)
+  } else {
+    value
+  }
+}
+
+// Corrects and rounds one result at a time, until none needs it.
+fn World.corrected(self, promised: [Promised], options: Options) -> World {
   points = @results.keys()
-  var changes = List<(List<Int>, Int, Int)>()
-  for point, original in @results {
-    best = match correction {
-      :lower =>
-        points.filter(other => is_below(point, other, promised)).map(other => @at(other)).min()
-      :raise =>
-        points.filter(other => is_below(other, point, promised)).map(other => @at(other)).max()
+  var world = copy self
+  loop {
+    var is_settled = true
+    for point in points {
+      best = match options.correction {
+        :lower => points
+          .filter(other => is_below(point, other, promised))
+          .map(other => world.at(other))
+          .min()
+        :raise => points
+          .filter(other => is_below(other, point, promised))
+          .map(other => world.at(other))
+          .max()
+      }
+
+      if best is some(needed) and needed != world.at(point) {
+        world.results[point] = rounded(needed, options)
+        is_settled = false
+      }
     }
 
-    expect report.corrected.get(point) == best
-    if best is some(corrected) and corrected != original {
-      changes.push((point, original, corrected))
-    }
+    if is_settled { return world }
+  }
+}
+
+fn World.expect_corrections(self, report: Report, promised: [Promised], options: Options) {
+  var changes = List<(List<Int>, Int, Int)>()
+  for point, corrected in @corrected(promised, options).results {
+    expect report.corrected.get(point) == corrected
+    if corrected != @at(point) { changes.push((point, @at(point), corrected)) }
   }
 
   expect report.changes.map(change => (change.inputs, change.original, change.corrected)) == changes
+}
+
+// A multiple is drawn on the same scale as the results, or is small.
+fn random_multiple(edit rng: random.Rng, kind: Kind) -> Positive {
+  if kind is not :stretched | :extreme or rng.chance(0.5) { return 2 + rng.below(11) }
+  if kind is :extreme { max(any_int(edit rng), 2) } else { Int.max_value() / (1 + rng.below(255)) }
 }
 
 test "the corrections are the model's" (
@@ -430,14 +470,17 @@ test "the corrections are the model's" (
   promised: [Promised; 5],
   correction: Correction,
 ) {
-  world = random_world(seed, each(Kind.all))
+  kind = each(Kind.all)
+  world = random_world(seed, kind)
   var promises = List<Promise>()
   for axis in 0..world.axes.size {
     if promised[axis].rises { promises.push(Promise("{axis}", :never_decreases)) }
     if promised[axis].falls { promises.push(Promise("{axis}", :never_increases)) }
   }
 
-  world.expect_corrections(world.report(promises, Options { correction }), promised, correction)
+  var rng = random.stream(seed, 1)
+  options = Options { correction, correction_multiple: each(1, random_multiple(edit rng, kind)) }
+  world.expect_corrections(world.report(promises, options), promised, options)
 }
 
 test "a report on several promises at once is the model's" (seed: u64, correction: Correction) {
@@ -456,7 +499,10 @@ test "a report on several promises at once is the model's" (seed: u64, correctio
 
   limit = if rng.chance(0.2) { rng.below(10) } else { max_split_totals }
   max_split_work = if rng.chance(0.3) { rng.below(200) } else { Int.max_value() }
-  options = Options { correction, max_split_totals: limit, max_split_work }
+
+  // The model's regions and refusals never look at the multiple.
+  correction_multiple = each(1, random_multiple(edit rng, kind))
+  options = Options { correction, correction_multiple, max_split_totals: limit, max_split_work }
   if promises.filter_map(promise => world.refusal(promise, options)).first() is some(expected) {
     expect world.report(promises, options) fails reason and reason == expected
     return
@@ -469,7 +515,7 @@ test "a report on several promises at once is the model's" (seed: u64, correctio
     falls: promises.any(promise => axis_of(promise) == axis and promise.rule is :never_increases),
   })
 
-  world.expect_corrections(report, promised, correction)
+  world.expect_corrections(report, promised, options)
 
   // Someone who makes the listed changes to their formula is left with no reversal.
   var amended = copy world
