@@ -1,10 +1,10 @@
 // Checks large grids in a built program, where nearly every point breaks a promise.
 
-import shapecheck { Axis, Grid, Promise, Rate, Report, Table }
+import shapecheck { Axis, Grid, Options, Promise, Rate, Report, Table }
 
-fn timed(name: Str, values: Table, promises: [Promise]) -> Report {
+fn timed(name: Str, values: Table, promises: [Promise], options: Options = Options {}) -> Report {
   start = Clock.monotonic()
-  report = Report.of(values, promises)
+  report = Report.of(values, promises, options)
   Console.print("{name}: {Clock.monotonic() - start}")
   report
 }
@@ -48,6 +48,16 @@ fn main() {
   // With a tolerance, the time still grows in step with the length of a line.
   tolerant = [Promise("n", :never_decreases, 1), Promise("n", :diminishing_increments, 1)]
   expect_counts(timed("ten million points, with a tolerance", longest, tolerant), [])
+
+  // Only the last result but one needs correcting, and rounding it passes a million more.
+  late_drop = Table.of(longest.grid, inputs => min(inputs[0], 19_999_998 - inputs[0]))
+  in_millions = Options { correction_multiple: 1_000_000 }
+  rises = [Promise("n", :never_decreases)]
+  rounded = timed("ten million points, in round amounts", late_drop, rises, in_millions)
+  expect_counts(rounded, [1])
+  found = [rounded.changes.size, rounded.changes.count(change => change.corrected == 9_000_000)]
+  expected = [999_999, 999_999]
+  if found != expected { fail WrongCounts { found, expected } }
 
   // The last point is so high that it takes every other but the first off the hull.
   spike = Table.of(Grid.of([Axis.range("n", 1, 1_000_000)]), inputs => {
