@@ -1,6 +1,6 @@
 // Corrects a table's reversals by moving its results one way, and no further than they have to go.
 
-part proofs/correction
+part proofs/correction, proofs/rounding
 
 import ./axis { Positive }
 import ./grid { Grid, inputs_are_distinct, inputs_lead_back, steps_commute }
@@ -66,6 +66,33 @@ pub spec fn Correction.allows(self, before: [Int], after: [Int]) -> Bool {
   }
 }
 
+// Whether a value is a multiple, or is past the last one that fits in 64 bits.
+pub spec fn Correction.is_round(self, value: Int, multiple: Positive) -> Bool {
+  value % multiple == 0
+    or if self is :lower {
+      value < Int.min_value() / multiple * multiple
+    } else {
+      value > Int.max_value() / multiple * multiple
+    }
+}
+
+// Whether each result is the same as before, or is round.
+pub spec fn Correction.rounds(self, before: [Int], after: [Int], multiple: Positive) -> Bool {
+  after.size == before.size
+    and every i in 0..before.size { after[i] == before[i] or @is_round(after[i], multiple) }
+}
+
+// Whether no result has moved further than its rival by as much as a whole multiple.
+pub spec fn Correction.stays_near(self, results: [Int], rivals: [Int], multiple: Positive) -> Bool {
+  results.size == rivals.size and every i in 0..results.size {
+    if self is :lower {
+      rivals[i] - results[i] < multiple
+    } else {
+      results[i] - rivals[i] < multiple
+    }
+  }
+}
+
 internal spec fn Correction.mends(
   self,
   grid: Grid,
@@ -74,6 +101,19 @@ internal spec fn Correction.mends(
   after: [Int],
 ) -> Bool {
   @allows(before, after) and every direction in directions { never_falls(grid, after, direction) }
+}
+
+// Whether every way of mending some results moves each at least as far as `after` does.
+spec fn Correction.moves_least(
+  self,
+  grid: Grid,
+  directions: [Direction],
+  before: [Int],
+  after: [Int],
+) -> Bool {
+  every other: List<Int> {
+    if @mends(grid, directions, before, other) { @allows(after, other) }
+  }
 }
 
 // A result that changes is rounded to a multiple, the way that the correction goes.
@@ -87,17 +127,36 @@ pub fn corrected(
   claim identical(result.grid, values.grid)
     and correction.mends(values.grid, directions, values.results, result.results)
 
-  // Any other way of mending the table moves every result at least as far.
+  claim correction.rounds(values.results, result.results, multiple)
+
+  // Any other way of mending the table in round amounts moves every result at least as far.
+  claim every other: List<Int> {
+    if correction.mends(values.grid, directions, values.results, other)
+        and correction.rounds(values.results, other, multiple) {
+      correction.allows(result.results, other)
+    }
+  }
+
   claim every other: List<Int> {
     if correction.mends(values.grid, directions, values.results, other) {
-      correction.allows(result.results, other)
+      correction.stays_near(result.results, other, multiple)
     }
   }
 
   var results = copy values.results
   correction.mend(values.grid, directions, edit results)
   if multiple > 1 {
+    spec exact = results
     for point, original in values.results {
+      invariant results.size == exact.size and every i in 0..exact.size {
+        results[i]
+          == if i < point and exact[i] != values.results[i] {
+            correction.rounded(exact[i], multiple)
+          } else {
+            exact[i]
+          }
+      }
+
       if results[point] != original {
         results[point] = correction.rounded(results[point], multiple)
       }
@@ -105,7 +164,11 @@ pub fn corrected(
 
     // A rounded result can pass one that hadn't changed, as when 12, 14, 13 becomes 12, 10, 13.
     // Mending that only spreads the rounded amounts, so nothing has to be rounded again.
+    spec rounded = results
     correction.mend(values.grid, directions, edit results)
+    proof mending_spreads_round_amounts(
+      correction, values.grid, directions, multiple, exact, rounded, results,
+    )
   }
 
   values.with_results(results)
@@ -114,6 +177,19 @@ pub fn corrected(
 // Returns the nearest multiple in the correction's direction, or the value itself if that multiple
 // doesn't fit in an Int.
 fn Correction.rounded(self, value: Int, multiple: Positive) -> Int {
+  claim @is_round(result, multiple)
+  claim if self is :lower {
+    value - multiple < result <= value
+  } else {
+    value <= result < value + multiple
+  }
+
+  claim every other: Int {
+    if @is_round(other, multiple) {
+      if self is :lower { not (result < other <= value) } else { not (value <= other < result) }
+    }
+  }
+
   rest = value.floor_mod(multiple)
   if rest == 0 { return value }
   nearest = if self is :lower {
@@ -129,9 +205,7 @@ fn Correction.mend(self, grid: Grid, directions: [Direction], edit results: List
   proved require results.size == grid.size()
   proved require every direction in directions { direction.axis < grid.axes.size }
   claim @mends(grid, directions, old results, results)
-  claim every other: List<Int> {
-    if @mends(grid, directions, old results, other) { @allows(results, other) }
-  }
+  claim @moves_least(grid, directions, old results, results)
 
   // One sweep for each direction is enough, since none undoes an earlier one.
   for at, direction in directions {
@@ -139,9 +213,7 @@ fn Correction.mend(self, grid: Grid, directions: [Direction], edit results: List
     invariant @mends(grid, directions[..at], old results, results)
 
     // No result has moved further than every mended table has to move it.
-    invariant every other: List<Int> {
-      if @mends(grid, directions, old results, other) { @allows(results, other) }
-    }
+    invariant @moves_least(grid, directions, old results, results)
 
     spec before = results
     sweep = Sweep { direction, correction: self }

@@ -103,18 +103,34 @@ pub fn Report.of(values: Table, promises: [Promise], options: Options = Options 
     are_apart(values.grid, result.regions) and are_in_order(promises, result.regions)
   }
 
-  // The corrected table has no reversal, and no other such table is closer to the original.
+  // The corrected table has no reversal and only changes results to round amounts, and no other
+  // such table is closer to the original.
   claim if succeeds {
     identical(result.corrected.grid, values.grid)
       and options.correction.allows(values.results, result.corrected.results)
+      and options.correction.rounds(
+        values.results, result.corrected.results, options.correction_multiple,
+      )
       and every promise in promises { has_no_reversal(result.corrected, promise) }
   }
 
   claim if succeeds {
     every other: List<Int> {
       if options.correction.allows(values.results, other)
+          and options.correction.rounds(values.results, other, options.correction_multiple)
           and follows(values.grid, other, promises) {
         options.correction.allows(result.corrected.results, other)
+      }
+    }
+  }
+
+  // Rounding never snowballs. It costs less than one multiple at any point, against any table that
+  // has no reversal, round or not.
+  claim if succeeds {
+    every other: List<Int> {
+      if options.correction.allows(values.results, other)
+          and follows(values.grid, other, promises) {
+        options.correction.stays_near(result.corrected.results, other, options.correction_multiple)
       }
     }
   }
