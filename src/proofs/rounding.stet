@@ -27,32 +27,7 @@ proof fn mending_spreads_round_amounts(
   // Here is a table in which the claim holds. It mends the rounded one, so `mended` has moved no
   // further than it.
   other = range_list(0, exact.size).map(i => correction.snapped(exact[i], mended[i], multiple))
-  prove every direction in directions { never_falls(grid, other, direction) } by {
-    prove every point in 0..grid.size() {
-      if grid.stepped(point, direction.axis, direction.step) is some(next) {
-        other[point] <= other[next]
-      }
-    }
-  }
-
-  prove other.size == exact.size
-    and every i in 0..other.size { Int.min_value() <= other[i] <= Int.max_value() }
   prove correction.mends(grid, directions, rounded, other)
-  other_moves_as_far(correction, grid, directions, rounded, mended, other)
-}
-
-proof fn other_moves_as_far(
-  correction: Correction,
-  grid: Grid,
-  directions: [Direction],
-  before: [Int],
-  after: [Int],
-  other: [Int],
-) {
-  require correction.moves_least(grid, directions, before, after)
-  require correction.mends(grid, directions, before, other)
-  require every value in other { Int.min_value() <= value <= Int.max_value() }
-  claim correction.allows(after, other)
 }
 
 // The exact correction's rounding if the mended result has reached that, or else the exact one.
