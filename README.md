@@ -92,6 +92,36 @@ A tolerance doesn't just hide small violations, since a price that slips a cent 
 - Violations of one promise are connected if their points are a step apart on one axis, or diagonally on two.
 - `corrected` is a table without the reversals, which you read with `get(inputs)`, and `changes` lists where it differs. It only lowers results, so nobody pays more. To only raise them, as suits an allowance, pass `Options { correction: :raise }` to `Report.of`. It doesn't mend cliffs, bends or splits, and may make new ones, so check it again with `Report.of(report.corrected, promises)`.
 
+## Corrections in round amounts
+To have a price that must change anyway become a round one, give a `correction_multiple`. It's a whole number from 1 up, in the result's units. The default is 1, which changes nothing.
+
+```stet
+import local/shapecheck { Axis, Grid, Options, Promise, Report, Table }
+
+// Items cost 199 cents each, or 177 each in an order of 24 or more.
+fn price(quantity: Int) -> Int { quantity * if quantity >= 24 { 177 } else { 199 } }
+
+fn main() {
+  prices = Table.of(Grid.of([Axis.range("quantity", 1, 100)]), inputs => price(inputs[0]))
+  promises = [Promise("quantity", :never_decreases)]
+  report = Report.of(prices, promises, Options { correction_multiple: 5 })
+
+  for change in report.changes {
+    Console.print("Charge {change.corrected} for {change.inputs[0]}, not {change.original}.")
+  }
+}
+```
+```
+Charge 4245 for 22, not 4378.
+Charge 4245 for 23, not 4577.
+```
+Without the option, both would be 4248.
+
+- A changed result is rounded down when lowering and up when raising, whatever its sign, in both `corrected` and `changes`. If that multiple wouldn't fit in 64 bits, the result is corrected without rounding.
+- A result that needs no correction stays as it is, whether or not it's a multiple. Above, 21 stays at 4179 and 24 at 4248.
+- **Rounding can make another result need correction,** since the corrected table never has a reversal. With a multiple of 1000 above, 22 and 23 go to 4000, which is less than 21's 4179, so 21 goes to 4000 too. No result ends up a whole multiple or more from where it would be without the option.
+- Regions, violations and refusals don't depend on the option. Time still grows in step with the number of points.
+
 ## Size and limits
 A check that's too big is refused before the memory or time is spent. The error gives the least limit that would lift that refusal. You can set each limit lower or higher, and exactly the limit is allowed.
 
@@ -113,7 +143,7 @@ The default allows a rounded percentage on 1 to 100,000, which takes about 15 se
 **Totals** are an axis's largest quantity divided by that same divisor. An axis such as 1 and 10^12 could fill memory, so this limit applies whatever the prices are. The default allows a search of about 250 MB.
 
 ## What's proved
-These hold for any grid, and any 64-bit inputs, results and tolerances. The claims are on `Axis.of`, `Axis.range`, `Grid.of` and `Report.of`, and in proved.stet.
+These hold for any grid, and any 64-bit inputs, results, tolerances and multiples. The claims are on `Axis.of`, `Axis.range`, `Grid.of` and `Report.of`, and in proved.stet.
 
 **Grids and tables**
 - An axis has exactly the values that you gave, or that its range steps on, in ascending order. A grid has one point for each combination of them.
@@ -134,7 +164,10 @@ These hold for any grid, and any 64-bit inputs, results and tolerances. The clai
 - Regions are in the order of the promises and then of the grid, and a region's violations are in the grid's order.
 
 **Corrections**
-- No two points of the corrected table go against a promised direction, even by a tolerated amount. Its results only move the way that you chose, and no such table moves any of them less.
+- No two points of the corrected table go against a promised direction, even by a tolerated amount. Its results only move the way that you chose.
+- Every changed result is a multiple of your `correction_multiple`, unless it's past the last multiple that fits in 64 bits.
+- No table that keeps those rules moves any result less. So a result stays exactly as it is if any such table leaves it, and isn't rounded further than it has to be.
+- Rounding moves a result less than one multiple further than it would go without rounding.
 - `changes` has exactly the points at which the corrected table differs, once each and in the grid's order, with the result before and after.
 
 **Refusals and panics**
@@ -149,10 +182,11 @@ These hold for any grid, and any 64-bit inputs, results and tolerances. The clai
 - That the grid's order is that of nested loops, and that the formula is called just once for each point.
 - Which error you get when several promises are refused, and the defaults of the limits and options.
 - That a refusal comes before the memory or time is spent, and before any promise is searched.
+- That the regions and refusals are identical whatever the `correction_multiple`. All that's proved about them above holds with any.
 - That a tolerance of 1 suits one rounding, and that time grows in step with the points.
 - The text of promises, reports and errors.
 
-tests/model.tests also compares whole reports and refusals with a slow model that shares no code with the package. It draws up to five axes, numbers up to the ends of 64 bits, and up to eight promises at once, with and without tolerances. It only tries splits on axes of up to 100 totals, and test/large.stet counts the violations on much larger grids.
+tests/model.tests also compares whole reports and refusals with a slow model that shares no code with the package. It draws up to five axes, numbers up to the ends of 64 bits, and up to eight promises at once, with and without tolerances and round amounts. It only tries splits on axes of up to 100 totals, and test/large.stet counts the violations on much larger grids.
 
 ## Changing this package
 Run `slow/add.sh` before you land any change to the package's code or proofs, and after upgrading Stet. It checks that `stet add` succeeds in an empty project with an empty cache, and takes a minute or two. A user doesn't get the proofs saved in proofs/, so an edit anywhere can make it fail while `stet prove --thorough` passes. If it does, add a `prove` step to the proof that it names.
