@@ -28,6 +28,23 @@ proof fn mending_spreads_round_amounts(
   // further than it.
   other = range_list(0, exact.size).map(i => correction.snapped(exact[i], mended[i], multiple))
   prove correction.mends(grid, directions, rounded, other)
+
+  // The proof takes about ten times as long without this step.
+  other_moves_as_far(correction, grid, directions, rounded, mended, other)
+}
+
+proof fn other_moves_as_far(
+  correction: Correction,
+  grid: Grid,
+  directions: [Direction],
+  before: [Int],
+  after: [Int],
+  other: [Int],
+) {
+  require correction.moves_least(grid, directions, before, after)
+  require correction.mends(grid, directions, before, other)
+  require every value in other { Int.min_value() <= value <= Int.max_value() }
+  claim correction.allows(after, other)
 }
 
 // The exact correction's rounding if the mended result has reached that, or else the exact one.
