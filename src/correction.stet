@@ -116,8 +116,9 @@ spec fn Correction.moves_least(
   }
 }
 
-// A result that changes is rounded to a multiple, the way that the correction goes.
-pub fn corrected(
+// A result that changes is rounded to a multiple, the way that the correction goes. This is
+// inline because a report otherwise takes about 1% more instructions.
+pub inline fn corrected(
   values: Table,
   directions: [Direction],
   correction: Correction,
