@@ -148,14 +148,14 @@ These hold for any grid, and any 64-bit inputs, results, tolerances and multiple
 **Grids and tables**
 - An axis has exactly the values that you gave, or that its range steps on, in ascending order. A grid has one point for each combination of them.
 - An axis or a grid is refused only if an axis is empty, two axes have one name, there are over 2^48 points, or a range or a grid is over its `max_size`. Those are always refused, with the first reason that applies. An error about `max_size` gives the exact size, which is the least limit that would do.
-- A table gives the formula's exact result at each point of the grid, and nothing anywhere else. The formula is never called outside the grid. Both are proved for a formula that looks its inputs up in a Map or a Set, whatever is in it, and tested for others.
+- A table gives the formula's exact result at each point of the grid, and nothing anywhere else. The formula is never called outside the grid. Both are proved for a formula that's a lookup table, whatever is in it, and only tested for other formulas.
 
 **Violations**
-- Every violation lists points of the grid with the table's exact results, and they break the promise that it names, by more than any tolerance. Those of a cliff are neighbors, and so are those of any step or bend that has no tolerance. With one, a reversal shows the furthest earlier result and a bend the highest pair, and the nearest if several tie.
-- Its excess is the least whole amount that the result at its point would have to move to mend it, or to be tolerated. For a split, that's exactly the saving, less any tolerance for each extra order.
-- No violation is missed: wherever neighbors break a promise, or a quantity has a cheaper split, some region has a violation at that point.
-- Small slips never add up unseen. With a tolerance, a point is reported exactly when it's off by more than the table of tolerances above allows, however far apart the evidence is.
-- A report is clean exactly when no points of the grid break a promise, however far apart they are. The exception is a cliff with a tolerance, which is only about neighbors.
+- Every violation lists points of the grid with the table's exact results, and they break the promise that it names, by more than any tolerance.
+- A cliff's points are neighbors. So are a reversal's or a bend's if there's no tolerance. With a tolerance, they're the points that the table under "Tolerances" describes.
+- A violation's excess is the least whole amount that the result at its point would have to move to mend it, or to be tolerated. For a split, that's exactly the saving, less any tolerance for each extra order.
+- No violation is missed. With no tolerance, a point is reported wherever neighbors break a promise, or a quantity has a cheaper split. With a tolerance, a point is reported exactly when the table under "Tolerances" says so.
+- A report is clean exactly when no points of the grid break a promise by more than any tolerance, however far apart they are. So small slips don't add up unseen. **The exception is `:no_cliffs` with a tolerance:** each step gets the whole tolerance, so a slope that's a little too steep all the way along passes.
 - A split's parts add up to the whole and cost less than it, and no other split is cheaper, counting any tolerance for each extra order.
 
 **Regions**
@@ -165,9 +165,9 @@ These hold for any grid, and any 64-bit inputs, results, tolerances and multiple
 
 **Corrections**
 - No two points of the corrected table go against a promised direction, even by a tolerated amount. Its results only move the way that you chose.
-- Every changed result is a multiple of your `correction_multiple`, unless it's past the last multiple that fits in 64 bits.
-- No table that keeps those rules moves any result less. So a result stays exactly as it is if any such table leaves it, and isn't rounded further than it has to be.
-- Rounding moves a result less than one multiple further than it would go without rounding.
+- Every changed result is a multiple of your `correction_multiple`, unless that multiple wouldn't fit in 64 bits.
+- No result moves further than it has to for those two rules to hold. With a multiple above 1, that can still change a result that was in no reversal, and can take a price to zero.
+- Each result ends up less than one multiple from where it would be without rounding.
 - `changes` has exactly the points at which the corrected table differs, once each and in the grid's order, with the result before and after.
 
 **Refusals and panics**
@@ -175,7 +175,7 @@ These hold for any grid, and any 64-bit inputs, results, tolerances and multiple
 - Any `max_split_totals` or `max_split_work` that an error asks for can be set, and is the least that would do for that promise. It only says that no limit would do when that's so.
 - `Report.of` always ends, and never overflows or panics. So none of the rules above rests on a check at run time.
 
-**Where the proofs stop.** They say nothing about time or memory. If you raise a limit, or have millions of violations, you can still run out of memory. A panic in your own formula isn't covered either.
+**Where the proofs stop.** They say nothing about time or memory. If you raise a limit, or have millions of violations, you can still run out of memory. They don't cover a panic in your own code, whether that's in your formula or comes from giving a number that's out of range, such as a negative tolerance, or a step or a multiple of 0.
 
 ## What's only tested
 - That a split's parts are listed largest first and once each, and which split is chosen when several tie for cheapest.
