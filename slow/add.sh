@@ -13,3 +13,7 @@ export STET_CACHE="$scratch/cache"
 stet new "$scratch/user" tool empty
 cd "$scratch/user"
 stet add "$package" local/shapecheck
+
+# The user's program is README.md's first example.
+awk '/^```/ { inside = $0 == "```stet" && ++count == 1; next } inside' "$package/README.md" > src/main.stet
+stet release
