@@ -13,7 +13,7 @@
 7. Nothing is evaluated or claimed outside the grid.
 8. A check is refused for its size exactly when it's over a limit, and before the memory or time is spent.
 9. Any limit that an error asks for can be set, and is the least that lifts that refusal.
-10. `stet add` of this package succeeds in an empty project.
+10. `stet add` of this package succeeds in an empty project, and a program that only uses the package can be proved and released, starting from an empty cache.
 11. A program that gives no tolerance gets the reports and refusals that it got before there were tolerances, no slower.
 12. Every changed result is a multiple of the number that I gave for corrections, unless that multiple wouldn't fit in 64 bits.
 13. A program that gives no multiple gets the reports that it got before there was one, no slower.

@@ -189,4 +189,6 @@ These hold for any grid, and any 64-bit inputs, results, tolerances and multiple
 tests/model.tests also compares whole reports and refusals with a slow model that shares no code with the package. It draws up to five axes, numbers up to the ends of 64 bits, and up to eight promises at once, with and without tolerances and round amounts. It only tries splits on axes of up to 100 totals, and test/large.stet counts the violations on much larger grids.
 
 ## Changing this package
-Run `slow/add.sh` before you land any change to the package's code or proofs, and after upgrading Stet. It checks that `stet add` succeeds in an empty project with an empty cache, and takes a minute or two. A user doesn't get the proofs saved in proofs/, so an edit anywhere can make it fail while `stet prove --thorough` passes. If it does, add a `prove` step to the proof that it names.
+Run `slow/add.sh` before you land any change to the package's code, its proofs or the examples above, and after upgrading Stet. It takes a few minutes, so the usual tests leave it out. With an empty cache, it adds the package to an empty project. Then it checks that each example passes `stet prove`, `stet prove --thorough` and `stet release` there, and prints what's shown above.
+
+A user's project proves the package again, without the proofs saved in proofs/, so an edit anywhere can make the script fail while `stet prove --thorough` passes here. If it does, add a `prove` step to the proof that it names. If it says that a number may not fit in an Int, state the bound in a `require`, or call a `spec fn` in place of ordinary code.

@@ -2,13 +2,19 @@
 
 part of correction
 
+// Whichever is further the way that the correction goes. `Sweep.limited` won't do here, since a
+// user's project can't prove that a proof's numbers fit in the Ints that it takes.
+spec fn Sweep.further(self, a: Int, b: Int) -> Int {
+  if @correction is :lower { min(a, b) } else { max(a, b) }
+}
+
 spec fn Sweep.has_settled(self, grid: Grid, before: [Int], after: [Int], point: Size) -> Bool {
   require @direction.axis < grid.axes.size,
     point < grid.size(),
     grid.size() == before.size == after.size
 
   after[point] == match grid.stepped(point, @direction.axis, @step()) {
-    some(neighbor) => @limited(before[point], after[neighbor])
+    some(neighbor) => @further(before[point], after[neighbor])
     none => before[point]
   }
 }
@@ -58,7 +64,7 @@ proof fn sweep_is_least(sweep: Sweep, grid: Grid, before: [Int], after: [Int], o
   claim sweep.correction.allows(after, other)
 
   prove every point in 0..grid.size() {
-    sweep.limited(after[point], other[point]) == other[point]
+    sweep.further(after[point], other[point]) == other[point]
   } by {
     sweep_is_least_at(sweep, grid, before, after, other, point)
   }
@@ -74,7 +80,7 @@ proof fn sweep_is_least_at(
 ) {
   require sweep.has_run(grid, before, after), never_falls(grid, other, sweep.direction)
   require sweep.correction.allows(before, other), point < grid.size()
-  claim sweep.limited(after[point], other[point]) == other[point]
+  claim sweep.further(after[point], other[point]) == other[point]
   decreases if sweep.step() < 0 { point } else { grid.size() - point }
 
   prove sweep.has_settled(grid, before, after, point)

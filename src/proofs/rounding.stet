@@ -11,7 +11,8 @@ proof fn mending_spreads_round_amounts(
   rounded: [Int],
   mended: [Int],
 ) {
-  require exact.size == rounded.size
+  // Without the grid's size, a user's project can't prove that these lists' positions fit in Ints.
+  require exact.size == rounded.size == grid.size()
   require every direction in directions { never_falls(grid, exact, direction) }
   require every i in 0..exact.size {
     rounded[i] == exact[i] or rounded[i] == correction.rounded(exact[i], multiple)
