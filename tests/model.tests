@@ -483,6 +483,29 @@ test "the corrections are the model's" (
   world.expect_corrections(world.report(promises, options), promised, options)
 }
 
+// The promises that the grid is too small to test.
+fn World.untested(self, promises: [Promise]) -> List<Promise> {
+  Set.of(promises).keys().filter(promise => {
+    values = @axes[axis_of(promise)]
+    positive = values.filter(value => value > 0)
+    match promise.rule {
+      :never_decreases | :never_increases | :no_cliffs(_) => values.size == 1
+      :diminishing_increments => values.size < 3
+      :no_gain_from_splitting => positive.all(a => positive.all(b => a < 2 * i128(b)))
+    }
+  })
+}
+
+// The report's regions have to be right already.
+fn World.expect_text(self, report: Report, promises: [Promise]) {
+  untested = @untested(promises)
+  var lines: List<Text> = report.regions.map(region => "{region}")
+  if lines.is_empty() and untested.is_empty() { lines.push("Every promise holds on the grid.") }
+  if lines.is_empty() { lines.push("No promise is broken on the grid.") }
+  for promise in untested { lines.push("Not tested: {promise}") }
+  expect "{report}" == lines.join("\n")
+}
+
 test "a report on several promises at once is the model's" (seed: u64, correction: Correction) {
   kind = each(Kind.all)
   world = random_world(seed, kind)
@@ -516,6 +539,7 @@ test "a report on several promises at once is the model's" (seed: u64, correctio
   })
 
   world.expect_corrections(report, promised, options)
+  world.expect_text(report, promises)
 
   // Someone who makes the listed changes to their formula is left with no reversal.
   var amended = copy world
