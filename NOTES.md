@@ -14,19 +14,20 @@
 8. A check is refused for its size exactly when it's over a limit, and before the memory or time is spent.
 9. Any limit that an error asks for can be set, and is the least that lifts that refusal.
 10. `stet add` of this package succeeds in an empty project, and a program that only uses the package can be proved and released, starting from an empty cache.
-11. A program that gives no tolerance gets the reports and refusals that it got before there were tolerances, no slower.
+11. A program that gives no tolerance gets the regions, corrections and refusals that it got before there were tolerances, no slower.
 12. Every changed result is a multiple of the number that I gave for corrections, unless that multiple wouldn't fit in 64 bits.
-13. A program that gives no multiple gets the reports that it got before there was one, no slower.
+13. A program that gives no multiple gets the regions, corrections and refusals that it got before there was one, no slower.
+14. No formula could break a promise that's listed as not tested.
 
 ## Other rules
 - A correction lowers by default, so that nobody pays more, and raises on request. It mends only reversals, and may break other promises.
 - A changed result is rounded the way that the correction goes, whatever its sign. Where that multiple wouldn't fit in 64 bits, it's corrected without rounding.
 - A result that needs no correction isn't rounded. One that a rounded result passes does need it, and goes to the same multiple.
 - Regions, violations and refusals don't depend on the multiple for corrections.
-- A new field of a promise or of the options may make a program that takes one apart field by field need a `..`.
+- A new field of a promise, of the options or of a report may make a program that takes one apart field by field need a `..`.
 - The caller gives a cliff's size as a rate.
 - Results are compared exactly, rounded or not. So a straight line that's rounded to whole numbers breaks the promise of diminishing increments by 1, unless that has a tolerance of 1 or more.
-- A promise that the grid can't test passes, such as splitting on 50 to 99, increments on an axis of two values, or any promise about an axis of one.
+- Whether a promise is listed as not tested doesn't depend on its tolerance or its rate. A splitting promise that would be listed is still refused if it's over the limit on totals or work.
 - Only points that touch are one region, so one steep threshold can give several.
 - An axis's values may be given in any order, and repeats are dropped. A range has its last value only if a step lands on it.
 - An axis with no values, two axes with one name, a range or a grid of over 2^48 points and a promise about an unknown axis are refused. If several promises are refused, the error is about the first.

@@ -31,7 +31,7 @@ demo/main.stet has two inputs and more promises. Run it with `stet run demo/main
 ## Grids and promises
 `Axis.range(name, first, last, step: 1)` makes an even axis, and `Axis.of(name, values)` an uneven one. A grid is every combination of its axes' values. The formula is called once for each, with its inputs in the order of the axes, and if it fails then so does `Table.of`.
 
-A promise is about one axis, whatever the other inputs are held at. A split's parts have to be on the grid, so include the small quantities. On 50 to 99, no two quantities add up to a third, and any formula passes.
+A promise is about one axis, whatever the other inputs are held at. A split's parts have to be on the grid, so include the small quantities.
 
 | Rule | What it promises | A violation's `evidence` |
 |-|-|-|
@@ -40,6 +40,15 @@ A promise is about one axis, whatever the other inputs are held at. A split's pa
 | `:no_cliffs(Rate { change: 55, per: 100 })` | Between neighbors, it rises or falls by at most 55 for each 100 of input. `per` is 1 unless you give it. | `:step(before, after)` |
 | `:diminishing_increments` | The increase for each unit of input never grows. | `:bend(before, middle, after)` |
 | `:no_gain_from_splitting` | No quantity costs more than smaller, positive quantities of the grid that add up to it. Each may be used any number of times. | `:split(whole, parts)`, with the cheapest parts |
+
+### Promises that aren't tested
+On 50 to 99, no two quantities add up to a third, so any formula gives no gain from splitting. Such a promise passes, and the report is clean, but it's listed in the report's `untested` and in its text, as in "Not tested: gives no gain from splitting quantity".
+
+- Diminishing increments is not tested if its axis has fewer than three values.
+- Splitting is not tested if its axis has no positive quantity, or its largest is less than twice its smallest positive one.
+- Any other promise is not tested if its axis has one value.
+
+**A promise that isn't listed may still have had little to compare.** An axis such as 6, 10, 15 or 1, 11, 21 isn't listed for splitting, though it has few splits or none. So a stepped range for splitting should start at its step, as in 10, 20, 30.
 
 ## Tolerances
 Real prices are rounded, and rounding breaks exact promises by a cent all over the grid. So any promise can have a tolerance, which is a whole number from 0 up, in the result's units.
@@ -87,10 +96,12 @@ A tolerance doesn't just hide small violations, since a price that slips a cent 
 - A promise's `tolerance` is a field, so a pattern that leaves it out needs a `..`, as in `Promise { axis, rule, .. }`.
 
 ## The report
-- `regions` is empty if every promise holds, which `is_clean()` tests. A region has its `promise`, its `bounds` on each axis, all of its `violations` and the `worst` of them.
+- `regions` is empty if no promise is broken, which `is_clean()` tests. A region has its `promise`, its `bounds` on each axis, all of its `violations` and the `worst` of them.
 - A violation's `evidence` holds samples, each with its `inputs` and `result`. Its `excess` is how far the result at its point (`found_at()`) would have to move to mend it, which for a split is the saving, less any tolerance. The worst has the greatest excess.
 - Violations of one promise are connected if their points are a step apart on one axis, or diagonally on two.
 - `corrected` is a table without the reversals, which you read with `get(inputs)`, and `changes` lists where it differs. It only lowers results, so nobody pays more. To only raise them, as suits an allowance, pass `Options { correction: :raise }` to `Report.of`. It doesn't mend cliffs, bends or splits, and may make new ones, so check it again with `Report.of(report.corrected, promises)`.
+- `untested` lists the promises that the grid is too small to test, once each and in the order given. A pattern that takes a report apart and leaves it out needs a `..`.
+- The text has the regions, and then a "Not tested" line for each such promise. With no regions, it begins "Every promise holds on the grid.", or "No promise is broken on the grid." if any wasn't tested.
 
 ## Corrections in round amounts
 To have a price that must change anyway become a round one, give a `correction_multiple`. It's a whole number from 1 up, in the result's units. The default is 1, which changes nothing.
@@ -162,6 +173,9 @@ These hold for any grid, and any 64-bit inputs, results, tolerances and multiple
 - Each region is connected, two regions of one promise never touch, and no point is listed twice for a promise, even one that you gave twice.
 - A region's worst example is the first of its violations with the greatest excess, and its bounds are the smallest box around their points.
 - Regions are in the order of the promises and then of the grid, and a region's violations are in the grid's order.
+
+**Promises that aren't tested**
+- `untested` has exactly those of your promises that the rule above picks out, once each and in the order given.
 
 **Corrections**
 - No two points of the corrected table go against a promised direction, even by a tolerated amount. Its results only move the way that you chose.

@@ -11,6 +11,7 @@ import ./regions { Region, regions }
 import ./search { has_plan, violations }
 import ./splits { Plan, fits_in_totals, fits_in_work }
 import ./tables { Table }
+import ./untested { are_untested, untested }
 import ./violation { is_broken_at }
 
 pub type TotalsLimit = Int where 0 <= it < max_points
@@ -66,16 +67,28 @@ pub data Report {
 
   // Each point at which the corrected table differs from the original, in the grid's order.
   changes: List<Change>,
+
+  // The promises that passed only because their axis is too short to test them, once each and in
+  // the order given.
+  untested: List<Promise> = [],
 }
 
 pub Report is Shown {
   fn text(self) -> Text {
-    if @is_clean() { return "Every promise holds on the grid." }
-    @regions.map(region => "{region}").join("\n")
+    var lines: List<Text> = if not @is_clean() {
+      @regions.map(region => "{region}")
+    } else if @untested.is_empty() {
+      ["Every promise holds on the grid."]
+    } else {
+      ["No promise is broken on the grid."]
+    }
+
+    for promise in @untested { lines.push("Not tested: {promise}") }
+    lines.join("\n")
   }
 }
 
-// Whether every promise holds on the grid.
+// Whether no promise is broken on the grid. Some may be untested.
 pub fn Report.is_clean(self) -> Bool { @regions.is_empty() }
 
 // Checks a table against its promises. A promise that is given twice is checked once.
@@ -136,6 +149,7 @@ pub fn Report.of(values: Table, promises: [Promise], options: Options = Options 
   }
 
   claim if succeeds { are_differences(result.changes, values, result.corrected) }
+  claim if succeeds { are_untested(result.untested, values.grid, promises) }
 
   plans = plan_searches(values, promises, options)
   var found = List<Region>()
@@ -153,7 +167,12 @@ pub fn Report.of(values: Table, promises: [Promise], options: Options = Options 
     no_reversal_is_left(mended, promise)
   }
 
-  Report { regions: found, changes: changes(values, mended), corrected: mended }
+  Report {
+    regions: found,
+    changes: changes(values, mended),
+    corrected: mended,
+    untested: untested(values.grid, promises),
+  }
 }
 
 // Refuses the first promise that can't be checked, or returns a plan for each that's about

@@ -539,6 +539,7 @@ test "a report on several promises at once is the model's" (seed: u64, correctio
   })
 
   world.expect_corrections(report, promised, options)
+  expect report.untested == world.untested(promises)
   world.expect_text(report, promises)
 
   // Someone who makes the listed changes to their formula is left with no reversal.

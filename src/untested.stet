@@ -1,0 +1,70 @@
+// Finds the promises that a grid is too small to test.
+
+import ./axis { Axis }
+import ./grid { Grid }
+import ./promise { Promise, Rule }
+
+// Lists each of them once, in the order given.
+pub fn untested(grid: Grid, promises: [Promise]) -> List<Promise> {
+  proved require every promise in promises { grid.axis_named(promise.axis) is not none }
+  claim are_untested(result, grid, promises)
+
+  var found = List<Promise>(), seen = Set<Promise>()
+  for at, promise in promises {
+    invariant every each: Promise { seen.has(each) == found.has(each) }
+    invariant every each in found { promises[..at].has(each) and is_untested(grid, each) }
+    invariant every i in 0..at { found.has(promises[i]) or not is_untested(grid, promises[i]) }
+    invariant are_as_given(found, promises)
+
+    axis = grid.axis_named(promise.axis) else panic("an unknown axis has been refused")
+    if is_too_short(grid.axes[axis], promise.rule) and seen.add(promise) { found.push(promise) }
+  }
+
+  found
+}
+
+fn is_too_short(axis: Axis, rule: Rule) -> Bool {
+  claim result == has_nothing_to_compare(axis.values, rule)
+
+  values = axis.values
+  match rule {
+    :never_decreases | :never_increases | :no_cliffs(_) => values.size == 1
+    :diminishing_increments => values.size < 3
+    :no_gain_from_splitting => {
+      smallest = values.get(values.partition_point(each => each <= 0)) else return true
+      values[values.size - 1] < 2 * i128(smallest)
+    }
+  }
+}
+
+// A split has at least two parts, so its whole is at least twice one of them.
+pub spec fn has_nothing_to_compare(values: [Int], rule: Rule) -> Bool {
+  match rule {
+    :never_decreases | :never_increases | :no_cliffs(_) => values.size == 1
+    :diminishing_increments => values.size < 3
+    :no_gain_from_splitting => every smaller in values {
+      smaller <= 0 or every whole in values { whole < 2 * smaller }
+    }
+  }
+}
+
+pub spec fn is_untested(grid: Grid, promise: Promise) -> Bool {
+  grid.axis_named(promise.axis) is some(axis)
+    and has_nothing_to_compare(grid.axes[axis].values, promise.rule)
+}
+
+// Whether a list has just the promises that a grid can't test.
+pub spec fn are_untested(listed: [Promise], grid: Grid, promises: [Promise]) -> Bool {
+  (every promise in listed { promises.has(promise) and is_untested(grid, promise) })
+    and (every promise in promises { listed.has(promise) or not is_untested(grid, promise) })
+    and are_as_given(listed, promises)
+}
+
+// Whether promises are listed once each, and in the order in which they were first given.
+pub spec fn are_as_given(listed: [Promise], promises: [Promise]) -> Bool {
+  every j in 0..listed.size {
+    every i in 0..j {
+      promises.find(listed[i]) is some(a) and promises.find(listed[j]) is some(b) and a < b
+    }
+  }
+}
