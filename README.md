@@ -176,6 +176,7 @@ These hold for any grid, and any 64-bit inputs, results, tolerances and multiple
 
 **Promises that aren't tested**
 - `untested` has exactly those of your promises that the rule above picks out, once each and in the order given.
+- No formula could break a listed promise on that grid, with any tolerance or none.
 
 **Corrections**
 - No two points of the corrected table go against a promised direction, even by a tolerated amount. Its results only move the way that you chose.

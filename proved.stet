@@ -4,6 +4,7 @@ import ./src/grid { Grid, inputs_lead_back }
 import ./src/promise { Promise }
 import ./src/report { CheckError, Options, Report }
 import ./src/tables { Sample, Table }
+import ./src/untested { nothing_breaks_it }
 import ./src/violation {
   Evidence, evidence_is_a_violation, is_kept, neighbors_are_enough, shows_broken,
 }
@@ -91,4 +92,28 @@ pub fn reports(values: Table, promise: Promise, options: Options, here: Sample) 
   }
 
   is_reported
+}
+
+// No formula could break a promise that's listed as not tested. The other table stands for any
+// formula on the same grid.
+pub fn not_tested(
+  values: Table,
+  promises: [Promise],
+  options: Options,
+  other: Table,
+) -> List<Promise> fails CheckError {
+  claim if succeeds and identical(other.grid, values.grid) {
+    every promise in result { is_kept(other, promise) }
+  }
+
+  report = Report.of(values, promises, options)
+  prove if identical(other.grid, values.grid) {
+    every promise in report.untested { is_kept(other, promise) }
+  } by {
+    prove every promise in report.untested { is_kept(other, promise) } by {
+      nothing_breaks_it(other, promise)
+    }
+  }
+
+  report.untested
 }

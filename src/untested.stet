@@ -1,8 +1,12 @@
 // Finds the promises that a grid is too small to test.
 
+part proofs/untested
+
 import ./axis { Axis }
 import ./grid { Grid }
 import ./promise { Promise, Rule }
+import ./tables { Table }
+import ./violation { Evidence, Part, is_kept, quantity, shows_broken }
 
 // Lists each of them once, in the order given.
 pub fn untested(grid: Grid, promises: [Promise]) -> List<Promise> {
