@@ -480,7 +480,9 @@ test "the corrections are the model's" (
 
   var rng = random.stream(seed, 1)
   options = Options { correction, correction_multiple: each(1, random_multiple(edit rng, kind)) }
-  world.expect_corrections(world.report(promises, options), promised, options)
+  report = world.report(promises, options)
+  world.expect_corrections(report, promised, options)
+  world.expect_text(report, promises)
 }
 
 // The promises that the grid is too small to test.
@@ -496,13 +498,27 @@ fn World.untested(self, promises: [Promise]) -> List<Promise> {
   })
 }
 
-// The report's regions have to be right already.
+// What the text has to say of a corrected table, which is nothing if no result has moved.
+fn World.correction_lines(self, corrected: Table) -> List<Text> {
+  moves = @results.keys()
+    .map(point => (point, @at(point), corrected.get(point) else panic("{point} has no result")))
+    .filter(((_, from, to)) => from != to)
+  distances = moves.map(((_, from, to)) => i128(max(from, to)) - min(from, to))
+  furthest = distances.find(distances.max() else 0) else return []
+  (point, from, to) = moves[furthest]
+  count: Text = if moves.size == 1 { "1 result" } else { "{moves.size.with_commas()} results" }
+  inputs = point.map(input => "{input}").join(", ")
+  ["Corrected: {count}, the furthest f({inputs}) from {from} to {to}"]
+}
+
+// The report's regions and corrected table have to be right already.
 fn World.expect_text(self, report: Report, promises: [Promise]) {
   untested = @untested(promises)
   var lines: List<Text> = report.regions.map(region => "{region}")
   if lines.is_empty() and untested.is_empty() { lines.push("Every promise holds on the grid.") }
   if lines.is_empty() { lines.push("No promise is broken on the grid.") }
   for promise in untested { lines.push("Not tested: {promise}") }
+  lines.extend(@correction_lines(report.corrected))
   expect "{report}" == lines.join("\n")
 }
 
