@@ -45,5 +45,6 @@
 - With a tolerance, a bend is measured from the pair of points on its line whose straight line passes highest above it. Of pairs that tie, the nearest point on each side is chosen.
 - A cliff is between neighbors even with a tolerance, so every step gets the whole tolerance.
 - A splitting promise's work is counted with its tolerance added to every price. Its totals don't depend on the tolerance.
+- The text counts changes with commas, as it does violations, as in "1,000 results". Inputs and results have none.
 - A refusal names a promise's axis, and not its tolerance.
 - A violation's excess is what's left beyond the tolerance.

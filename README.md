@@ -24,6 +24,7 @@ fn main() {
 Broken: never decreases with quantity
   1 violation at quantity 20
   worst is off by 10: f(19) = 190, then f(20) = 180
+Corrected: 1 result, the furthest f(19) from 190 to 180
 Charge 180 for 19, not 190.
 ```
 demo/main.stet has two inputs and more promises. Run it with `stet run demo/main.stet`.
@@ -102,6 +103,7 @@ A tolerance doesn't just hide small violations, since a price that slips a cent 
 - `corrected` is a table without the reversals, which you read with `get(inputs)`, and `changes` lists where it differs. It only lowers results, so nobody pays more. To only raise them, as suits an allowance, pass `Options { correction: :raise }` to `Report.of`. It doesn't mend cliffs, bends or splits, and may make new ones, so check it again with `Report.of(report.corrected, promises)`.
 - `untested` lists the promises that the grid is too small to test, once each and in the order given. A pattern that takes a report apart and leaves it out needs a `..`.
 - The text has the regions, and then a "Not tested" line for each such promise. With no regions, it begins "Every promise holds on the grid.", or "No promise is broken on the grid." if any wasn't tested.
+- If there are changes, even in a clean report, the text ends with a "Corrected" line. It counts them, and shows the one that moves furthest, or the first in the grid's order if several tie. **Read it before you use the corrected table,** since one stray low result lowers every higher one before it, even to 0.
 
 ## Corrections in round amounts
 To have a price that must change anyway become a round one, give a `correction_multiple`. It's a whole number from 1 up, in the result's units. The default is 1, which changes nothing.
@@ -199,7 +201,7 @@ These hold for any grid, and any 64-bit inputs, results, tolerances and multiple
 - That a refusal comes before the memory or time is spent, and before any promise is searched.
 - That the regions and refusals are identical whatever the `correction_multiple`. All that's proved about them above holds with any.
 - That a tolerance of 1 suits one rounding, and that time grows in step with the points.
-- The text of promises, reports and errors.
+- The text of promises, reports and errors, including which change is shown as the furthest.
 
 tests/model.tests also compares whole reports and refusals with a slow model that shares no code with the package. It draws up to five axes, numbers up to the ends of 64 bits, and up to eight promises at once, with and without tolerances and round amounts. It only tries splits on axes of up to 100 totals, and test/large.stet counts the violations on much larger grids.
 

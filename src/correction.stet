@@ -233,6 +233,9 @@ fn Correction.mend(self, grid: Grid, directions: [Direction], edit results: List
 
 pub data Change { inputs: List<Int>, original: Int, corrected: Int }
 
+// How far the result moves, which may not fit in an Int.
+internal fn Change.distance(self) -> i128 { (i128(@corrected) - @original).abs() }
+
 // Whether a list has just the points at which two tables differ, once each and in the grid's order.
 pub spec fn are_differences(changes: [Change], original: Table, mended: Table) -> Bool {
   (every change in changes { change.is_between(original, mended) })

@@ -83,6 +83,7 @@ test "a report reads as text" {
       Broken: never increases with n
         2 violations at n 2 to 3
         worst is off by 5: f(2) = 4, then f(3) = 9
+      Corrected: 2 results, the furthest f(3) from 9 to 1
       """
 }
 

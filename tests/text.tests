@@ -1,6 +1,6 @@
 // What a report's text says about its corrections.
 
-import shapecheck { Axis, Grid, Promise, Report, Table }
+import shapecheck { Axis, Grid, Options, Promise, Report, Table }
 
 const rises: List<Promise> = [Promise("n", :never_decreases)]
 
@@ -16,5 +16,58 @@ test "one violation that makes every price free is shown to do so" {
       1 violation at n 100
       worst is off by 19701: f(99) = 19701, then f(100) = 0
     Corrected: 99 results, the furthest f(99) from 19701 to 0
+    """
+}
+
+fn last_line(report: Report) -> Text { "{report}".lines().last() else panic("a report has text") }
+
+test "the count and the furthest change are those after any rounding" {
+  prices = line(List.filled_by(100, i => (i + 1) * if i + 1 >= 10 { 8 } else { 10 }))
+  expect last_line(Report.of(prices, rises))
+    == "Corrected: 1 result, the furthest f(9) from 90 to 80"
+  expect last_line(Report.of(prices, rises, Options { correction_multiple: 100 }))
+    == "Corrected: 9 results, the furthest f(9) from 90 to 0"
+}
+
+test "a clean report shows its changes too, and the first of those that tie" {
+  tolerant = [Promise("n", :never_decreases, tolerance: 1)]
+  expect "{Report.of(line([5, 5, 4]), tolerant)}" == """
+    Every promise holds on the grid.
+    Corrected: 2 results, the furthest f(1) from 5 to 4
+    """
+  expect "{Report.of(line([5, 5, 4]), tolerant, Options { correction: :raise })}" == """
+    Every promise holds on the grid.
+    Corrected: 1 result, the furthest f(3) from 4 to 5
+    """
+}
+
+test "changes are compared exactly, even across all of 64 bits" {
+  expect last_line(Report.of(line([0, Int.max_value(), Int.min_value()]), rises))
+    == "Corrected: 2 results, the furthest f(2) from 9223372036854775807 to -9223372036854775808"
+}
+
+test "changes are counted with commas, as violations are" {
+  expect "{Report.of(line(List.filled_by(1001, i => -i)), rises)}" == """
+    Broken: never decreases with n
+      1,000 violations at n 2 to 1001
+      worst is off by 1: f(1) = 0, then f(2) = -1
+    Corrected: 1,000 results, the furthest f(1) from 0 to -1000
+    """
+}
+
+test "regions come first, then each promise that wasn't tested, and then the changes" {
+  grid = Grid.of([Axis.of("n", [1, 2]), Axis.of("zone", [7])])
+  by_zone = Promise("zone", :never_decreases)
+  flattens = Promise("n", :diminishing_increments, tolerance: 1)
+  report =
+    Report.of(Table.of(grid, inputs => 12 - 2 * inputs[0]), [by_zone, flattens, rises[0], by_zone])
+  expect report.untested == [by_zone, flattens]
+  expect "{report}" == """
+    Broken: never decreases with n
+      1 violation at n 2, zone 7
+      worst is off by 2: f(1, 7) = 10, then f(2, 7) = 8
+    Not tested: never decreases with zone
+    Not tested: has diminishing increments in n, within 1
+    Corrected: 1 result, the furthest f(1, 7) from 10 to 8
     """
 }

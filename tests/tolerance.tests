@@ -137,6 +137,7 @@ test "a tolerance of 0 shows the whole stretch that's worse off after a drop" {
     Broken: never decreases with income, within 0
       55 violations at income 16100 to 19700, children 1 to 2
       worst is off by 2920: f(16000, 2) = 18314, then f(16100, 2) = 15394
+    Corrected: 55 results, the furthest f(16000, 2) from 18314 to 15394
     """
 
   last = report.regions[0].violations[54]
