@@ -10,7 +10,7 @@ import ./promise { Promise }
 import ./regions { Region, regions }
 import ./search { has_plan, violations }
 import ./splits { Plan, fits_in_totals, fits_in_work }
-import ./tables { Table, call_text }
+import ./tables { Table, inputs_text }
 import ./untested { are_untested, untested }
 import ./violation { is_broken_at }
 
@@ -86,7 +86,7 @@ pub Report is Shown {
     for promise in @untested { lines.push("Not tested: {promise}") }
     if @changes.max_by(change => change.distance()) is some(furthest) {
       count = @changes.size.with_noun("result", "results")
-      move = "{call_text(furthest.inputs)} from {furthest.original} to {furthest.corrected}"
+      move = "f({inputs_text(furthest.inputs)}) from {furthest.original} to {furthest.corrected}"
       lines.push("Corrected: {count}, the furthest {move}")
     }
 

@@ -9,11 +9,10 @@ pub data Sample { inputs: List<Int>, result: Int }
 pub spec fn Sample.on(self, axis: Size) -> (Int, Int) { (@inputs.get(axis) else 0, @result) }
 
 pub Sample is Shown {
-  fn text(self) -> Text { "{call_text(@inputs)} = {@result}" }
+  fn text(self) -> Text { "f({inputs_text(@inputs)}) = {@result}" }
 }
 
-// How a report names a point, as in "f(24, 4)".
-pub fn call_text(inputs: [Int]) -> Text { "f({inputs.map(input => "{input}").join(", ")})" }
+pub fn inputs_text(inputs: [Int]) -> Text { inputs.map(input => "{input}").join(", ") }
 
 // The results are in the order of nested loops over the axes, with the last axis innermost.
 pub type Table { pub readonly grid: Grid, pub readonly results: List<Int> }
