@@ -147,7 +147,26 @@ A check that's too big is refused before the memory or time is spent. The error 
 
 Pass the options to `Report.of`. A longer range needs a higher `max_size` on its grid too. No limit allows over 2^48 points (`:too_many_points`), 2^48 totals or more (`:too_sparse`), or more work than an Int holds (`:work_beyond_any_limit`).
 
-**Points.** Ten million take about half a second and 300 MB to tabulate and check, if the promises hold and your formula is quick. Each million violations adds about a second and 600 MB, so a promise that's broken at all ten million takes about 6 GB. Apart from splitting, time grows about in step with the number of points, with or without a tolerance and however long a line is. Diminishing increments with a tolerance needs up to about 24 more bytes for each point of one line.
+**Points.** Ten million take about half a second to tabulate and check on a few axes, if the promises hold and your formula is quick. Each million violations adds about a second. Apart from splitting, time grows about in step with the number of points, with or without a tolerance and however long a line is.
+
+**Memory** also grows with the changes, violations and regions that are found, which no limit covers. Each of those holds something for every axis, even an axis of one value. To estimate a check's peak, add these up:
+
+| For each | Bytes | Plus, for each axis |
+|-|-|-|
+| Point | 32 | 0 |
+| Change, even in a clean report | 50 | 10 |
+| Violation | 600 | 10 for each sample in its evidence, so 20 for a step and 30 for a bend |
+| Region | 200 | 80, or more if the axis has a long name |
+
+| Example | Estimate |
+|-|-|
+| Ten million points on one axis, with no violation or change | 320 MB |
+| The same, with 9,999,999 changes | 920 MB |
+| The same, with a violation and a change at every point, in one region | 7 GB |
+| 150,000 points on one axis, with 50,000 each of changes, violations and regions | 53 MB |
+| The same, with 200 more axes of one value each | 1.2 GB |
+
+Diminishing increments with a tolerance needs up to about 24 more bytes for each point of one line, and a search for splits needs memory for its totals, as below. Making a report's text needs up to about twice that text's size.
 
 **Work.** Splitting needs none if the price for each unit never rises, as with a fixed fee or a bulk discount. Rounding can make it rise anywhere. Work is counted over positive quantities only. On each line of the grid along the promised axis, take the last quantity that costs more for each unit than some smaller one. The line's work is the number of quantities up to and including that one, times that quantity divided by the greatest common divisor of the axis's quantities. A promise's work is the sum over its lines. Any tolerance is added to every price first, which often leaves less work.
 
@@ -192,7 +211,7 @@ These hold for any grid, and any 64-bit inputs, results, tolerances and multiple
 - Any `max_split_totals` or `max_split_work` that an error asks for can be set, and is the least that would do for that promise. It only says that no limit would do when that's so.
 - `Report.of` always ends, and never overflows or panics. So none of the rules above rests on a check at run time.
 
-**Where the proofs stop.** They say nothing about time or memory. If you raise a limit, or have millions of violations, you can still run out of memory. They don't cover a panic in your own code, whether that's in your formula or comes from giving a number that's out of range, such as a negative tolerance, or a step or a multiple of 0.
+**Where the proofs stop.** They say nothing about time or memory. If you raise a limit, or have millions of changes or violations, or very many axes, you can still run out of memory. They don't cover a panic in your own code, whether that's in your formula or comes from giving a number that's out of range, such as a negative tolerance, or a step or a multiple of 0.
 
 ## What's only tested
 - That a split's parts are listed largest first and once each, and which split is chosen when several tie for cheapest.

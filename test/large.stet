@@ -16,6 +16,13 @@ fn expect_counts(report: Report, expected: [Int]) {
   if found != expected { fail WrongCounts { found, expected } }
 }
 
+data WrongLastLine { found: Text?, expected: Text }
+
+fn expect_last_line(report: Report, expected: Str) {
+  found: Text? = "{report}".lines().last()
+  if found != expected { fail WrongLastLine { found, expected } }
+}
+
 fn main() {
   square = Grid.of([Axis.range("x", 1, 1000), Axis.range("y", 1, 1000)])
   rising = Table.of(square, inputs => inputs.sum())
@@ -58,6 +65,21 @@ fn main() {
   found = [rounded.changes.size, rounded.changes.count(change => change.corrected == 9_000_000)]
   expected = [999_999, 999_999]
   if found != expected { fail WrongCounts { found, expected } }
+
+  // README.md estimates the memory of these two. The first is clean, and changes all but one
+  // result.
+  last_dips = Table.of(longest.grid, inputs => if inputs[0] == 10_000_000 { 0 } else { 1 })
+  expect_last_line(
+    timed("ten million changes", last_dips, [Promise("n", :never_decreases, 1)]),
+    "Corrected: 9,999,999 results, the furthest f(1) from 1 to 0",
+  )
+
+  fixed = List.filled_by(200, i => Axis.of("fixed {i}", [1]))
+  wide = Table.of(Grid.of([Axis.range("n", 1, 150_000)] + fixed), inputs => {
+    3 * inputs[0] - if inputs[0] % 3 == 0 { 4 } else { 0 }
+  })
+
+  expect_counts(timed("50,000 regions on 201 axes", wide, rises), List.filled(50_000, 1))
 
   // The last point is so high that it takes every other but the first off the hull.
   spike = Table.of(Grid.of([Axis.range("n", 1, 1_000_000)]), inputs => {
