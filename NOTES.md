@@ -1,11 +1,11 @@
 # Notes
 
 ## Open questions about the spec
-1. May rounding change a result that would need no correction without it? Lowering 12, 14 and 13 with a multiple of 5 takes 14 to 10, and leaving the 12 would make a new reversal. No table then keeps all of "never the wrong way", "every changed result is a multiple" and "a result that needs no correction stays". The first two must always hold, so I count the 12 as needing correction, which gives 10, 10 and 13. The other choice is to leave the 12, and correct the 14 to an amount that isn't round.
+None.
 
 ## Rules that must always hold
 1. Every violation lists real inputs of the grid, with my formula's exact results, and those break the promise that it names.
-2. If a promise is broken anywhere on the grid, I'm told. Small slips never add up unseen: with a tolerance, I'm told of every point that's off by more than its rule allows, however far apart the evidence is, and of no other.
+2. If a promise is broken anywhere on the grid, I'm told. Small slips never add up unseen: with a tolerance, I'm told of every point that's off by more than its rule allows, however far apart the evidence is, and of no other. The exception is a cliff, where each step gets the whole tolerance, so a slope that's a little too steep all the way along passes.
 3. A cheaper split adds up to the original quantity, and no other split is cheaper still, when any tolerance is counted for each order after the first.
 4. Each violation is in exactly one connected region, and none in a region is worse than its worst example.
 5. The corrected table never goes the wrong way in a promised direction, whatever the promise's tolerance or the multiple for corrections.
@@ -22,7 +22,7 @@
 ## Other rules
 - A correction lowers by default, so that nobody pays more, and raises on request. It mends only reversals, and may break other promises.
 - A changed result is rounded the way that the correction goes, whatever its sign. Where that multiple wouldn't fit in 64 bits, it's corrected without rounding.
-- A result that needs no correction isn't rounded. One that a rounded result passes does need it, and goes to the same multiple.
+- A result that needs no correction isn't rounded. One that a rounded result passes does need it, and goes to the same multiple, so lowering 12, 14 and 13 with a multiple of 5 gives 10, 10 and 13.
 - Regions, violations and refusals don't depend on the multiple for corrections.
 - A new field of a promise, of the options or of a report may make a program that takes one apart field by field need a `..`.
 - The caller gives a cliff's size as a rate.
@@ -43,7 +43,6 @@
 - If an axis is promised both never to decrease and never to increase, the corrected table is flat along it.
 - With a tolerance, a reversal is measured from the highest earlier result on its line (the lowest, for never increases), and from the nearest if several tie.
 - With a tolerance, a bend is measured from the pair of points on its line whose straight line passes highest above it. Of pairs that tie, the nearest point on each side is chosen.
-- A cliff is between neighbors even with a tolerance, so every step gets the whole tolerance.
 - A splitting promise's work is counted with its tolerance added to every price. Its totals don't depend on the tolerance.
 - The text counts changes with commas, as it does violations, as in "1,000 results". Inputs and results have none.
 - A refusal names a promise's axis, and not its tolerance.
