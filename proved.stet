@@ -48,6 +48,8 @@ pub fn passes(values: Table, promises: [Promise], options: Options) -> Bool fail
   if report.regions.first() is some(region) {
     prove not is_kept(values, region.promise) by {
       axis = values.grid.axis_named(region.promise.axis) else 0
+
+      // The region's worst example is the evidence.
       prove shows_broken(values, axis, region.promise, region.worst.evidence)
     }
   } else {
@@ -107,12 +109,10 @@ pub fn not_tested(
   }
 
   report = Report.of(values, promises, options)
-  prove if identical(other.grid, values.grid) {
-    every promise in report.untested { is_kept(other, promise) }
+  prove every promise in report.untested {
+    if identical(other.grid, values.grid) { is_kept(other, promise) }
   } by {
-    prove every promise in report.untested { is_kept(other, promise) } by {
-      nothing_breaks_it(other, promise)
-    }
+    nothing_breaks_it(other, promise)
   }
 
   report.untested

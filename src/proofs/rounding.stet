@@ -25,9 +25,10 @@ proof fn mending_spreads_round_amounts(
     mended[i] == exact[i] or mended[i] == correction.rounded(exact[i], multiple)
   }
 
-  // Here is a table in which the claim holds. It mends the rounded one, so `mended` has moved no
-  // further than it.
+  // Here is a table in which the claim holds.
   other = range_list(0, exact.size).map(i => correction.snapped(exact[i], mended[i], multiple))
+
+  // It mends the rounded one, so `mended` has moved no further than it.
   prove correction.mends(grid, directions, rounded, other)
 
   // The proof takes about ten times as long without this step.
