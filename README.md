@@ -211,7 +211,7 @@ These hold for any grid, and any 64-bit inputs, results, tolerances and multiple
 - Any `max_split_totals` or `max_split_work` that an error asks for can be set, and is the least that would do for that promise. It only says that no limit would do when that's so.
 - `Report.of` always ends, and never overflows or panics. So none of the rules above rests on a check at run time.
 
-**Where the proofs stop.** They say nothing about time or memory. If you raise a limit, or have millions of changes or violations, or very many axes, you can still run out of memory. They don't cover a panic in your own code, whether that's in your formula or comes from giving a number that's out of range, such as a negative tolerance, or a step or a multiple of 0.
+**Where the proofs stop.** They say nothing about time or memory. If you raise a limit, or have millions of changes or violations, or very many axes, you can still run out of memory. They don't cover a panic in your own code, whether that's in your formula or comes from giving a number that's out of range, such as a negative tolerance, or a step or a multiple of 0. Your own code can call `Report.of` under `must only panic explicitly`, but Stet doesn't prove that call in your project under `must not panic` or `claim never panics`.
 
 ## What's only tested
 - That a split's parts are listed largest first and once each, and which split is chosen when several tie for cheapest.
