@@ -2,7 +2,7 @@
 
 import random
 import shapecheck {
-  Axis, Change, CheckError, Grid, GridError, Options, Promise, Report, Span, Table,
+  Axis, Change, CheckError, Grid, GridError, Options, Promise, Rate, Region, Report, Span, Table,
 }
 
 // Each item costs 10 in zone 1 and 20 in zone 2, less a tenth on orders of 20 or more.
@@ -146,4 +146,58 @@ test "a fee and falling unit prices are checked in good time, on any quantities"
   })
 
   expect Report.of(prices, [Promise("quantity", :no_gain_from_splitting)]).is_clean()
+}
+
+test "a grid with no axes has one result, and no axis to promise anything about" {
+  seven = Table.of(Grid.of([]), _ => 7)
+  report = Report.of(seven, [])
+  expect "{report}" == "Every promise holds on the grid."
+  expect report.changes == [] and report.corrected.get([]) == 7
+  expect Report.of(seven, [Promise("n", :never_decreases)]) fails :unknown_axis("n")
+}
+
+test "equal rates that are written differently are different promises" {
+  values = Table.of(Grid.of([Axis.of("n", [0, 2])]), inputs => if inputs[0] == 0 { 0 } else { 5 })
+  one = Promise("n", :no_cliffs(Rate { change: 1, per: 1 }))
+  two = Promise("n", :no_cliffs(Rate { change: 2, per: 2 }))
+  regions = Report.of(values, [one, two, one]).regions
+  expect regions.map(region => region.promise) == [one, two]
+  for region in regions {
+    expect region.violations.map(found => (found.found_at().inputs[0], found.excess)) == [(2, 3)]
+  }
+}
+
+// The result is 0 at (2, 1, 1), (3, 1, 1) and one more point, and 1 everywhere else.
+fn regions_with_dip(at: [Int]) -> List<Region> {
+  grid = Grid.of([Axis.range("x", 1, 3), Axis.range("y", 1, 2), Axis.range("z", 1, 2)])
+  zeros: List<List<Int>> = [[2, 1, 1], [3, 1, 1], at]
+  values = Table.of(grid, inputs => if zeros.has(inputs) { 0 } else { 1 })
+  Report.of(values, [Promise("x", :never_decreases)]).regions
+}
+
+test "violations touch if they're a step apart on two axes, but not on three" {
+  expect regions_with_dip([3, 2, 2])
+      .map(region => region.violations.map(found => found.found_at().inputs))
+    == [[[2, 1, 1]], [[3, 2, 2]]]
+
+  [region] = regions_with_dip([3, 2, 1]) else panic("one region")
+  expect "{region}".lines()[1] == "  2 violations at x 2 to 3, y 1 to 2, z 1"
+}
+
+// README.md warns of this.
+test "a wide gap in an axis hides a cliff" {
+  smooth = [Promise("n", :no_cliffs(Rate { change: 10 }))]
+  expect "{Report.of(jump_after_500([1, 10, 100, 1000]), smooth)}"
+    == "Every promise holds on the grid."
+
+  [region] =
+    Report.of(jump_after_500([1, 10, 100, 500, 501, 1000]), smooth).regions else panic("one region")
+  expect region.violations.map(found => (found.found_at().inputs[0], found.excess)) == [(501, 4991)]
+}
+
+fn jump_after_500(values: [Int]) -> Table {
+  Table.of(
+    Grid.of([Axis.of("n", values)]),
+    inputs => inputs[0] + if inputs[0] > 500 { 5000 } else { 0 },
+  )
 }

@@ -27,11 +27,14 @@ fn corrected(
   Report.of(line(results), promises, Options { correction, correction_multiple }).corrected.results
 }
 
-test "only the prices that have to change are rounded" {
-  prices = Table.of(Grid.of([Axis.range("x", 1, 100)]), inputs => {
+// Items cost 199 each, or 177 each in an order of 24 or more.
+fn discounted_prices() -> Table {
+  Table.of(Grid.of([Axis.range("x", 1, 100)]), inputs => {
     inputs[0] * if inputs[0] >= 24 { 177 } else { 199 }
   })
+}
 
+test "only the prices that have to change are rounded" {
   (options, price) = each(
     (Options {}, 4248),
     (Options { correction_multiple: 1 }, 4248),
@@ -39,7 +42,7 @@ test "only the prices that have to change are rounded" {
     (Options { correction_multiple: 100 }, 4200),
   )
 
-  report = Report.of(prices, rises, options)
+  report = Report.of(discounted_prices(), rises, options)
   expect report.changes == [
     Change { inputs: [22], original: 4378, corrected: price },
     Change { inputs: [23], original: 4577, corrected: price },
@@ -118,4 +121,24 @@ test "an axis that has to be flat is rounded all along, unless it's flat already
   expect corrected([13, 14, 13], rises + falls, :lower, 5) == [10, 10, 10]
   expect corrected([13, 14, 13], rises + falls, :raise, 5) == [15, 15, 15]
   expect corrected([13, 13, 13], rises + falls, each(Correction.all), 5) == [13, 13, 13]
+}
+
+// README.md warns of this.
+test "a corrected table can have cheaper splits that the original didn't" {
+  promises = rises + [Promise("x", :no_gain_from_splitting)]
+  report = Report.of(discounted_prices(), promises, Options { correction_multiple: 1000 })
+  [reversal] = report.regions else panic("one region")
+  expect reversal.promise == promises[0]
+  expect reversal.violations.map(found => found.found_at().inputs[0]) == [24]
+  expect report.changes.map(change => (change.inputs[0], change.corrected))
+    == [(21, 4000), (22, 4000), (23, 4000)]
+
+  expect "{Report.of(report.corrected, promises)}" == """
+    Broken: gives no gain from splitting x
+      3 violations at x 24 to 26
+      worst is off by 49: f(24) = 4248, against 1 of f(23) = 4000 and 1 of f(1) = 199
+    Broken: gives no gain from splitting x
+      55 violations at x 46 to 100
+      worst is off by 284: f(92) = 16284, against 4 of f(23) = 4000
+    """
 }

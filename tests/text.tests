@@ -71,3 +71,25 @@ test "regions come first, then each promise that wasn't tested, and then the cha
     Corrected: 1 result, the furthest f(1, 7) from 10 to 8
     """
 }
+
+test "negative inputs and results keep their signs, and have no commas" {
+  results = [-5, -1205, -3405]
+  values = Table.of(Grid.of([Axis.range("t", -3, -1)]), inputs => results[inputs[0] + 3])
+  expect "{Report.of(values, [Promise("t", :never_decreases)], Options { correction: :raise })}"
+    == """
+      Broken: never decreases with t
+        2 violations at t -2 to -1
+        worst is off by 2200: f(-2) = -1205, then f(-1) = -3405
+      Corrected: 2 results, the furthest f(-1) from -3405 to -5
+      """
+}
+
+test "a part's count has no commas" {
+  values =
+    Table.of(Grid.of([Axis.of("n", [1, 2000])]), inputs => if inputs[0] == 1 { 1 } else { 5000 })
+  expect "{Report.of(values, [Promise("n", :no_gain_from_splitting)])}" == """
+    Broken: gives no gain from splitting n
+      1 violation at n 2000
+      worst is off by 3000: f(2000) = 5000, against 2000 of f(1) = 1
+    """
+}

@@ -61,3 +61,20 @@ test "on any range, a formula that always breaks a promise is either caught or n
   expect text.contains("Broken: ") != text.contains("Not tested: ")
   expect not text.contains("Every promise holds")
 }
+
+test "an axis of one value tests nothing, whatever a promise's rate or tolerance" {
+  report = Report.of(squares(Axis.of("n", [5])), [
+    Promise("n", :never_increases),
+    Promise("n", :no_cliffs(Rate { change: 55, per: 100 })),
+    Promise("n", :no_gain_from_splitting, tolerance: 2),
+    Promise("n", :never_increases, tolerance: 0),
+  ])
+
+  expect "{report}" == """
+    No promise is broken on the grid.
+    Not tested: never increases with n
+    Not tested: changes by at most 55 per 100 of n
+    Not tested: gives no gain from splitting n, within 2 for each extra order
+    Not tested: never increases with n, within 0
+    """
+}
