@@ -58,7 +58,7 @@ fn add_reversals(line: Line, promise: Promise, edit found: Map<Size, Violation>)
 
     rise = i128(line.result(at)) - line.result(peak)
     setback = if promise.rule is :never_decreases { -rise } else { rise }
-    excess = setback - promise.slack()
+    excess = setback - promise.tolerance_or_zero()
     proof peak_decides(line, promise, peak, at)
     if excess > 0 {
       violation = Violation { promise, evidence: :step(line.sample(peak), line.sample(at)), excess }
@@ -114,7 +114,7 @@ fn bend_violation(
   }
 
   proof edge_decides(line, promise, points, before, at, after)
-  excess = sag(points[before], points[at], points[after]) - promise.slack()
+  excess = sag(points[before], points[at], points[after]) - promise.tolerance_or_zero()
   if excess <= 0 { return none }
   proof edge_is_strongest(line, points, before, at, after)
   proof samples_ascend(line, before, at)

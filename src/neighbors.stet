@@ -28,7 +28,7 @@ pub fn step_violation(values: Table, promise: Promise, axis: Size, point: Size) 
   // Without this step, the proof needs a long search.
   prove is_just_before(values, axis, values.sample(before), values.sample(point))
   if off_by <= 0 { return none }  // Most steps pass, and are quicker without the tolerance.
-  excess = off_by - promise.slack()
+  excess = off_by - promise.tolerance_or_zero()
   if excess <= 0 { return none }
   Violation { promise, evidence: :step(values.sample(before), values.sample(point)), excess }
 }

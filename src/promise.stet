@@ -30,8 +30,7 @@ pub fn Promise.new(axis: Str, rule: Rule, tolerance: NonNegative? = none) -> Pro
   Promise { axis, rule, tolerance }
 }
 
-// How much is tolerated, which is nothing if there's no tolerance.
-internal fn Promise.slack(self) -> NonNegative {
+internal fn Promise.tolerance_or_zero(self) -> NonNegative {
   claim if @tolerance is some(tolerance) { result == tolerance } else { result == 0 }
 
   @tolerance else 0

@@ -220,10 +220,10 @@ fn plan_within_limits(values: Table, promise: Promise, axis: Size, options: Opti
   claim succeeds == can_check(values, promise, options)
   claim if fails reason { reason.is_true_of(values, promise, options) }
   claim if succeeds {
-    result.is_for(values, axis, promise.slack()) and result.totals() < max_points
+    result.is_for(values, axis, promise.tolerance_or_zero()) and result.totals() < max_points
   }
 
-  plan = Plan.of(values, axis, promise.slack())
+  plan = Plan.of(values, axis, promise.tolerance_or_zero())
   totals = TotalsLimit.of(plan.totals()) else fail :too_sparse(promise.axis)
   if totals > options.max_split_totals { fail :too_many_totals(promise.axis, totals) }
   work = plan.work() else fail :work_beyond_any_limit(promise.axis)
@@ -242,7 +242,7 @@ pub spec fn can_check(values: Table, promise: Promise, options: Options) -> Bool
     axis.name == promise.axis
       and (promise.rule is not :no_gain_from_splitting
         or (fits_in_totals(axis.values, options.max_split_totals)
-          and fits_in_work(values, at, promise.slack(), options.max_split_work)))
+          and fits_in_work(values, at, promise.tolerance_or_zero(), options.max_split_work)))
   }
 }
 
@@ -270,15 +270,15 @@ pub spec fn CheckError.is_true_of(self, values: Table, promise: Promise, options
       and any at, axis in grid.axes {
         axis.name == name
           and fits_in_totals(axis.values, options.max_split_totals)
-          and fits_in_work(values, at, promise.slack(), needed)
-          and not fits_in_work(values, at, promise.slack(), needed - 1)
+          and fits_in_work(values, at, promise.tolerance_or_zero(), needed)
+          and not fits_in_work(values, at, promise.tolerance_or_zero(), needed - 1)
       }
     :work_beyond_any_limit(name) => promise
         == Promise(name, :no_gain_from_splitting, promise.tolerance)
       and any at, axis in grid.axes {
         axis.name == name
           and fits_in_totals(axis.values, options.max_split_totals)
-          and not fits_in_work(values, at, promise.slack(), Int.max_value())
+          and not fits_in_work(values, at, promise.tolerance_or_zero(), Int.max_value())
       }
   }
 }

@@ -54,6 +54,6 @@ pub spec fn has_plan(
   axis: Size,
 ) -> Bool {
   plans.get(promise) is some(plan)
-    and plan.is_for(values, axis, promise.slack())
+    and plan.is_for(values, axis, promise.tolerance_or_zero())
     and plan.totals() < max_points
 }

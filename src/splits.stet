@@ -4,7 +4,7 @@
 // search covers every multiple of the quantities' greatest common divisor, up to the last quantity
 // that costs more for each unit than a smaller one. No split can beat the others.
 //
-// A promise's tolerance is a fee that's added to the price of every order, the whole's included.
+// A promise's tolerance is added to the price of every order, the whole's included.
 
 part proofs/splits
 
@@ -65,15 +65,15 @@ fn Scale.largest(self) -> Int { @sizes.last() else 0 }
 data Stretch { start: Size, last: Size }
 
 // What a search for splits along one axis has to cover. It takes one pass over the table to find.
-pub type Plan { axis: Size, fee: NonNegative, scale: Scale, stretches: List<Stretch> }
+pub type Plan { axis: Size, tolerance: NonNegative, scale: Scale, stretches: List<Stretch> }
 
-pub spec fn Plan.is_for(self, values: Table, axis: Size, fee: NonNegative) -> Bool {
+pub spec fn Plan.is_for(self, values: Table, axis: Size, tolerance: NonNegative) -> Bool {
   @axis == axis
-    and @fee == fee
+    and @tolerance == tolerance
     and axis < values.grid.axes.size
     and @scale.measures(values.grid.axes[axis].values)
-    and (every stretch in @stretches { stretch.ends_at_poor_value(values, axis, fee) })
-    and have_every_gain(@stretches, values, axis, fee, values.grid.size())
+    and (every stretch in @stretches { stretch.ends_at_poor_value(values, axis, tolerance) })
+    and have_every_gain(@stretches, values, axis, tolerance, values.grid.size())
 }
 
 // Whether the stretches have each point that's cheaper when split, on the lines that start before
@@ -82,26 +82,32 @@ spec fn have_every_gain(
   stretches: [Stretch],
   values: Table,
   axis: Size,
-  fee: NonNegative,
+  tolerance: NonNegative,
   end: Int,
 ) -> Bool {
   require axis < values.grid.axes.size
 
   every point in 0..values.grid.size() {
-    if values.grid.moved(point, axis, 0) < end and has_cheaper_split(values, axis, fee, point) {
+    if values.grid.moved(point, axis, 0) < end
+        and has_cheaper_split(values, axis, tolerance, point) {
       any stretch in stretches { stretch.has(values.grid, axis, point) }
     }
   }
 }
 
 // Searching is slow, so it goes no further than the last quantity that a split might beat.
-spec fn Stretch.ends_at_poor_value(self, values: Table, axis: Size, fee: NonNegative) -> Bool {
+spec fn Stretch.ends_at_poor_value(
+  self,
+  values: Table,
+  axis: Size,
+  tolerance: NonNegative,
+) -> Bool {
   require axis < values.grid.axes.size
 
   @start < values.grid.size()
     and values.grid.position(@start, axis) == 0
     and @last < values.grid.axes[axis].values.size
-    and is_poor_value(values, axis, fee, @start, @last)
+    and is_poor_value(values, axis, tolerance, @start, @last)
 }
 
 spec fn Stretch.has(self, grid: Grid, axis: Size, point: Size) -> Bool {
@@ -110,15 +116,15 @@ spec fn Stretch.has(self, grid: Grid, axis: Size, point: Size) -> Bool {
   grid.moved(point, axis, 0) == @start and grid.position(point, axis) <= @last
 }
 
-pub fn Plan.of(values: Table, axis: Size, fee: NonNegative) -> Plan {
+pub fn Plan.of(values: Table, axis: Size, tolerance: NonNegative) -> Plan {
   require axis < values.grid.axes.size
-  claim result.is_for(values, axis, fee)
+  claim result.is_for(values, axis, tolerance)
   claim every limit: NonNegative {
     (result.totals() <= limit) == fits_in_totals(values.grid.axes[axis].values, limit)
   }
 
   claim every limit: NonNegative {
-    (result.exact_work() <= limit) == fits_in_work(values, axis, fee, limit)
+    (result.exact_work() <= limit) == fits_in_work(values, axis, tolerance, limit)
   }
 
   scale = Scale.of(values.grid.axes[axis].values)
@@ -128,14 +134,14 @@ pub fn Plan.of(values: Table, axis: Size, fee: NonNegative) -> Plan {
     largest_size_is_needed(scale, values.grid.axes[axis].values, limit)
   }
 
-  stretches = stretches_to_search(values, axis, fee, scale)
+  stretches = stretches_to_search(values, axis, tolerance, scale)
   prove every limit: NonNegative {
-    (scale.work_in(stretches) <= limit) == fits_in_work(values, axis, fee, limit)
+    (scale.work_in(stretches) <= limit) == fits_in_work(values, axis, tolerance, limit)
   } by {
-    coarsest_unit_is_least_work(values, axis, fee, scale, scale.work_in(stretches), limit)
+    coarsest_unit_is_least_work(values, axis, tolerance, scale, scale.work_in(stretches), limit)
   }
 
-  Plan { axis, fee, scale, stretches }
+  Plan { axis, tolerance, scale, stretches }
 }
 
 // How many running totals the search may have to keep in memory.
@@ -174,32 +180,38 @@ spec fn Scale.work_up_to(self, last: Size) -> Int {
   (last - @first + 1) * size
 }
 
-fn stretches_to_search(values: Table, axis: Size, fee: NonNegative, scale: Scale) -> List<Stretch> {
+fn stretches_to_search(
+  values: Table,
+  axis: Size,
+  tolerance: NonNegative,
+  scale: Scale,
+) -> List<Stretch> {
   proved require axis < values.grid.axes.size and scale.measures(values.grid.axes[axis].values)
-  claim every stretch in result { stretch.ends_at_poor_value(values, axis, fee) }
-  claim have_every_gain(result, values, axis, fee, values.grid.size())
-  claim scale.work_in(result) * scale.unit == work_before(values, axis, fee, values.grid.size())
+  claim every stretch in result { stretch.ends_at_poor_value(values, axis, tolerance) }
+  claim have_every_gain(result, values, axis, tolerance, values.grid.size())
+  claim scale.work_in(result) * scale.unit
+    == work_before(values, axis, tolerance, values.grid.size())
 
   var stretches = List<Stretch>()
   for start in 0..values.grid.size() {
-    invariant scale.work_in(stretches) * scale.unit == work_before(values, axis, fee, start)
-    invariant have_every_gain(stretches, values, axis, fee, start)
+    invariant scale.work_in(stretches) * scale.unit == work_before(values, axis, tolerance, start)
+    invariant have_every_gain(stretches, values, axis, tolerance, start)
 
     if values.grid.position(start, axis) != 0 { continue }
-    last = last_poor_value(values, axis, fee, start, scale.first)
+    last = last_poor_value(values, axis, tolerance, start, scale.first)
     prove every point in 0..values.grid.size() {
       if values.grid.moved(point, axis, 0) == start
-          and has_cheaper_split(values, axis, fee, point) {
+          and has_cheaper_split(values, axis, tolerance, point) {
         last is some(end) and values.grid.position(point, axis) <= end
       }
     } by {
-      only_poor_value_is_split(values, axis, fee, point)
+      only_poor_value_is_split(values, axis, tolerance, point)
     }
 
     proof stretch_is_the_lines_work(
       values,
       axis,
-      fee,
+      tolerance,
       start,
       scale,
       last,
@@ -213,15 +225,24 @@ fn stretches_to_search(values: Table, axis: Size, fee: NonNegative, scale: Scale
 
 // Finds the position of a line's last quantity that costs more for each unit than a smaller one.
 // The positive quantities start at `first`.
-fn last_poor_value(values: Table, axis: Size, fee: NonNegative, start: Size, first: Size) -> Size? {
+fn last_poor_value(
+  values: Table,
+  axis: Size,
+  tolerance: NonNegative,
+  start: Size,
+  first: Size,
+) -> Size? {
   proved require axis < values.grid.axes.size and start < values.grid.size()
   proved require every at, each in values.grid.axes[axis].values { (each > 0) == (at >= first) }
   proved require first <= values.grid.axes[axis].values.size
 
   spec size = values.grid.axes[axis].values.size
-  claim if result is some(at) { at < size and is_poor_value(values, axis, fee, start, at) }
+  claim if result is some(at) {
+    at < size and is_poor_value(values, axis, tolerance, start, at)
+  }
+
   claim every at in 0..size {
-    if is_poor_value(values, axis, fee, start, at) { result is some(last) and at <= last }
+    if is_poor_value(values, axis, tolerance, start, at) { result is some(last) and at <= last }
   }
 
   quantities = values.grid.axes[axis].values
@@ -230,17 +251,17 @@ fn last_poor_value(values: Table, axis: Size, fee: NonNegative, start: Size, fir
   for at in first + 1..quantities.size {
     // No quantity so far is better value than the best.
     invariant first <= best < at
-      and every i in first..at { not costs_more(values, axis, fee, start, best, i) }
+      and every i in first..at { not costs_more(values, axis, tolerance, start, best, i) }
     invariant every i in 0..at {
-      if is_poor_value(values, axis, fee, start, i) { last is some(end) and i <= end }
+      if is_poor_value(values, axis, tolerance, start, i) { last is some(end) and i <= end }
     }
 
     price = values.results[values.grid.moved(start, axis, at)]
     best_price = values.results[values.grid.moved(start, axis, best)]
 
-    // Adding the fee to each price first would need wider multiplications, which are slower.
+    // Adding the tolerance to each price first would need wider multiplications, which are slower.
     dearer_by = i128(price) * quantities[best] - i128(best_price) * quantities[at]
-    if dearer_by <= 0 or dearer_by <= i128(fee) * (quantities[at] - quantities[best]) {
+    if dearer_by <= 0 or dearer_by <= i128(tolerance) * (quantities[at] - quantities[best]) {
       best = at
     } else {
       last = at
@@ -259,47 +280,54 @@ pub spec fn fits_in_totals(quantities: [Int], limit: Int) -> Bool {
 
 // Whether there's a unit in which each positive quantity is a whole number, and the work of all the
 // lines along an axis is within a limit.
-pub spec fn fits_in_work(values: Table, axis: Size, fee: NonNegative, limit: Int) -> Bool {
+pub spec fn fits_in_work(values: Table, axis: Size, tolerance: NonNegative, limit: Int) -> Bool {
   require axis < values.grid.axes.size
 
   any unit: Positive {
     (every each in values.grid.axes[axis].values { each <= 0 or each % unit == 0 })
-      and work_before(values, axis, fee, values.grid.size()) <= limit * unit
+      and work_before(values, axis, tolerance, values.grid.size()) <= limit * unit
   }
 }
 
 // The work of the lines that start before a point, with a unit of 1.
-spec fn work_before(values: Table, axis: Size, fee: NonNegative, end: Int) -> Int {
+spec fn work_before(values: Table, axis: Size, tolerance: NonNegative, end: Int) -> Int {
   require axis < values.grid.axes.size, 0 <= end <= values.grid.size()
 
   if end == 0 { return 0 }
-  earlier = work_before(values, axis, fee, end - 1)
+  earlier = work_before(values, axis, tolerance, end - 1)
   if values.grid.position(end - 1, axis) != 0 { return earlier }
-  earlier + line_work(values, axis, fee, end - 1, values.grid.axes[axis].values.size)
+  earlier + line_work(values, axis, tolerance, end - 1, values.grid.axes[axis].values.size)
 }
 
 // The work of a line's quantities before the position `end`. That's how many positive ones there
 // are up to the last poor value, times that quantity.
-spec fn line_work(values: Table, axis: Size, fee: NonNegative, start: Size, end: Int) -> Int {
+spec fn line_work(values: Table, axis: Size, tolerance: NonNegative, start: Size, end: Int) -> Int {
   require axis < values.grid.axes.size, start < values.grid.size()
   require 0 <= end <= values.grid.axes[axis].values.size
 
   quantities = values.grid.axes[axis].values
   if end == 0 { return 0 }
-  if not is_poor_value(values, axis, fee, start, end - 1) {
-    return line_work(values, axis, fee, start, end - 1)
+  if not is_poor_value(values, axis, tolerance, start, end - 1) {
+    return line_work(values, axis, tolerance, start, end - 1)
   }
 
   quantities[..end].count(each => each > 0) * quantities[end - 1]
 }
 
 // Whether a line's quantity costs more for each unit than some smaller, positive one.
-spec fn is_poor_value(values: Table, axis: Size, fee: NonNegative, start: Size, at: Size) -> Bool {
+spec fn is_poor_value(
+  values: Table,
+  axis: Size,
+  tolerance: NonNegative,
+  start: Size,
+  at: Size,
+) -> Bool {
   require axis < values.grid.axes.size, start < values.grid.size()
   require at < values.grid.axes[axis].values.size
 
   any smaller in 0..at {
-    values.grid.axes[axis].values[smaller] > 0 and costs_more(values, axis, fee, start, at, smaller)
+    values.grid.axes[axis].values[smaller] > 0
+      and costs_more(values, axis, tolerance, start, at, smaller)
   }
 }
 
@@ -307,7 +335,7 @@ spec fn is_poor_value(values: Table, axis: Size, fee: NonNegative, start: Size, 
 spec fn costs_more(
   values: Table,
   axis: Size,
-  fee: NonNegative,
+  tolerance: NonNegative,
   start: Size,
   a: Size,
   b: Size,
@@ -316,12 +344,12 @@ spec fn costs_more(
   require a < values.grid.axes[axis].values.size, b < values.grid.axes[axis].values.size
 
   quantities = values.grid.axes[axis].values
-  (values.results[values.grid.moved(start, axis, a)] + fee) * quantities[b]
-    > (values.results[values.grid.moved(start, axis, b)] + fee) * quantities[a]
+  (values.results[values.grid.moved(start, axis, a)] + tolerance) * quantities[b]
+    > (values.results[values.grid.moved(start, axis, b)] + tolerance) * quantities[a]
 }
 
 // The points that differ from `start` only in one axis, with the cheapest way to buy each total.
-type Line { axis: Size, fee: NonNegative, start: Size, scale: read Scale, cheapest: Cheapest }
+type Line { axis: Size, tolerance: NonNegative, start: Size, scale: read Scale, cheapest: Cheapest }
 
 spec fn Line.is_of(self, values: Table) -> Bool {
   @axis < values.grid.axes.size
@@ -331,18 +359,25 @@ spec fn Line.is_of(self, values: Table) -> Bool {
     and every item in 0..@cheapest.items.size {
       @cheapest.items[item].size == @scale.sizes[item]
         and @scale.sizes[item] <= @cheapest.largest()
-        and @cheapest.items[item].price == values.results[@point(values, item)] + @fee
+        and @cheapest.items[item].price == values.results[@point(values, item)] + @tolerance
     }
 }
 
-fn Line.of(values: Table, axis: Size, fee: NonNegative, stretch: Stretch, scale: Scale) -> Line {
-  proved require axis < values.grid.axes.size and stretch.ends_at_poor_value(values, axis, fee)
+fn Line.of(
+  values: Table,
+  axis: Size,
+  tolerance: NonNegative,
+  stretch: Stretch,
+  scale: Scale,
+) -> Line {
+  proved require axis < values.grid.axes.size
+    and stretch.ends_at_poor_value(values, axis, tolerance)
   proved require scale.measures(values.grid.axes[axis].values) and scale.largest() < max_points
   claim result.is_of(values)
     and result.axis == axis
     and result.start == stretch.start
     and result.scale == scale
-    and result.fee == fee
+    and result.tolerance == tolerance
 
   // The search goes no further than the stretch.
   claim scale.first + result.cheapest.items.size == stretch.last + 1
@@ -354,10 +389,16 @@ fn Line.of(values: Table, axis: Size, fee: NonNegative, stretch: Stretch, scale:
   stride = values.grid.stride(axis)
   items = List.filled_by(last - scale.first + 1, item => Item {
     size: scale.sizes[item],
-    price: i128(values.results[start + (scale.first + item) * stride]) + fee,
+    price: i128(values.results[start + (scale.first + item) * stride]) + tolerance,
   })
 
-  Line { axis, fee, start, scale, cheapest: Cheapest.of(items, scale.sizes[last - scale.first]) }
+  Line {
+    axis,
+    tolerance,
+    start,
+    scale,
+    cheapest: Cheapest.of(items, scale.sizes[last - scale.first]),
+  }
 }
 
 fn Line.point(self, values: Table, item: Size) -> Size {
@@ -371,7 +412,7 @@ fn Line.violation(self, values: Table, promise: Promise, item: Size) -> Violatio
   proved require @is_of(values)
     and item < @cheapest.items.size
     and promise.rule is :no_gain_from_splitting
-    and promise.slack() == @fee
+    and promise.tolerance_or_zero() == @tolerance
   claim (result is not none) == is_broken_at(values, @axis, promise, @point(values, item))
   claim if result is some(found) {
     found.is_true_at(values, promise, @axis, @point(values, item))
@@ -382,7 +423,7 @@ fn Line.violation(self, values: Table, promise: Promise, item: Size) -> Violatio
   proof adding_is_no_cheaper(@cheapest, 0, @cheapest.items[item], 1)
   least = @cheapest.cost(size) else panic("a quantity can be bought whole")
   prove every parts: List<Part> {
-    if is_split(values, @axis, whole, parts) { least <= cost(parts, @fee) }
+    if is_split(values, @axis, whole, parts) { least <= cost(parts, @tolerance) }
   } by {
     no_split_is_cheaper(self, values, item, parts)
   }
@@ -403,7 +444,7 @@ fn Line.parts(self, values: Table, item: Size) -> List<Part> {
   proved require @cheapest.cost(@scale.sizes[item]) is some(least)
     and least < @cheapest.items[item].price
   claim is_split(values, @axis, values.sample(@point(values, item)), result)
-  claim @cheapest.cost(@scale.sizes[item]) is some(least) and cost(result, @fee) == least
+  claim @cheapest.cost(@scale.sizes[item]) is some(least) and cost(result, @tolerance) == least
 
   picks = @cheapest.picks(@scale.sizes[item])
   prove every pick in picks { pick.item < item }
@@ -416,7 +457,7 @@ fn Line.parts(self, values: Table, item: Size) -> List<Part> {
 
     invariant quantity(parts, @axis)
       == picks[..at].sum(each => @cheapest.size_of(each)) * @scale.unit
-    invariant cost(parts, @fee) == picks[..at].sum(each => @cheapest.price_of(each))
+    invariant cost(parts, @tolerance) == picks[..at].sum(each => @cheapest.price_of(each))
 
     sample = values.sample(@point(values, pick.item))
     prove pick.count * sample.inputs[@axis] == @cheapest.size_of(pick) * @scale.unit
@@ -433,7 +474,8 @@ pub fn split_violations(
   plan: Plan,
 ) -> Map<Size, Violation> {
   proved require promise.rule is :no_gain_from_splitting
-  proved require plan.is_for(values, axis, promise.slack()) and plan.totals() < max_points
+  proved require plan.is_for(values, axis, promise.tolerance_or_zero())
+    and plan.totals() < max_points
   claim every point, found in result { found.is_true_at(values, promise, axis, point) }
 
   claim every point in 0..values.grid.size() {
@@ -457,7 +499,7 @@ pub fn split_violations(
     }
 
     proof line_from(values.grid, stretch.start, axis)
-    line = Line.of(values, axis, plan.fee, stretch, plan.scale)
+    line = Line.of(values, axis, plan.tolerance, stretch, plan.scale)
     spec before = found
     for item in 0..line.cheapest.items.size {
       invariant every point, violation in found {

@@ -85,7 +85,7 @@ pub spec fn Violation.is_true_of(self, values: Table, promise: Promise, axis: Si
     } else {
       is_strongest(values, axis, promise.rule, @evidence)
     })
-    and is_cheapest(values, axis, promise.slack(), @evidence)
+    and is_cheapest(values, axis, promise.tolerance_or_zero(), @evidence)
     and is_mended_by(axis, promise, @evidence, @excess)
     and not is_mended_by(axis, promise, @evidence, @excess - 1)
 }
@@ -93,21 +93,21 @@ pub spec fn Violation.is_true_of(self, values: Table, promise: Promise, axis: Si
 // Whether the evidence would keep the promise, if the result at its point moved by an amount.
 // That's toward the result before it for a step, up for a bend and down for a split.
 pub spec fn is_mended_by(axis: Size, promise: Promise, evidence: Evidence, amount: Int) -> Bool {
-  slack = promise.slack()
+  tolerance = promise.tolerance_or_zero()
   match evidence {
     :step(a, b) => precedes(a, b, axis) and match promise.rule {
-      :never_decreases => b.result + amount >= a.result - slack
-      :never_increases => b.result - amount <= a.result + slack
-      :no_cliffs(rate) => (max(b.result - a.result, a.result - b.result) - amount - slack)
+      :never_decreases => b.result + amount >= a.result - tolerance
+      :never_increases => b.result - amount <= a.result + tolerance
+      :no_cliffs(rate) => (max(b.result - a.result, a.result - b.result) - amount - tolerance)
           * rate.per
         <= rate.change * (b.inputs[axis] - a.inputs[axis])
       else => false
     }
     :bend(a, b, c) => precedes(a, b, axis)
       and precedes(b, c, axis)
-      and (c.result - b.result - amount - slack) * (b.inputs[axis] - a.inputs[axis])
-        <= (b.result + amount + slack - a.result) * (c.inputs[axis] - b.inputs[axis])
-    :split(whole, parts) => whole.result + slack - amount <= cost(parts, slack)
+      and (c.result - b.result - amount - tolerance) * (b.inputs[axis] - a.inputs[axis])
+        <= (b.result + amount + tolerance - a.result) * (c.inputs[axis] - b.inputs[axis])
+    :split(whole, parts) => whole.result + tolerance - amount <= cost(parts, tolerance)
   }
 }
 
@@ -177,7 +177,7 @@ pub spec fn is_broken_at(values: Table, axis: Size, promise: Promise, point: Siz
       after = values.sample(values.grid.moved(point, axis, position + 1))
       shows_broken(values, axis, promise, :bend(before, here, after))
     }
-    :no_gain_from_splitting => has_cheaper_split(values, axis, promise.slack(), point)
+    :no_gain_from_splitting => has_cheaper_split(values, axis, promise.tolerance_or_zero(), point)
   }
 }
 
@@ -190,12 +190,17 @@ pub spec fn has_drifted(values: Table, axis: Size, promise: Promise, here: Sampl
   }
 }
 
-pub spec fn has_cheaper_split(values: Table, axis: Size, fee: NonNegative, point: Size) -> Bool {
+pub spec fn has_cheaper_split(
+  values: Table,
+  axis: Size,
+  tolerance: NonNegative,
+  point: Size,
+) -> Bool {
   require axis < values.grid.axes.size, point < values.grid.size()
 
   whole = values.sample(point)
   values.grid.position(point, axis) > 0 and any parts: List<Part> {
-    is_split(values, axis, whole, parts) and cost(parts, fee) < whole.result + fee
+    is_split(values, axis, whole, parts) and cost(parts, tolerance) < whole.result + tolerance
   }
 }
 
@@ -208,12 +213,12 @@ pub spec fn is_kept(values: Table, promise: Promise) -> Bool {
 // Whether the evidence is made of the table's exact results, and they break the promise by more
 // than its tolerance.
 pub spec fn shows_broken(values: Table, axis: Size, promise: Promise, evidence: Evidence) -> Bool {
-  slack = promise.slack()
+  tolerance = promise.tolerance_or_zero()
   match evidence {
     :step(a, b) => values.has(a) and values.has(b) and precedes(a, b, axis) and match promise.rule {
-      :never_decreases => b.result < a.result - slack
-      :never_increases => b.result > a.result + slack
-      :no_cliffs(rate) => (max(b.result - a.result, a.result - b.result) - slack) * rate.per
+      :never_decreases => b.result < a.result - tolerance
+      :never_increases => b.result > a.result + tolerance
+      :no_cliffs(rate) => (max(b.result - a.result, a.result - b.result) - tolerance) * rate.per
           > rate.change * (b.inputs[axis] - a.inputs[axis])
         // A cliff's tolerance is for one step.
         and (promise.tolerance is none or is_just_before(values, axis, a, b))
@@ -225,12 +230,12 @@ pub spec fn shows_broken(values: Table, axis: Size, promise: Promise, evidence: 
       and values.has(c)
       and precedes(a, b, axis)
       and precedes(b, c, axis)
-      and (c.result - b.result - slack) * (b.inputs[axis] - a.inputs[axis])
-        > (b.result + slack - a.result) * (c.inputs[axis] - b.inputs[axis])
+      and (c.result - b.result - tolerance) * (b.inputs[axis] - a.inputs[axis])
+        > (b.result + tolerance - a.result) * (c.inputs[axis] - b.inputs[axis])
     :split(whole, parts) => promise.rule is :no_gain_from_splitting
       and values.has(whole)
       and is_split(values, axis, whole, parts)
-      and cost(parts, slack) < whole.result + slack
+      and cost(parts, tolerance) < whole.result + tolerance
   }
 }
 
@@ -250,17 +255,22 @@ pub spec fn quantity(parts: [Part], axis: Size) -> Int {
   parts.sum(each => each.count * (each.sample.inputs.get(axis) else 0))
 }
 
-// What the parts cost with a fee for every order. The whole is one order and pays that fee once, so
-// only the orders after the first count against a split.
-pub spec fn cost(parts: [Part], fee: NonNegative) -> Int {
-  parts.sum(each => each.count * (each.sample.result + fee))
+// What the parts cost with the tolerance added to every order. The whole is one order and has it
+// added once, so only the orders after the first count against a split.
+pub spec fn cost(parts: [Part], tolerance: NonNegative) -> Int {
+  parts.sum(each => each.count * (each.sample.result + tolerance))
 }
 
 // Whether, if the evidence is a split, no other split of the same whole costs less.
-pub spec fn is_cheapest(values: Table, axis: Size, fee: NonNegative, evidence: Evidence) -> Bool {
+pub spec fn is_cheapest(
+  values: Table,
+  axis: Size,
+  tolerance: NonNegative,
+  evidence: Evidence,
+) -> Bool {
   :split(whole, parts) = evidence else return true
   every others: List<Part> {
-    if is_split(values, axis, whole, others) { cost(parts, fee) <= cost(others, fee) }
+    if is_split(values, axis, whole, others) { cost(parts, tolerance) <= cost(others, tolerance) }
   }
 }
 

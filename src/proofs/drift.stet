@@ -85,7 +85,7 @@ proof fn peak_decides(line: Line, promise: Promise, peak: Size, at: Size) {
   spec evidence = Evidence.step(line.sample(peak), line.sample(at))
   claim is_strongest(line.values, line.axis, promise.rule, evidence)
   claim is_broken_at(line.values, line.axis, promise, line.point(at))
-    == (setback_at(line, promise.rule, at, peak) > promise.slack())
+    == (setback_at(line, promise.rule, at, peak) > promise.tolerance_or_zero())
 
   samples_ascend(line, peak, at)
   prove every other: Sample {
@@ -140,7 +140,7 @@ proof fn edge_decides(
     before < at <= after
   require promise.tolerance is not none, promise.rule is :diminishing_increments
 
-  spec raised = (points[at].0, points[at].1 + promise.slack())
+  spec raised = (points[at].0, points[at].1 + promise.tolerance_or_zero())
   claim is_broken_at(line.values, line.axis, promise, line.point(at))
     == (at < after and depth(points[before], raised, points[after]) > 0)
 

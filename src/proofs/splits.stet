@@ -16,7 +16,7 @@ proof fn order_is_an_item(line: Line, values: Table, whole: Size, order: Sample)
   spec item = line.item_for(values, order)
   claim 0 <= item < whole
   claim line.cheapest.items[item].size * line.scale.unit == order.inputs[line.axis]
-  claim line.cheapest.items[item].price == order.result + line.fee
+  claim line.cheapest.items[item].price == order.result + line.tolerance
 
   point = values.grid.point_of(order.inputs) else 0
   prove values.grid.inputs_at(point) == order.inputs
@@ -43,7 +43,7 @@ proof fn parts_cost_no_less(line: Line, values: Table, whole: Size, parts: [Part
   spec units = line.units_in(values, parts)
   claim quantity(parts, line.axis) == units * line.scale.unit
   claim if units <= line.cheapest.largest() {
-    line.cheapest.cost(units) is some(least) and least <= cost(parts, line.fee)
+    line.cheapest.cost(units) is some(least) and least <= cost(parts, line.tolerance)
   }
 
   decreases parts.size
@@ -63,7 +63,7 @@ proof fn no_split_is_cheaper(line: Line, values: Table, whole: Size, parts: [Par
   require line.is_of(values), whole < line.cheapest.items.size
   require is_split(values, line.axis, values.sample(line.point(values, whole)), parts)
   claim line.cheapest.cost(line.scale.sizes[whole]) is some(least)
-    and least <= cost(parts, line.fee)
+    and least <= cost(parts, line.tolerance)
 
   parts_cost_no_less(line, values, whole, parts)
 }
@@ -72,49 +72,51 @@ proof fn no_split_is_cheaper(line: Line, values: Table, whole: Size, parts: [Par
 proof fn parts_are_no_better_value(
   values: Table,
   axis: Size,
-  fee: NonNegative,
+  tolerance: NonNegative,
   start: Size,
   at: Size,
   parts: [Part],
 ) {
   require axis < values.grid.axes.size, start < values.grid.size()
-  require at < values.grid.axes[axis].values.size, not is_poor_value(values, axis, fee, start, at)
+  require at < values.grid.axes[axis].values.size,
+    not is_poor_value(values, axis, tolerance, start, at)
 
   spec whole = values.sample(values.grid.moved(start, axis, at))
 
   require every each in parts { is_smaller_order(values, axis, whole, each.sample) }
 
-  claim (whole.result + fee) * quantity(parts, axis) <= cost(parts, fee) * whole.inputs[axis]
+  claim (whole.result + tolerance) * quantity(parts, axis)
+    <= cost(parts, tolerance) * whole.inputs[axis]
   claim parts.is_empty() or whole.inputs[axis] > 0
 
   decreases parts.size
 
   if parts.last() is some(last) {
-    parts_are_no_better_value(values, axis, fee, start, at, parts[..parts.size - 1])
+    parts_are_no_better_value(values, axis, tolerance, start, at, parts[..parts.size - 1])
     point = values.grid.point_of(last.sample.inputs) else 0
     smaller = values.grid.position(point, axis)
     inputs_are_distinct(values.grid, point, values.grid.moved(start, axis, smaller))
-    prove (whole.result + fee) * last.sample.inputs[axis]
-      <= (last.sample.result + fee) * whole.inputs[axis]
+    prove (whole.result + tolerance) * last.sample.inputs[axis]
+      <= (last.sample.result + tolerance) * whole.inputs[axis]
   }
 }
 
 // So a split can only beat a quantity that costs more for each unit than a smaller one.
-proof fn only_poor_value_is_split(values: Table, axis: Size, fee: NonNegative, point: Size) {
+proof fn only_poor_value_is_split(values: Table, axis: Size, tolerance: NonNegative, point: Size) {
   require axis < values.grid.axes.size, point < values.grid.size()
-  require has_cheaper_split(values, axis, fee, point)
+  require has_cheaper_split(values, axis, tolerance, point)
 
   spec start = values.grid.moved(point, axis, 0)
   spec at = values.grid.position(point, axis)
-  claim is_poor_value(values, axis, fee, start, at)
+  claim is_poor_value(values, axis, tolerance, start, at)
 
-  if not is_poor_value(values, axis, fee, start, at) {
+  if not is_poor_value(values, axis, tolerance, start, at) {
     prove every parts: List<Part> {
       if is_split(values, axis, values.sample(point), parts) {
-        values.results[point] + fee <= cost(parts, fee)
+        values.results[point] + tolerance <= cost(parts, tolerance)
       }
     } by {
-      parts_are_no_better_value(values, axis, fee, start, at, parts)
+      parts_are_no_better_value(values, axis, tolerance, start, at, parts)
     }
   }
 }
@@ -135,7 +137,7 @@ proof fn largest_size_is_needed(scale: Scale, quantities: [Int], limit: NonNegat
 proof fn stretch_is_the_lines_work(
   values: Table,
   axis: Size,
-  fee: NonNegative,
+  tolerance: NonNegative,
   start: Size,
   scale: Scale,
   last: Size?,
@@ -146,12 +148,15 @@ proof fn stretch_is_the_lines_work(
   spec quantities = values.grid.axes[axis].values
 
   require scale.measures(quantities), 0 <= end <= quantities.size
-  require if last is some(at) { at < end and is_poor_value(values, axis, fee, start, at) }
-  require every i in 0..end {
-    if is_poor_value(values, axis, fee, start, i) { last is some(at) and i <= at }
+  require if last is some(at) {
+    at < end and is_poor_value(values, axis, tolerance, start, at)
   }
 
-  claim line_work(values, axis, fee, start, end)
+  require every i in 0..end {
+    if is_poor_value(values, axis, tolerance, start, i) { last is some(at) and i <= at }
+  }
+
+  claim line_work(values, axis, tolerance, start, end)
     == if last is some(at) { scale.work_up_to(at) * scale.unit } else { 0 }
 
   decreases end
@@ -160,14 +165,14 @@ proof fn stretch_is_the_lines_work(
     prove quantities[..scale.first].count(each => each > 0) == 0
     prove quantities[scale.first..end].count(each => each > 0) == end - scale.first
   } else if end > 0 {
-    stretch_is_the_lines_work(values, axis, fee, start, scale, last, end - 1)
+    stretch_is_the_lines_work(values, axis, tolerance, start, scale, last, end - 1)
   }
 }
 
 proof fn coarsest_unit_is_least_work(
   values: Table,
   axis: Size,
-  fee: NonNegative,
+  tolerance: NonNegative,
   scale: Scale,
   work: Int,
   limit: NonNegative,
@@ -177,10 +182,10 @@ proof fn coarsest_unit_is_least_work(
   spec quantities = values.grid.axes[axis].values
 
   require scale.measures(quantities), scale.is_coarsest(quantities)
-  require work * scale.unit == work_before(values, axis, fee, values.grid.size())
+  require work * scale.unit == work_before(values, axis, tolerance, values.grid.size())
   require work == 0 or scale.sizes.size > 0
 
-  claim (work <= limit) == fits_in_work(values, axis, fee, limit)
+  claim (work <= limit) == fits_in_work(values, axis, tolerance, limit)
 
   prove every each in quantities { each <= 0 or each % scale.unit == 0 }
 }
