@@ -10,7 +10,7 @@ import ./neighbors { sag }
 import ./promise { Promise, Rule }
 import ./tables { Sample, Table }
 import ./violation {
-  Evidence, Violation, is_broken_at, is_strongest, outranks, precedes, shows_broken,
+  Evidence, Violation, are_true, is_broken_at, is_strongest, outranks, precedes, shows_broken,
 }
 
 pub fn drift_violations(values: Table, promise: Promise, axis: Size) -> Map<Size, Violation> {

@@ -15,6 +15,12 @@ pub fn Line.size(self) -> Size {
   @values.grid.axes[@axis].values.size
 }
 
+pub fn Line.inputs(self) -> [Int] {
+  proved require @is_valid()
+
+  @values.grid.axes[@axis].values
+}
+
 pub fn Line.input(self, position: Size) -> Int {
   proved require @is_valid() and position < @size()
 
@@ -29,6 +35,9 @@ pub fn Line.point(self, position: Size) -> Size {
 
 pub fn Line.result(self, position: Size) -> Int {
   proved require @is_valid() and position < @size()
+
+  // The rules for counting work use this too, so a slip here mustn't change both them and the code.
+  claim result == @values.results[@values.grid.moved(@from, @axis, position)]
 
   @values.results[@point(position)]
 }

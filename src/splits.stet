@@ -11,10 +11,12 @@ part proofs/splits
 import ./axis { NonNegative, Positive, is_ascending, max_points }
 import ./cheapest { Cheapest, Item, Pick, adding_is_no_cheaper }
 import ./grid { Grid, inputs_are_distinct, line_from }
+import ./line { Line }
 import ./promise { Promise }
 import ./tables { Sample, Table }
 import ./violation {
-  Part, Violation, cost, has_cheaper_split, is_broken_at, is_smaller_order, is_split, quantity,
+  Part, Violation, are_true, cost, has_cheaper_split, is_broken_at, is_smaller_order, is_split,
+  quantity,
 }
 
 // An axis's positive quantities start at the position `first`, and are these sizes times the unit.
@@ -107,7 +109,7 @@ spec fn Stretch.ends_at_poor_value(
   @start < values.grid.size()
     and values.grid.position(@start, axis) == 0
     and @last < values.grid.axes[axis].values.size
-    and is_poor_value(values, axis, tolerance, @start, @last)
+    and is_poor_value(Line { values, axis, from: @start }, tolerance, @last)
 }
 
 spec fn Stretch.has(self, grid: Grid, axis: Size, point: Size) -> Bool {
@@ -198,7 +200,8 @@ fn stretches_to_search(
     invariant have_every_gain(stretches, values, axis, tolerance, start)
 
     if values.grid.position(start, axis) != 0 { continue }
-    last = last_poor_value(values, axis, tolerance, start, scale.first)
+    line = Line { values, axis, from: start }
+    last = last_poor_value(line, tolerance, scale.first)
     prove every point in 0..values.grid.size() {
       if values.grid.moved(point, axis, 0) == start
           and has_cheaper_split(values, axis, tolerance, point) {
@@ -208,15 +211,7 @@ fn stretches_to_search(
       only_poor_value_is_split(values, axis, tolerance, point)
     }
 
-    proof stretch_is_the_lines_work(
-      values,
-      axis,
-      tolerance,
-      start,
-      scale,
-      last,
-      values.grid.axes[axis].values.size,
-    )
+    proof stretch_is_the_lines_work(line, tolerance, scale, last, line.size())
     if last is some(end) { stretches.push(Stretch { start, last: end }) }
   }
 
@@ -225,45 +220,37 @@ fn stretches_to_search(
 
 // Finds the position of a line's last quantity that costs more for each unit than a smaller one.
 // The positive quantities start at `first`.
-fn last_poor_value(
-  values: Table,
-  axis: Size,
-  tolerance: NonNegative,
-  start: Size,
-  first: Size,
-) -> Size? {
-  proved require axis < values.grid.axes.size and start < values.grid.size()
-  proved require every at, each in values.grid.axes[axis].values { (each > 0) == (at >= first) }
-  proved require first <= values.grid.axes[axis].values.size
-
-  spec size = values.grid.axes[axis].values.size
-  claim if result is some(at) {
-    at < size and is_poor_value(values, axis, tolerance, start, at)
+fn last_poor_value(line: Line, tolerance: NonNegative, first: Size) -> Size? {
+  proved require line.is_valid() and first <= line.size()
+  proved require every at in 0..line.size() { (line.input(at) > 0) == (at >= first) }
+  claim if result is some(at) { at < line.size() and is_poor_value(line, tolerance, at) }
+  claim every at in 0..line.size() {
+    if is_poor_value(line, tolerance, at) { result is some(last) and at <= last }
   }
 
-  claim every at in 0..size {
-    if is_poor_value(values, axis, tolerance, start, at) { result is some(last) and at <= last }
-  }
-
-  quantities = values.grid.axes[axis].values
+  quantities = line.inputs()
   if first == quantities.size { return none }
   var best = first, last: Size? = none
   for at in first + 1..quantities.size {
     // No quantity so far is better value than the best.
     invariant first <= best < at
-      and every i in first..at { not costs_more(values, axis, tolerance, start, best, i) }
+      and every i in first..at { not costs_more(line, tolerance, best, i) }
+    invariant if last is some(end) { end < at and is_poor_value(line, tolerance, end) }
     invariant every i in 0..at {
-      if is_poor_value(values, axis, tolerance, start, i) { last is some(end) and i <= end }
+      if is_poor_value(line, tolerance, i) { last is some(end) and i <= end }
     }
 
-    price = values.results[values.grid.moved(start, axis, at)]
-    best_price = values.results[values.grid.moved(start, axis, best)]
+    price = line.result(at)
+    best_price = line.result(best)
 
     // Adding the tolerance to each price first would need wider multiplications, which are slower.
     dearer_by = i128(price) * quantities[best] - i128(best_price) * quantities[at]
     if dearer_by <= 0 or dearer_by <= i128(tolerance) * (quantities[at] - quantities[best]) {
+      prove not costs_more(line, tolerance, at, best)
+      proof best_value_is_passed_on(line, tolerance, first, best, at)
       best = at
     } else {
+      prove costs_more(line, tolerance, at, best)
       last = at
     }
   }
@@ -296,93 +283,65 @@ spec fn work_before(values: Table, axis: Size, tolerance: NonNegative, end: Int)
   if end == 0 { return 0 }
   earlier = work_before(values, axis, tolerance, end - 1)
   if values.grid.position(end - 1, axis) != 0 { return earlier }
-  earlier + line_work(values, axis, tolerance, end - 1, values.grid.axes[axis].values.size)
+  line = Line { values, axis, from: end - 1 }
+  earlier + line_work(line, tolerance, line.size())
 }
 
 // The work of a line's quantities before the position `end`. That's how many positive ones there
 // are up to the last poor value, times that quantity.
-spec fn line_work(values: Table, axis: Size, tolerance: NonNegative, start: Size, end: Int) -> Int {
-  require axis < values.grid.axes.size, start < values.grid.size()
-  require 0 <= end <= values.grid.axes[axis].values.size
+spec fn line_work(line: Line, tolerance: NonNegative, end: Int) -> Int {
+  require line.is_valid(), 0 <= end <= line.size()
 
-  quantities = values.grid.axes[axis].values
   if end == 0 { return 0 }
-  if not is_poor_value(values, axis, tolerance, start, end - 1) {
-    return line_work(values, axis, tolerance, start, end - 1)
-  }
-
-  quantities[..end].count(each => each > 0) * quantities[end - 1]
+  if not is_poor_value(line, tolerance, end - 1) { return line_work(line, tolerance, end - 1) }
+  line.inputs()[..end].count(each => each > 0) * line.input(end - 1)
 }
 
 // Whether a line's quantity costs more for each unit than some smaller, positive one.
-spec fn is_poor_value(
-  values: Table,
-  axis: Size,
-  tolerance: NonNegative,
-  start: Size,
-  at: Size,
-) -> Bool {
-  require axis < values.grid.axes.size, start < values.grid.size()
-  require at < values.grid.axes[axis].values.size
+spec fn is_poor_value(line: Line, tolerance: NonNegative, at: Size) -> Bool {
+  require line.is_valid(), at < line.size()
 
   any smaller in 0..at {
-    values.grid.axes[axis].values[smaller] > 0
-      and costs_more(values, axis, tolerance, start, at, smaller)
+    line.input(smaller) > 0 and costs_more(line, tolerance, at, smaller)
   }
 }
 
 // Whether the quantity at a costs more for each unit than that at b, if both are positive.
-spec fn costs_more(
-  values: Table,
-  axis: Size,
-  tolerance: NonNegative,
-  start: Size,
-  a: Size,
-  b: Size,
-) -> Bool {
-  require axis < values.grid.axes.size, start < values.grid.size()
-  require a < values.grid.axes[axis].values.size, b < values.grid.axes[axis].values.size
+spec fn costs_more(line: Line, tolerance: NonNegative, a: Size, b: Size) -> Bool {
+  require line.is_valid(), a < line.size(), b < line.size()
 
-  quantities = values.grid.axes[axis].values
-  (values.results[values.grid.moved(start, axis, a)] + tolerance) * quantities[b]
-    > (values.results[values.grid.moved(start, axis, b)] + tolerance) * quantities[a]
+  (line.result(a) + tolerance) * line.input(b) > (line.result(b) + tolerance) * line.input(a)
 }
 
-// The points that differ from `start` only in one axis, with the cheapest way to buy each total.
-type Line { axis: Size, tolerance: NonNegative, start: Size, scale: read Scale, cheapest: Cheapest }
+// A stretch's positive quantities as items for sale, with the cheapest way to buy each total.
+type Offers { line: Line, tolerance: NonNegative, scale: read Scale, cheapest: Cheapest }
 
-spec fn Line.is_of(self, values: Table) -> Bool {
-  @axis < values.grid.axes.size
-    and @start < values.grid.size()
-    and @scale.measures(values.grid.axes[@axis].values)
+spec fn Offers.is_valid(self) -> Bool {
+  @line.is_valid()
+    and @scale.measures(@line.inputs())
     and @cheapest.items.size <= @scale.sizes.size
     and every item in 0..@cheapest.items.size {
       @cheapest.items[item].size == @scale.sizes[item]
         and @scale.sizes[item] <= @cheapest.largest()
-        and @cheapest.items[item].price == values.results[@point(values, item)] + @tolerance
+        and @cheapest.items[item].price == @line.values.results[@point(item)] + @tolerance
     }
 }
 
-fn Line.of(
-  values: Table,
-  axis: Size,
-  tolerance: NonNegative,
-  stretch: Stretch,
-  scale: Scale,
-) -> Line {
-  proved require axis < values.grid.axes.size
-    and stretch.ends_at_poor_value(values, axis, tolerance)
-  proved require scale.measures(values.grid.axes[axis].values) and scale.largest() < max_points
-  claim result.is_of(values)
-    and result.axis == axis
-    and result.start == stretch.start
-    and result.scale == scale
-    and result.tolerance == tolerance
+fn Offers.of(values: Table, plan: Plan, stretch: Stretch) -> Offers {
+  proved require plan.axis < values.grid.axes.size
+    and stretch.ends_at_poor_value(values, plan.axis, plan.tolerance)
+  proved require plan.scale.measures(values.grid.axes[plan.axis].values)
+    and plan.totals() < max_points
+  claim result.is_valid()
+    and identical(result.line, Line { values, axis: plan.axis, from: stretch.start })
+    and result.scale == plan.scale
+    and result.tolerance == plan.tolerance
 
   // The search goes no further than the stretch.
-  claim scale.first + result.cheapest.items.size == stretch.last + 1
-    and result.cheapest.largest() == scale.sizes[stretch.last - scale.first]
+  claim plan.scale.first + result.cheapest.items.size == stretch.last + 1
+    and result.cheapest.largest() == plan.scale.sizes[stretch.last - plan.scale.first]
 
+  Plan { axis, tolerance, scale, .. } = plan
   Stretch { start, last } = stretch
 
   // The stretch starts at position 0, so strides find its points without a division.
@@ -392,58 +351,53 @@ fn Line.of(
     price: i128(values.results[start + (scale.first + item) * stride]) + tolerance,
   })
 
-  Line {
-    axis,
-    tolerance,
-    start,
-    scale,
-    cheapest: Cheapest.of(items, scale.sizes[last - scale.first]),
-  }
+  cheapest = Cheapest.of(items, scale.sizes[last - scale.first])
+  Offers { line: Line { values, axis, from: start }, tolerance, scale, cheapest }
 }
 
-fn Line.point(self, values: Table, item: Size) -> Size {
-  proved require @axis < values.grid.axes.size and @start < values.grid.size()
-  proved require @scale.first + item < values.grid.axes[@axis].values.size
+fn Offers.point(self, item: Size) -> Size {
+  proved require @line.is_valid() and @scale.first + item < @line.size()
 
-  values.grid.moved(@start, @axis, @scale.first + item)
+  @line.point(@scale.first + item)
 }
 
-fn Line.violation(self, values: Table, promise: Promise, item: Size) -> Violation? {
-  proved require @is_of(values)
+inline fn Offers.sample(self, item: Size) -> Sample {
+  proved require @line.is_valid() and @scale.first + item < @line.size()
+
+  @line.values.sample(@point(item))
+}
+
+fn Offers.violation(self, promise: Promise, item: Size) -> Violation? {
+  proved require @is_valid()
     and item < @cheapest.items.size
     and promise.rule is :no_gain_from_splitting
     and promise.tolerance_or_zero() == @tolerance
-  claim (result is not none) == is_broken_at(values, @axis, promise, @point(values, item))
+  claim (result is not none) == is_broken_at(@line.values, @line.axis, promise, @point(item))
   claim if result is some(found) {
-    found.is_true_at(values, promise, @axis, @point(values, item))
+    found.is_true_at(@line.values, promise, @line.axis, @point(item))
   }
 
   Item { size, price } = @cheapest.items[item]
-  spec whole = values.sample(@point(values, item))
   proof adding_is_no_cheaper(@cheapest, 0, @cheapest.items[item], 1)
   least = @cheapest.cost(size) else panic("a quantity can be bought whole")
   prove every parts: List<Part> {
-    if is_split(values, @axis, whole, parts) { least <= cost(parts, @tolerance) }
+    if is_split(@line.values, @line.axis, @sample(item), parts) { least <= cost(parts, @tolerance) }
   } by {
-    no_split_is_cheaper(self, values, item, parts)
+    no_split_is_cheaper(self, item, parts)
   }
 
   if least >= price { return none }
 
-  parts = @parts(values, item)
-  Violation {
-    promise,
-    evidence: :split(values.sample(@point(values, item)), parts),
-    excess: price - least,
-  }
+  parts = @parts(item)
+  Violation { promise, evidence: :split(@sample(item), parts), excess: price - least }
 }
 
 // Returns the cheapest parts of an item that's cheaper when it's split.
-fn Line.parts(self, values: Table, item: Size) -> List<Part> {
-  proved require @is_of(values) and item < @cheapest.items.size
+fn Offers.parts(self, item: Size) -> List<Part> {
+  proved require @is_valid() and item < @cheapest.items.size
   proved require @cheapest.cost(@scale.sizes[item]) is some(least)
     and least < @cheapest.items[item].price
-  claim is_split(values, @axis, values.sample(@point(values, item)), result)
+  claim is_split(@line.values, @line.axis, @sample(item), result)
   claim @cheapest.cost(@scale.sizes[item]) is some(least) and cost(result, @tolerance) == least
 
   picks = @cheapest.picks(@scale.sizes[item])
@@ -452,15 +406,15 @@ fn Line.parts(self, values: Table, item: Size) -> List<Part> {
   for at, pick in picks {
     invariant parts.size == at
     invariant every each in parts {
-      is_smaller_order(values, @axis, values.sample(@point(values, item)), each.sample)
+      is_smaller_order(@line.values, @line.axis, @sample(item), each.sample)
     }
 
-    invariant quantity(parts, @axis)
+    invariant quantity(parts, @line.axis)
       == picks[..at].sum(each => @cheapest.size_of(each)) * @scale.unit
     invariant cost(parts, @tolerance) == picks[..at].sum(each => @cheapest.price_of(each))
 
-    sample = values.sample(@point(values, pick.item))
-    prove pick.count * sample.inputs[@axis] == @cheapest.size_of(pick) * @scale.unit
+    sample = @sample(pick.item)
+    prove pick.count * sample.inputs[@line.axis] == @cheapest.size_of(pick) * @scale.unit
     parts.push(Part { sample, count: pick.count })
   }
 
@@ -484,11 +438,7 @@ pub fn split_violations(
 
   var found = Map<Size, Violation>()
   for at, stretch in plan.stretches {
-    invariant every point, violation in found {
-      violation.is_true_at(values, promise, axis, point)
-        and is_broken_at(values, axis, promise, point)
-    }
-
+    invariant are_true(found, values, promise, axis)
     invariant every i in 0..at {
       every point in 0..values.grid.size() {
         if plan.stretches[i].has(values.grid, axis, point)
@@ -499,14 +449,10 @@ pub fn split_violations(
     }
 
     proof line_from(values.grid, stretch.start, axis)
-    line = Line.of(values, axis, plan.tolerance, stretch, plan.scale)
+    offers = Offers.of(values, plan, stretch)
     spec before = found
-    for item in 0..line.cheapest.items.size {
-      invariant every point, violation in found {
-        violation.is_true_at(values, promise, axis, point)
-          and is_broken_at(values, axis, promise, point)
-      }
-
+    for item in 0..offers.cheapest.items.size {
+      invariant are_true(found, values, promise, axis)
       invariant every point, _ in before { found.has(point) }
       invariant every point in 0..values.grid.size() {
         if values.grid.moved(point, axis, 0) == stretch.start
@@ -516,8 +462,8 @@ pub fn split_violations(
         }
       }
 
-      if line.violation(values, promise, item) is some(violation) {
-        found[line.point(values, item)] = violation
+      if offers.violation(promise, item) is some(violation) {
+        found[offers.point(item)] = violation
       }
     }
   }

@@ -75,6 +75,21 @@ pub spec fn Violation.is_true_at(
     and @is_true_of(values, promise, axis)
 }
 
+// Whether each violation is real, and is listed under a point at which the promise is broken.
+pub spec fn are_true(
+  found: Map<Size, Violation>,
+  values: Table,
+  promise: Promise,
+  axis: Size,
+) -> Bool {
+  require axis < values.grid.axes.size
+
+  every point, violation in found {
+    violation.is_true_at(values, promise, axis, point)
+      and is_broken_at(values, axis, promise, point)
+  }
+}
+
 // Whether the evidence is real, and the excess is the least amount that would mend it.
 pub spec fn Violation.is_true_of(self, values: Table, promise: Promise, axis: Size) -> Bool {
   @promise == promise

@@ -2,15 +2,6 @@
 
 part of drift
 
-spec fn are_true(found: Map<Size, Violation>, values: Table, promise: Promise, axis: Size) -> Bool {
-  require axis < values.grid.axes.size
-
-  every point, violation in found {
-    violation.is_true_at(values, promise, axis, point)
-      and is_broken_at(values, axis, promise, point)
-  }
-}
-
 // Whether nothing has been lost, and a line's violations before the position `end` are all there.
 spec fn has_added(
   before: Map<Size, Violation>,
