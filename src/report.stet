@@ -6,13 +6,14 @@ import ./correction {
   no_reversal_is_left,
 }
 import ./grid { Grid }
+import ./plan { Plan }
 import ./promise { Promise }
 import ./regions { Region, regions }
 import ./search { has_plan, violations }
-import ./splits { Plan, fits_in_totals, fits_in_work }
 import ./tables { Table, inputs_text }
 import ./untested { are_untested, untested }
 import ./violation { is_broken_at }
+import ./work { fits_in_totals, fits_in_work }
 
 pub type TotalsLimit = Int where 0 <= it < max_points
 

@@ -3,8 +3,9 @@
 import ./axis { max_points }
 import ./drift { drift_violations }
 import ./neighbors { bend_violation, step_violation }
+import ./plan { Plan }
 import ./promise { Promise }
-import ./splits { Plan, split_violations }
+import ./splits { split_violations }
 import ./tables { Table }
 import ./violation { Violation, is_broken_at }
 

@@ -1,3 +1,4 @@
+import ./axis { Positive }
 import ./helpers { at, line }
 
 fn found_in(pairs: [(Int, Int)]) -> List<Violation> {
