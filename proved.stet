@@ -1,8 +1,10 @@
 // Laws about several calls. This file is only here for its proofs, and users can't import it.
 
 import ./src/grid { Grid, inputs_lead_back }
+import ./src/options { Options }
 import ./src/promise { Promise }
-import ./src/report { CheckError, Options, Report }
+import ./src/refusals { CheckError }
+import ./src/report { Report }
 import ./src/tables { Sample, Table }
 import ./src/untested { nothing_breaks_it }
 import ./src/violation {

@@ -9,7 +9,9 @@ must only panic explicitly
 import ./src/axis
 import ./src/correction
 import ./src/grid
+import ./src/options
 import ./src/promise
+import ./src/refusals
 import ./src/regions
 import ./src/report
 import ./src/tables
@@ -26,9 +28,9 @@ pub type Sample = tables.Sample
 pub type Promise = promise.Promise
 pub type Rule = promise.Rule
 pub type Rate = promise.Rate
-pub type Options = report.Options
+pub type Options = options.Options
 pub type Correction = correction.Correction
-pub type CheckError = report.CheckError
+pub type CheckError = refusals.CheckError
 
 // What was found.
 pub type Report = report.Report
@@ -42,4 +44,4 @@ pub type Change = correction.Change
 // The ranges of numbers that the types above take.
 pub type Positive = axis.Positive
 pub type NonNegative = axis.NonNegative
-pub type TotalsLimit = report.TotalsLimit
+pub type TotalsLimit = options.TotalsLimit

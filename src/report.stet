@@ -1,63 +1,21 @@
 // Checks a table against all of its promises.
 
-import ./axis { NonNegative, Positive, max_points }
+part report_text
+
+import ./axis { max_points }
 import ./correction {
-  Change, Correction, are_differences, changes, corrected, directions_of, follows, has_no_reversal,
+  Change, are_differences, changes, corrected, directions_of, follows, has_no_reversal,
   no_reversal_is_left,
 }
-import ./grid { Grid }
+import ./findings { are_apart, are_in_order, is_covered, is_true_of }
+import ./options { Options, TotalsLimit }
 import ./plan { Plan }
 import ./promise { Promise }
+import ./refusals { CheckError, can_check }
 import ./regions { Region, regions }
 import ./search { has_plan, violations }
 import ./tables { Table, inputs_text }
 import ./untested { are_untested, untested }
-import ./violation { is_broken_at }
-import ./work { fits_in_totals, fits_in_work }
-
-pub type TotalsLimit = Int where 0 <= it < max_points
-
-pub data Options {
-  // Which way the corrected table may move a result.
-  correction: Correction = :lower,
-
-  // A result that's corrected becomes a multiple of this, rounded the way that the correction goes.
-  // It isn't rounded if that multiple wouldn't fit in 64 bits.
-  correction_multiple: Positive = 1,
-
-  // A search for splits keeps a running total for each multiple of the quantities' greatest common
-  // divisor, up to the largest quantity. This stops a small but sparse axis from filling memory.
-  max_split_totals: TotalsLimit = 10_000_000,
-
-  // The most work that one splitting promise may need, which limits the time that its search takes.
-  // A line of the grid needs its quantities times its totals, both counted up to the last quantity
-  // that costs more for each unit than a smaller one. Any tolerance is added to every price first.
-  max_split_work: NonNegative = 10_000_000_000,
-}
-
-pub type CheckError =
-  | unknown_axis(Text)
-  // An axis's name, and how many totals a search of it would need.
-  | too_many_totals(Text, TotalsLimit)
-  // An axis whose search would need more totals than any options allow.
-  | too_sparse(Text)
-  // An axis's name, and how much work a search of it would need.
-  | too_much_work(Text, NonNegative)
-  // An axis whose search would need more work than any options allow.
-  | work_beyond_any_limit(Text)
-
-pub CheckError is Shown {
-  fn text(self) -> Text {
-    match self {
-      :unknown_axis(name) => "the grid has no axis named \"{name}\""
-      :too_many_totals(name, needed) => "splitting \"{name}\" needs a max_split_totals of {needed}"
-      :too_sparse(name) => "splitting \"{name}\" needs more totals than a list can hold"
-      :too_much_work(name, needed) => "splitting \"{name}\" needs a max_split_work of {needed}"
-      :work_beyond_any_limit(name) =>
-        "splitting \"{name}\" needs more work than any max_split_work allows"
-    }
-  }
-}
 
 pub data Report {
   // These are in the order of the promises, and then of the grid.
@@ -72,27 +30,6 @@ pub data Report {
   // The promises that passed only because their axis is too short to test them, once each and in
   // the order given.
   untested: List<Promise> = [],
-}
-
-pub Report is Shown {
-  fn text(self) -> Text {
-    var lines: List<Text> = if not @is_clean() {
-      @regions.map(region => "{region}")
-    } else if @untested.is_empty() {
-      ["Every promise holds on the grid."]
-    } else {
-      ["No promise is broken on the grid."]
-    }
-
-    for promise in @untested { lines.push("Not tested: {promise}") }
-    if @changes.max_by(change => change.distance()) is some(furthest) {
-      count = @changes.size.with_noun("result", "results")
-      move = "f({inputs_text(furthest.inputs)}) from {furthest.original} to {furthest.corrected}"
-      lines.push("Corrected: {count}, the furthest {move}")
-    }
-
-    lines.join("\n")
-  }
 }
 
 // Whether no promise is broken on the grid. Some may be untested.
@@ -237,53 +174,6 @@ spec fn is_planned(values: Table, promise: Promise, plans: Map<Promise, Plan>) -
     and (promise.rule is not :no_gain_from_splitting or has_plan(plans, values, promise, axis))
 }
 
-// Whether a promise's axis exists, and any search for splits fits in the options' limits.
-pub spec fn can_check(values: Table, promise: Promise, options: Options) -> Bool {
-  any at, axis in values.grid.axes {
-    axis.name == promise.axis
-      and (promise.rule is not :no_gain_from_splitting
-        or (fits_in_totals(axis.values, options.max_split_totals)
-          and fits_in_work(values, at, promise.tolerance_or_zero(), options.max_split_work)))
-  }
-}
-
-// Whether an error names the promise's axis, and any limit that it asks for is the least that would
-// do. Work is only the reason if the totals fit.
-pub spec fn CheckError.is_true_of(self, values: Table, promise: Promise, options: Options) -> Bool {
-  grid = values.grid
-  match self {
-    :unknown_axis(name) => name == promise.axis and every axis in grid.axes { axis.name != name }
-    :too_many_totals(name, needed) => promise
-        == Promise(name, :no_gain_from_splitting, promise.tolerance)
-      and needed > options.max_split_totals
-      and any axis in grid.axes {
-        axis.name == name
-          and fits_in_totals(axis.values, needed)
-          and not fits_in_totals(axis.values, needed - 1)
-      }
-    :too_sparse(name) => promise == Promise(name, :no_gain_from_splitting, promise.tolerance)
-      and any axis in grid.axes {
-        axis.name == name and every limit: TotalsLimit { not fits_in_totals(axis.values, limit) }
-      }
-    :too_much_work(name, needed) => promise
-        == Promise(name, :no_gain_from_splitting, promise.tolerance)
-      and needed > options.max_split_work
-      and any at, axis in grid.axes {
-        axis.name == name
-          and fits_in_totals(axis.values, options.max_split_totals)
-          and fits_in_work(values, at, promise.tolerance_or_zero(), needed)
-          and not fits_in_work(values, at, promise.tolerance_or_zero(), needed - 1)
-      }
-    :work_beyond_any_limit(name) => promise
-        == Promise(name, :no_gain_from_splitting, promise.tolerance)
-      and any at, axis in grid.axes {
-        axis.name == name
-          and fits_in_totals(axis.values, options.max_split_totals)
-          and not fits_in_work(values, at, promise.tolerance_or_zero(), Int.max_value())
-      }
-  }
-}
-
 fn regions_of(values: Table, promise: Promise, plans: Map<Promise, Plan>) -> List<Region> {
   proved require is_planned(values, promise, plans)
   claim every region in result { region.promise == promise and is_true_of(values, region) }
@@ -291,49 +181,4 @@ fn regions_of(values: Table, promise: Promise, plans: Map<Promise, Plan>) -> Lis
 
   axis = values.grid.axis_named(promise.axis) else panic("an unknown axis has been refused")
   regions(values.grid, promise, violations(values, promise, axis, plans))
-}
-
-// Whether a region is one connected piece of real violations, with the right worst and bounds.
-pub spec fn is_true_of(values: Table, region: Region) -> Bool {
-  region.has_worst()
-    and region.is_whole(values.grid)
-    and region.has_bounds(values.grid)
-    and values.grid.axis_named(region.promise.axis) is some(axis)
-    and every violation in region.violations { violation.is_true_of(values, region.promise, axis) }
-}
-
-// Whether each promise's regions are in the grid's order, and no two of them share a point or
-// touch.
-pub spec fn are_apart(grid: Grid, found: [Region]) -> Bool {
-  every j in 0..found.size {
-    every i in 0..j {
-      if found[i].promise == found[j].promise {
-        found[i].is_apart_from(grid, found[j]) and found[i].starts_before(grid, found[j])
-      }
-    }
-  }
-}
-
-// Whether the regions are in the order in which their promises were first given.
-pub spec fn are_in_order(promises: [Promise], found: [Region]) -> Bool {
-  every j in 0..found.size {
-    every i in 0..j {
-      promises.find(found[i].promise) is some(a)
-        and promises.find(found[j].promise) is some(b)
-        and a <= b
-    }
-  }
-}
-
-// Whether some region has a violation for each point at which a promise is broken.
-pub spec fn is_covered(values: Table, promise: Promise, found: [Region]) -> Bool {
-  values.grid.axis_named(promise.axis) is some(axis) and every point in 0..values.grid.size() {
-    if is_broken_at(values, axis, promise, point) {
-      any region in found {
-        any violation in region.violations {
-          violation.promise == promise and violation.found_at() == values.sample(point)
-        }
-      }
-    }
-  }
 }
