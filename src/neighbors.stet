@@ -4,8 +4,36 @@ import ./promise { Promise, Rate }
 import ./tables { Table }
 import ./violation { Evidence, Violation, is_broken_at, is_just_before }
 
+pub fn neighbor_violations(values: Table, promise: Promise, axis: Size) -> Map<Size, Violation> {
+  require axis < values.grid.axes.size
+  proved require promise.rule is not :no_gain_from_splitting and not promise.is_about_whole_lines()
+  claim every point, found in result { found.is_true_at(values, promise, axis, point) }
+
+  claim every point in 0..values.grid.size() {
+    result.has(point) == is_broken_at(values, axis, promise, point)
+  }
+
+  // Each rule has its own loop, which is faster than choosing between them at every point.
+  var found = Map<Size, Violation>()
+  if promise.rule is :diminishing_increments {
+    for point in 0..values.grid.size() {
+      if bend_violation(values, promise, axis, point) is some(violation) {
+        found[point] = violation
+      }
+    }
+  } else {
+    for point in 0..values.grid.size() {
+      if step_violation(values, promise, axis, point) is some(violation) {
+        found[point] = violation
+      }
+    }
+  }
+
+  found
+}
+
 // Returns the violation in the step that leads up to a point, if there is one.
-pub fn step_violation(values: Table, promise: Promise, axis: Size, point: Size) -> Violation? {
+fn step_violation(values: Table, promise: Promise, axis: Size, point: Size) -> Violation? {
   require axis < values.grid.axes.size, point < values.grid.size()
   proved require promise.rule is :never_decreases | :never_increases | :no_cliffs(_)
   proved require not promise.is_about_whole_lines()
@@ -43,7 +71,7 @@ fn cliff_height(change: i128, distance: i128, rate: Rate) -> i128 {
 }
 
 // Returns the violation if the step after a point is steeper than the step before it.
-pub fn bend_violation(values: Table, promise: Promise, axis: Size, point: Size) -> Violation? {
+fn bend_violation(values: Table, promise: Promise, axis: Size, point: Size) -> Violation? {
   require axis < values.grid.axes.size, point < values.grid.size()
   proved require promise.rule is :diminishing_increments and promise.tolerance is none
   claim (result is not none) == is_broken_at(values, axis, promise, point)

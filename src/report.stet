@@ -2,18 +2,17 @@
 
 part report_text
 
-import ./axis { max_points }
+import ./checks { Check, checks_for }
 import ./correction {
   Change, are_differences, changes, corrected, directions_of, follows, has_no_reversal,
   no_reversal_is_left,
 }
 import ./findings { are_apart, are_in_order, is_covered, is_true_of }
-import ./options { Options, TotalsLimit }
-import ./plan { Plan }
+import ./options { Options }
 import ./promise { Promise }
 import ./refusals { CheckError, can_check }
 import ./regions { Region, regions }
-import ./search { has_plan, violations }
+import ./search { violations }
 import ./tables { Table, inputs_text }
 import ./untested { are_untested, untested }
 
@@ -95,14 +94,16 @@ pub fn Report.of(values: Table, promises: [Promise], options: Options = Options 
   claim if succeeds { are_differences(result.changes, values, result.corrected) }
   claim if succeeds { are_untested(result.untested, values.grid, promises) }
 
-  plans = plan_searches(values, promises, options)
+  checks = checks_for(values, promises, options)
   var found = List<Region>()
-  for at, promise in promises {
-    invariant every i in 0..at { is_covered(values, promises[i], found) }
+  for at, check in checks {
+    invariant every i in 0..at { is_covered(values, checks[i].promise, found) }
     invariant are_apart(values.grid, found) and are_in_order(promises, found)
-    invariant every region in found { promises[..at].has(region.promise) }
+    invariant every region in found {
+      is_true_of(values, region) and any i in 0..at { checks[i].promise == region.promise }
+    }
 
-    if not promises[..at].has(promise) { found.append(regions_of(values, promise, plans)) }
+    found.append(regions_of(values, check))
   }
 
   directions = directions_of(values.grid, promises)
@@ -115,70 +116,17 @@ pub fn Report.of(values: Table, promises: [Promise], options: Options = Options 
     regions: found,
     changes: changes(values, mended),
     corrected: mended,
-    untested: untested(values.grid, promises),
+    untested: untested(values.grid, checks),
   }
 }
 
-// Refuses the first promise that can't be checked, or returns a plan for each that's about
-// splitting.
-fn plan_searches(values: Table, promises: [Promise], options: Options) -> Map<Promise, Plan>
-    fails CheckError {
-  claim succeeds == every promise in promises { can_check(values, promise, options) }
-  claim if fails reason {
-    any promise in promises { reason.is_true_of(values, promise, options) }
+fn regions_of(values: Table, check: Check) -> List<Region> {
+  proved require check.is_for(values)
+  claim every region in result {
+    region.promise == check.promise and is_true_of(values, region)
   }
 
-  claim if succeeds {
-    every promise in promises { is_planned(values, promise, result) }
-  }
+  claim is_covered(values, check.promise, result) and are_apart(values.grid, result)
 
-  var plans = Map<Promise, Plan>()
-  for at, promise in promises {
-    invariant every i in 0..at {
-      can_check(values, promises[i], options) and is_planned(values, promises[i], plans)
-    }
-
-    invariant every planned, _ in plans {
-      can_check(values, planned, options) and is_planned(values, planned, plans)
-    }
-
-    axis = values.grid.axis_named(promise.axis) else fail :unknown_axis(promise.axis)
-    if promise.rule is :no_gain_from_splitting and not plans.has(promise) {
-      plans[promise] = plan_within_limits(values, promise, axis, options)
-    }
-  }
-
-  plans
-}
-
-fn plan_within_limits(values: Table, promise: Promise, axis: Size, options: Options) -> Plan
-    fails CheckError {
-  proved require values.grid.axis_named(promise.axis) == axis
-    and promise.rule is :no_gain_from_splitting
-  claim succeeds == can_check(values, promise, options)
-  claim if fails reason { reason.is_true_of(values, promise, options) }
-  claim if succeeds {
-    result.is_for(values, axis, promise.tolerance_or_zero()) and result.totals() < max_points
-  }
-
-  plan = Plan.of(values, axis, promise.tolerance_or_zero())
-  totals = TotalsLimit.of(plan.totals()) else fail :too_sparse(promise.axis)
-  if totals > options.max_split_totals { fail :too_many_totals(promise.axis, totals) }
-  work = plan.work() else fail :work_beyond_any_limit(promise.axis)
-  if work > options.max_split_work { fail :too_much_work(promise.axis, work) }
-  plan
-}
-
-spec fn is_planned(values: Table, promise: Promise, plans: Map<Promise, Plan>) -> Bool {
-  values.grid.axis_named(promise.axis) is some(axis)
-    and (promise.rule is not :no_gain_from_splitting or has_plan(plans, values, promise, axis))
-}
-
-fn regions_of(values: Table, promise: Promise, plans: Map<Promise, Plan>) -> List<Region> {
-  proved require is_planned(values, promise, plans)
-  claim every region in result { region.promise == promise and is_true_of(values, region) }
-  claim is_covered(values, promise, result) and are_apart(values.grid, result)
-
-  axis = values.grid.axis_named(promise.axis) else panic("an unknown axis has been refused")
-  regions(values.grid, promise, violations(values, promise, axis, plans))
+  regions(values.grid, check.promise, violations(values, check))
 }

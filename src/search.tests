@@ -1,11 +1,12 @@
 import ./helpers { at, line }
-import ./promise { Rate, Rule }
+import ./promise { Promise, Rate, Rule }
 
 const least = Int.min_value()
 const most = Int.max_value()
 
 fn found_in(pairs: [(Int, Int)], rule: Rule) -> List<Violation> {
-  violations(line(pairs), Promise("x", rule), 0, Map()).values()
+  promise = Promise("x", rule)
+  violations(line(pairs), Check { promise, axis: 0, method: :neighbors }).values()
 }
 
 fn excesses(pairs: [(Int, Int)], rule: Rule) -> List<i128> {

@@ -3,28 +3,23 @@
 part proofs/untested
 
 import ./axis { Axis }
+import ./checks { Check, are_checks_of }
 import ./grid { Grid }
 import ./promise { Promise, Rule }
 import ./tables { Table }
 import ./violation { Evidence, Part, is_kept, quantity, shows_broken }
 
-// Lists each of them once, in the order given.
-pub fn untested(grid: Grid, promises: [Promise]) -> List<Promise> {
-  proved require every promise in promises { grid.axis_named(promise.axis) is not none }
-  claim are_untested(result, grid, promises)
-
-  var found = List<Promise>(), seen = Set<Promise>()
-  for at, promise in promises {
-    invariant every each: Promise { seen.has(each) == found.has(each) }
-    invariant every each in found { promises[..at].has(each) and is_untested(grid, each) }
-    invariant every i in 0..at { found.has(promises[i]) or not is_untested(grid, promises[i]) }
-    invariant are_as_given(found, promises)
-
-    axis = grid.axis_named(promise.axis) else panic("an unknown axis has been refused")
-    if is_too_short(grid.axes[axis], promise.rule) and seen.add(promise) { found.push(promise) }
+pub fn untested(grid: Grid, checks: [Check]) -> List<Promise> {
+  proved require every check in checks { grid.axis_named(check.promise.axis) == check.axis }
+  claim every promises: List<Promise> {
+    if are_checks_of(checks, promises) { are_untested(result, grid, promises) }
   }
 
-  found
+  checks.filter_map(check => if is_too_short(grid.axes[check.axis], check.promise.rule) {
+    check.promise
+  } else {
+    none
+  })
 }
 
 fn is_too_short(axis: Axis, rule: Rule) -> Bool {
