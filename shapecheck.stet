@@ -7,6 +7,7 @@ pub module
 must only panic explicitly
 
 import ./src/axis
+import ./src/changes
 import ./src/correction
 import ./src/grid
 import ./src/options
@@ -39,7 +40,7 @@ pub type Span = regions.Span
 pub type Violation = violation.Violation
 pub type Evidence = violation.Evidence
 pub type Part = violation.Part
-pub type Change = correction.Change
+pub type Change = changes.Change
 
 // The ranges of numbers that the types above take.
 pub type Positive = axis.Positive

@@ -3,13 +3,160 @@
 part proofs/correction, proofs/rounding
 
 import ./axis { Positive }
-import ./grid { Grid, inputs_are_distinct, inputs_lead_back, steps_commute }
+import ./grid { Grid, inputs_are_distinct, steps_commute }
 import ./promise { Promise, Rule }
 import ./tables { Sample, Table }
 import ./violation { Evidence, is_kept, precedes, shows_broken }
 
 // Lowering suits a price, since nobody pays more, and raising suits an allowance.
 pub type Correction = lower | raise
+
+// Mends the reversals, rounds the results that changed, and mends again. This is inline because a
+// report otherwise takes about 1% more instructions.
+pub inline fn corrected(
+  values: Table,
+  directions: [Direction],
+  correction: Correction,
+  multiple: Positive,
+) -> Table {
+  proved require every direction in directions { direction.axis < values.grid.axes.size }
+  claim identical(result.grid, values.grid)
+    and correction.mends(values.grid, directions, values.results, result.results)
+
+  claim correction.rounds(values.results, result.results, multiple)
+
+  // Any other way of mending the table in round amounts moves every result at least as far.
+  claim every other: List<Int> {
+    if correction.mends(values.grid, directions, values.results, other)
+        and correction.rounds(values.results, other, multiple) {
+      correction.allows(result.results, other)
+    }
+  }
+
+  claim every other: List<Int> {
+    if correction.mends(values.grid, directions, values.results, other) {
+      correction.stays_near(result.results, other, multiple)
+    }
+  }
+
+  var results = copy values.results
+  correction.mend(values.grid, directions, edit results)
+  if multiple > 1 {
+    spec exact = results
+    correction.round_changes(values.results, multiple, edit results)
+    spec rounded = results
+
+    // A rounded result can pass one that hadn't changed, as when 12, 14, 13 becomes 12, 10, 13.
+    // Mending that only spreads the rounded amounts, so nothing has to be rounded again.
+    correction.mend(values.grid, directions, edit results)
+    proof mending_spreads_round_amounts(
+      correction, values.grid, directions, multiple, exact, rounded, results,
+    )
+  }
+
+  values.with_results(results)
+}
+
+fn Correction.mend(self, grid: Grid, directions: [Direction], edit results: List<Int>) {
+  proved require results.size == grid.size()
+  proved require every direction in directions { direction.axis < grid.axes.size }
+  claim @mends(grid, directions, old results, results)
+  claim @moves_least(grid, directions, old results, results)
+
+  // One sweep for each direction is enough, since none undoes an earlier one.
+  for at, direction in directions {
+    // The directions so far are mended.
+    invariant @mends(grid, directions[..at], old results, results)
+
+    // No result has moved further than every mended table has to move it.
+    invariant @moves_least(grid, directions, old results, results)
+
+    spec before = results
+    sweep = Sweep { direction, correction: self }
+    sweep.run(grid, edit results)
+    prove every i in 0..at { never_falls(grid, results, directions[i]) } by {
+      sweep_keeps(sweep, grid, before, results, directions[i])
+    }
+
+    prove every other: List<Int> {
+      if @mends(grid, directions, old results, other) { @allows(results, other) }
+    } by {
+      sweep_is_least(sweep, grid, before, results, other)
+    }
+  }
+}
+
+// A running minimum or maximum along every line of one axis.
+data Sweep { direction: Direction, correction: Correction }
+
+// The step to the neighbor that limits a result. Lowering looks ahead, and raising looks behind.
+fn Sweep.step(self) -> i32 {
+  if @correction is :lower { @direction.step } else { -@direction.step }
+}
+
+fn Sweep.limited(self, value: Int, limit: Int) -> Int {
+  if @correction is :lower { min(value, limit) } else { max(value, limit) }
+}
+
+fn Sweep.run(self, grid: Grid, edit results: List<Int>) {
+  proved require @direction.axis < grid.axes.size and results.size == grid.size()
+  claim @has_run(grid, old results, results)
+  claim never_falls(grid, results, @direction) and @correction.allows(old results, results)
+
+  // Each point comes after the neighbor that limits it.
+  for count in 0..grid.size() {
+    invariant every each in 0..grid.size() {
+      if (if @step() < 0 { each } else { grid.size() - 1 - each }) < count {
+        @has_settled(grid, old results, results, each)
+      } else {
+        results[each] == (old results)[each]
+      }
+    }
+
+    point = if @step() < 0 { count } else { grid.size() - 1 - count }
+    neighbor = grid.stepped(point, @direction.axis, @step()) else continue
+    results[point] = @limited(results[point], results[neighbor])
+  }
+}
+
+// Rounds each result that differs from its original, the way that the correction goes.
+fn Correction.round_changes(self, originals: [Int], multiple: Positive, edit results: List<Int>) {
+  proved require results.size == originals.size
+  claim @has_rounded(originals, multiple, old results, results, originals.size)
+
+  for point, original in originals {
+    invariant @has_rounded(originals, multiple, old results, results, point)
+
+    if results[point] != original { results[point] = @rounded(results[point], multiple) }
+  }
+}
+
+// Returns the nearest multiple in the correction's direction, or the value itself if that multiple
+// doesn't fit in an Int.
+fn Correction.rounded(self, value: Int, multiple: Positive) -> Int {
+  claim @is_round(result, multiple)
+  claim if self is :lower {
+    value - multiple < result <= value
+  } else {
+    value <= result < value + multiple
+  }
+
+  claim every other: Int {
+    if @is_round(other, multiple) {
+      if self is :lower { not (result < other <= value) } else { not (value <= other < result) }
+    }
+  }
+
+  rest = value.floor_mod(multiple)
+  if rest == 0 { return value }
+  nearest = if self is :lower {
+    value.checked_sub(rest)
+  } else {
+    value.checked_add(multiple - rest)
+  }
+
+  nearest else value
+}
 
 // A way along an axis in which results mustn't fall. A step of -1 means that they never increase.
 pub data Direction { axis: Size, step: i32 } where step == 1 or step == -1
@@ -113,209 +260,5 @@ spec fn Correction.moves_least(
 ) -> Bool {
   every other: List<Int> {
     if @mends(grid, directions, before, other) { @allows(after, other) }
-  }
-}
-
-// A result that changes is rounded to a multiple, the way that the correction goes. This is
-// inline because a report otherwise takes about 1% more instructions.
-pub inline fn corrected(
-  values: Table,
-  directions: [Direction],
-  correction: Correction,
-  multiple: Positive = 1,
-) -> Table {
-  proved require every direction in directions { direction.axis < values.grid.axes.size }
-  claim identical(result.grid, values.grid)
-    and correction.mends(values.grid, directions, values.results, result.results)
-
-  claim correction.rounds(values.results, result.results, multiple)
-
-  // Any other way of mending the table in round amounts moves every result at least as far.
-  claim every other: List<Int> {
-    if correction.mends(values.grid, directions, values.results, other)
-        and correction.rounds(values.results, other, multiple) {
-      correction.allows(result.results, other)
-    }
-  }
-
-  claim every other: List<Int> {
-    if correction.mends(values.grid, directions, values.results, other) {
-      correction.stays_near(result.results, other, multiple)
-    }
-  }
-
-  var results = copy values.results
-  correction.mend(values.grid, directions, edit results)
-  if multiple > 1 {
-    spec exact = results
-    for point, original in values.results {
-      invariant results.size == exact.size and every i in 0..exact.size {
-        results[i]
-          == if i < point and exact[i] != values.results[i] {
-            correction.rounded(exact[i], multiple)
-          } else {
-            exact[i]
-          }
-      }
-
-      if results[point] != original {
-        results[point] = correction.rounded(results[point], multiple)
-      }
-    }
-
-    // A rounded result can pass one that hadn't changed, as when 12, 14, 13 becomes 12, 10, 13.
-    // Mending that only spreads the rounded amounts, so nothing has to be rounded again.
-    spec rounded = results
-    correction.mend(values.grid, directions, edit results)
-    proof mending_spreads_round_amounts(
-      correction, values.grid, directions, multiple, exact, rounded, results,
-    )
-  }
-
-  values.with_results(results)
-}
-
-// Returns the nearest multiple in the correction's direction, or the value itself if that multiple
-// doesn't fit in an Int.
-fn Correction.rounded(self, value: Int, multiple: Positive) -> Int {
-  claim @is_round(result, multiple)
-  claim if self is :lower {
-    value - multiple < result <= value
-  } else {
-    value <= result < value + multiple
-  }
-
-  claim every other: Int {
-    if @is_round(other, multiple) {
-      if self is :lower { not (result < other <= value) } else { not (value <= other < result) }
-    }
-  }
-
-  rest = value.floor_mod(multiple)
-  if rest == 0 { return value }
-  nearest = if self is :lower {
-    value.checked_sub(rest)
-  } else {
-    value.checked_add(multiple - rest)
-  }
-
-  nearest else value
-}
-
-fn Correction.mend(self, grid: Grid, directions: [Direction], edit results: List<Int>) {
-  proved require results.size == grid.size()
-  proved require every direction in directions { direction.axis < grid.axes.size }
-  claim @mends(grid, directions, old results, results)
-  claim @moves_least(grid, directions, old results, results)
-
-  // One sweep for each direction is enough, since none undoes an earlier one.
-  for at, direction in directions {
-    // The directions so far are mended.
-    invariant @mends(grid, directions[..at], old results, results)
-
-    // No result has moved further than every mended table has to move it.
-    invariant @moves_least(grid, directions, old results, results)
-
-    spec before = results
-    sweep = Sweep { direction, correction: self }
-    sweep.run(grid, edit results)
-    prove every i in 0..at { never_falls(grid, results, directions[i]) } by {
-      sweep_keeps(sweep, grid, before, results, directions[i])
-    }
-
-    prove every other: List<Int> {
-      if @mends(grid, directions, old results, other) { @allows(results, other) }
-    } by {
-      sweep_is_least(sweep, grid, before, results, other)
-    }
-  }
-}
-
-pub data Change { inputs: List<Int>, original: Int, corrected: Int }
-
-// How far the result moves, which may not fit in an Int.
-internal fn Change.distance(self) -> i128 { (i128(@corrected) - @original).abs() }
-
-// Whether a list has just the points at which two tables differ, once each and in the grid's order.
-pub spec fn are_differences(changes: [Change], original: Table, mended: Table) -> Bool {
-  (every change in changes { change.is_between(original, mended) })
-    and (every inputs: List<Int> {
-      original.get(inputs) == mended.get(inputs)
-        or any change in changes { change.inputs == inputs }
-    })
-    and every j in 0..changes.size {
-      every i in 0..j {
-        original.grid.is_earlier(changes[i].inputs, changes[j].inputs)
-      }
-    }
-}
-
-pub spec fn Change.is_between(self, original: Table, mended: Table) -> Bool {
-  original.get(@inputs) == @original
-    and mended.get(@inputs) == @corrected
-    and @original != @corrected
-}
-
-pub fn changes(original: Table, mended: Table) -> List<Change> {
-  proved require identical(mended.grid, original.grid)
-  claim are_differences(result, original, mended)
-
-  var found = List<Change>()
-  for point, before in original.results {
-    invariant every change in found {
-      change.is_between(original, mended)
-        and original.grid.point_of(change.inputs) is some(at)
-        and at < point
-    }
-
-    invariant every at in 0..point {
-      original.results[at] == mended.results[at]
-        or any change in found { change.inputs == original.grid.inputs_at(at) }
-    }
-
-    proof inputs_lead_back(original.grid, point)
-    after = mended.results[point]
-    if after != before {
-      found.push(Change {
-        inputs: original.grid.inputs_at(point),
-        original: before,
-        corrected: after,
-      })
-    }
-  }
-
-  found
-}
-
-// A running minimum or maximum along every line of one axis.
-data Sweep { direction: Direction, correction: Correction }
-
-// The step to the neighbor that limits a result. Lowering looks ahead, and raising looks behind.
-fn Sweep.step(self) -> i32 {
-  if @correction is :lower { @direction.step } else { -@direction.step }
-}
-
-fn Sweep.limited(self, value: Int, limit: Int) -> Int {
-  if @correction is :lower { min(value, limit) } else { max(value, limit) }
-}
-
-fn Sweep.run(self, grid: Grid, edit results: List<Int>) {
-  proved require @direction.axis < grid.axes.size and results.size == grid.size()
-  claim @has_run(grid, old results, results)
-  claim never_falls(grid, results, @direction) and @correction.allows(old results, results)
-
-  // Each point comes after the neighbor that limits it.
-  for count in 0..grid.size() {
-    invariant every each in 0..grid.size() {
-      if (if @step() < 0 { each } else { grid.size() - 1 - each }) < count {
-        @has_settled(grid, old results, results, each)
-      } else {
-        results[each] == (old results)[each]
-      }
-    }
-
-    point = if @step() < 0 { count } else { grid.size() - 1 - count }
-    neighbor = grid.stepped(point, @direction.axis, @step()) else continue
-    results[point] = @limited(results[point], results[neighbor])
   }
 }

@@ -5,7 +5,7 @@ const rising = Direction { axis: 0, step: 1 }
 const falling = Direction { axis: 0, step: -1 }
 
 fn corrected_line(directions: [Direction], correction: Correction) -> List<Int> {
-  corrected(line([(1, 3), (2, 9), (3, 8), (4, 5), (5, 12)]), directions, correction).results
+  corrected(line([(1, 3), (2, 9), (3, 8), (4, 5), (5, 12)]), directions, correction, 1).results
 }
 
 test "lowering cuts a peak down, and raising fills the dip after it" {
@@ -27,6 +27,6 @@ test "a correction on one axis carries across the other" {
   grid = Grid.of([Axis.range("a", 0, 1), Axis.range("b", 0, 2)])
   values = Table.of(grid, inputs => [[5, 6, 7], [8, 2, 9]][inputs[0]][inputs[1]])
   directions = [rising, Direction { axis: 1, step: 1 }]
-  expect corrected(values, directions, :lower).results == [2, 2, 7, 2, 2, 9]
-  expect corrected(values, directions, :raise).results == [5, 6, 7, 8, 8, 9]
+  expect corrected(values, directions, :lower, 1).results == [2, 2, 7, 2, 2, 9]
+  expect corrected(values, directions, :raise, 1).results == [5, 6, 7, 8, 8, 9]
 }

@@ -2,11 +2,9 @@
 
 part report_text
 
+import ./changes { Change, are_differences, changes }
 import ./checks { Check, checks_for }
-import ./correction {
-  Change, are_differences, changes, corrected, directions_of, follows, has_no_reversal,
-  no_reversal_is_left,
-}
+import ./correction { corrected, directions_of, follows, has_no_reversal, no_reversal_is_left }
 import ./findings { are_apart, are_in_order, is_covered, is_true_of }
 import ./options { Options }
 import ./promise { Promise }

@@ -2,6 +2,25 @@
 
 part of correction
 
+// Whether the changed results before the point `end` are rounded, and the rest are as they were.
+spec fn Correction.has_rounded(
+  self,
+  originals: [Int],
+  multiple: Positive,
+  before: [Int],
+  after: [Int],
+  end: Int,
+) -> Bool {
+  originals.size == before.size == after.size and every i in 0..before.size {
+    after[i]
+      == if i < end and before[i] != originals[i] {
+        @rounded(before[i], multiple)
+      } else {
+        before[i]
+      }
+  }
+}
+
 proof fn mending_spreads_round_amounts(
   correction: Correction,
   grid: Grid,
