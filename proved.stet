@@ -8,7 +8,7 @@ import ./src/report { Report }
 import ./src/tables { Sample, Table }
 import ./src/untested { nothing_breaks_it }
 import ./src/violation {
-  Evidence, evidence_is_a_violation, is_kept, neighbors_are_enough, shows_broken,
+  Evidence, evidence_is_a_violation, is_kept, no_evidence_is_missed, shows_broken,
 }
 
 // Any inputs that a grid gives for a point are that point's, and not another's.
@@ -58,7 +58,7 @@ pub fn passes(values: Table, promises: [Promise], options: Options) -> Bool fail
     prove every promise in promises { is_kept(values, promise) } by {
       axis = values.grid.axis_named(promise.axis) else 0
       prove every evidence: Evidence { not shows_broken(values, axis, promise, evidence) } by {
-        neighbors_are_enough(values, axis, promise, evidence)
+        no_evidence_is_missed(values, axis, promise, evidence)
       }
     }
   }

@@ -3,11 +3,11 @@
 
 part proofs/drift
 
-import ./grid { inputs_are_distinct, line_from }
+import ./grid { line_from }
 import ./hull { ascend, depth, is_edge, upper_hull }
-import ./line { Line }
-import ./neighbors { sag }
+import ./line { Line, sample_is_on_line }
 import ./promise { Promise, Rule }
+import ./sag { sag }
 import ./tables { Sample, Table }
 import ./violation {
   Evidence, Violation, are_true, is_broken_at, is_strongest, outranks, precedes, shows_broken,
@@ -87,7 +87,7 @@ fn add_bends(line: Line, promise: Promise, edit found: Map<Size, Violation>) {
     for at in before + 1..after {
       invariant has_added(old found, found, line, promise, at)
 
-      if bend_violation(line, promise, points, before, at, after) is some(violation) {
+      if violation_under_edge(line, promise, points, before, at, after) is some(violation) {
         found[line.point(at)] = violation
       }
     }
@@ -96,7 +96,8 @@ fn add_bends(line: Line, promise: Promise, edit found: Map<Size, Violation>) {
   }
 }
 
-fn bend_violation(
+// Returns the violation at a point, if it's too far below the hull's edge from `before` to `after`.
+fn violation_under_edge(
   line: Line,
   promise: Promise,
   points: [(Int, Int)],

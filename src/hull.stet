@@ -3,7 +3,7 @@
 
 part proofs/hull
 
-import ./neighbors { sag }
+import ./sag { sag }
 
 // Takes inputs with their results, in ascending order of input, and returns the positions of those
 // that the hull touches. That includes any in the middle of a straight stretch, so an edge's ends

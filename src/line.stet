@@ -1,6 +1,7 @@
 // The points of a table that differ from one point only in one axis. They're named by their
 // positions on that axis.
 
+import ./grid { inputs_are_distinct }
 import ./tables { Sample, Table }
 
 pub data Line { values: read Table, axis: Size, from: Size }
@@ -52,4 +53,24 @@ pub spec fn Line.position_of(self, sample: Sample) -> Size {
   require @is_valid()
 
   @values.grid.position(@values.grid.point_of(sample.inputs) else 0, @axis)
+}
+
+// A sample that has the line's other inputs is one of its points.
+pub proof fn sample_is_on_line(line: Line, sample: Sample) {
+  require line.is_valid(), line.values.has(sample)
+  require every other, input in line.values.grid.inputs_at(line.from) {
+    other == line.axis or sample.inputs[other] == input
+  }
+
+  spec position = line.position_of(sample)
+  claim position < line.size()
+    and line.input(position) == sample.inputs[line.axis]
+    and line.result(position) == sample.result
+  claim every at in 0..line.size() {
+    (line.input(at) < sample.inputs[line.axis]) == (at < position)
+  }
+
+  grid = line.values.grid
+  prove grid.inputs_at(line.point(position)) == sample.inputs
+  inputs_are_distinct(grid, line.point(position), grid.point_of(sample.inputs) else 0)
 }

@@ -14,7 +14,9 @@ pub data Options {
   correction_multiple: Positive = 1,
 
   // A search for splits keeps a running total for each multiple of the quantities' greatest common
-  // divisor, up to the largest quantity. This stops a small but sparse axis from filling memory.
+  // divisor, up to the last quantity that costs more for each unit than a smaller one. This limit
+  // counts them up to the largest quantity, whatever the prices are, so that a small but sparse
+  // axis can't fill memory.
   max_split_totals: TotalsLimit = 10_000_000,
 
   // The most work that one splitting promise may need, which limits the time that its search takes.

@@ -24,8 +24,9 @@ pub data Report {
   // Each point at which the corrected table differs from the original, in the grid's order.
   changes: List<Change>,
 
-  // The promises that passed only because their axis is too short to test them, once each and in
-  // the order given.
+  // The promises that passed only because their axis has nothing to compare, once each and in the
+  // order given. The default keeps a program building if it makes a Report of its own from just the
+  // fields above, as it could before this one was added.
   untested: List<Promise> = [],
 }
 

@@ -12,6 +12,9 @@ pub Sample is Shown {
   fn text(self) -> Text { "f({inputs_text(@inputs)}) = {@result}" }
 }
 
+// A sample and a report's "Corrected" line each put their own "f(…)" around this. Sharing that too
+// would cost every sample another string, which is 5% more instructions for a report of many
+// regions.
 pub fn inputs_text(inputs: [Int]) -> Text { inputs.map(input => "{input}").join(", ") }
 
 // The results are in the order of nested loops over the axes, with the last axis innermost.

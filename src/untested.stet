@@ -1,4 +1,4 @@
-// Finds the promises that a grid is too small to test.
+// Finds the promises for which a grid has nothing to compare.
 
 part proofs/untested
 
@@ -15,14 +15,14 @@ pub fn untested(grid: Grid, checks: [Check]) -> List<Promise> {
     if are_checks_of(checks, promises) { are_untested(result, grid, promises) }
   }
 
-  checks.filter_map(check => if is_too_short(grid.axes[check.axis], check.promise.rule) {
-    check.promise
-  } else {
-    none
+  checks.filter_map(check => {
+    if is_untestable(grid.axes[check.axis], check.promise.rule) { check.promise } else { none }
   })
 }
 
-fn is_too_short(axis: Axis, rule: Rule) -> Bool {
+// Whether an axis has too few values for a rule, or for splitting, values that are too close
+// together.
+fn is_untestable(axis: Axis, rule: Rule) -> Bool {
   claim result == has_nothing_to_compare(axis.values, rule)
 
   values = axis.values

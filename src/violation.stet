@@ -3,8 +3,8 @@
 part proofs/violation
 
 import ./axis { NonNegative, Positive, is_ascending }
-import ./grid { Grid, inputs_are_distinct }
-import ./line { Line }
+import ./grid { Grid }
+import ./line { Line, sample_is_on_line }
 import ./promise { Promise, Rule }
 import ./tables { Sample, Table }
 

@@ -26,22 +26,6 @@ proof fn samples_ascend(line: Line, i: Size, j: Size) {
     and line.sample(j).inputs[line.axis] == line.input(j)
 }
 
-// A sample that's before or after one of a line's points is on the line too.
-proof fn is_on_line(line: Line, at: Size, other: Sample) {
-  require line.is_valid(), at < line.size(), line.values.has(other)
-  require precedes(other, line.sample(at), line.axis) or precedes(line.sample(at), other, line.axis)
-
-  spec position = line.position_of(other)
-  claim position < line.size()
-    and line.input(position) == other.inputs[line.axis]
-    and line.result(position) == other.result
-  claim if precedes(other, line.sample(at), line.axis) { position < at } else { position > at }
-
-  grid = line.values.grid
-  prove grid.inputs_at(line.point(position)) == other.inputs
-  inputs_are_distinct(grid, line.point(position), grid.point_of(other.inputs) else 0)
-}
-
 proof fn first_is_unbroken(line: Line, promise: Promise) {
   require line.is_valid(), promise.is_about_whole_lines()
   claim not is_broken_at(line.values, line.axis, promise, line.point(0))
@@ -90,7 +74,7 @@ proof fn peak_decides(line: Line, promise: Promise, peak: Size, at: Size) {
       lead > 0 or (lead == 0 and other.inputs[line.axis] <= line.input(peak))
     }
   } by {
-    is_on_line(line, at, other)
+    sample_is_on_line(line, other)
   }
 }
 
@@ -157,8 +141,8 @@ proof fn edge_decides(
     }
   } by {
     if shows_broken(line.values, line.axis, promise, :bend(d, here, e)) {
-      is_on_line(line, at, d)
-      is_on_line(line, at, e)
+      sample_is_on_line(line, d)
+      sample_is_on_line(line, e)
       chord_is_under(
         points[before],
         points[after],
@@ -194,8 +178,8 @@ proof fn edge_is_strongest(line: Line, points: [(Int, Int)], before: Size, at: S
       }
     }
   } by {
-    is_on_line(line, at, d)
-    is_on_line(line, at, e)
+    sample_is_on_line(line, d)
+    sample_is_on_line(line, e)
     chord_is_under(
       points[before],
       points[after],

@@ -1,8 +1,15 @@
-// Why it's enough to compare neighbors: if any points break a rule, then some neighbors do.
+// Why any evidence against a promise means that there's a violation at some point. With no
+// tolerance, if any points break a rule about steps or bends, then some neighbors do. With one, the
+// violation is at the evidence's own point.
 
 part of violation
 
-pub proof fn neighbors_are_enough(values: Table, axis: Size, promise: Promise, evidence: Evidence) {
+pub proof fn no_evidence_is_missed(
+  values: Table,
+  axis: Size,
+  promise: Promise,
+  evidence: Evidence,
+) {
   require axis < values.grid.axes.size
   require every point in 0..values.grid.size() { not is_broken_at(values, axis, promise, point) }
   claim not shows_broken(values, axis, promise, evidence)
@@ -17,13 +24,15 @@ pub proof fn neighbors_are_enough(values: Table, axis: Size, promise: Promise, e
   match evidence {
     :step(a, b) => {
       line = Line { values, axis, from: grid.point_of(a.inputs) else 0 }
+      sample_is_on_line(line, a)
+      sample_is_on_line(line, b)
       steps_add_up(line, promise, line.position_of(a), line.position_of(b))
     }
     :bend(a, b, c) => {
       line = Line { values, axis, from: grid.point_of(a.inputs) else 0 }
-      is_on_line(line, a)
-      is_on_line(line, b)
-      is_on_line(line, c)
+      sample_is_on_line(line, a)
+      sample_is_on_line(line, b)
+      sample_is_on_line(line, c)
       prove is_concave(line) by { neighbors_make_concave(line, promise) }
       slopes_fall(line, line.position_of(a), line.position_of(b), line.position_of(c))
     }
@@ -64,19 +73,6 @@ spec fn is_unbroken(line: Line, promise: Promise) -> Bool {
   line.is_valid() and promise.tolerance is none and every point in 0..line.values.grid.size() {
     not is_broken_at(line.values, line.axis, promise, point)
   }
-}
-
-proof fn is_on_line(line: Line, sample: Sample) {
-  require line.is_valid(), line.values.has(sample)
-  require sample.inputs == line.values.grid.inputs_at(line.from)
-    or precedes(line.values.sample(line.from), sample, line.axis)
-
-  spec position = line.position_of(sample)
-  claim line.input(position) == sample.inputs[line.axis] and line.result(position) == sample.result
-
-  grid = line.values.grid
-  prove grid.inputs_at(line.point(position)) == sample.inputs
-  inputs_are_distinct(grid, line.point(position), grid.point_of(sample.inputs) else 0)
 }
 
 // Whether the results at two positions keep a rule that's about steps.
