@@ -1,11 +1,11 @@
 import ./axis { Axis }
-import ./helpers { line }
+import /tests/helpers { from_results }
 
 const rising = Direction { axis: 0, step: 1 }
 const falling = Direction { axis: 0, step: -1 }
 
 fn corrected_line(directions: [Direction], correction: Correction) -> List<Int> {
-  corrected(line([(1, 3), (2, 9), (3, 8), (4, 5), (5, 12)]), directions, correction, 1).results
+  corrected(from_results([3, 9, 8, 5, 12]), directions, correction, 1).results
 }
 
 test "lowering cuts a peak down, and raising fills the dip after it" {

@@ -1,7 +1,6 @@
 import sim
 import tasks
-
-fn small_grid() -> Grid { Grid.of([Axis.of("a", [1, 2]), Axis.of("b", [10, 20, 50])]) }
+import /tests/helpers { small_grid }
 
 test "points are in the order of nested loops" {
   grid = small_grid()

@@ -1,12 +1,9 @@
-import ./helpers { at, line }
 import ./promise { Promise, Rate, Rule }
-
-const least = Int.min_value()
-const most = Int.max_value()
+import /tests/helpers { at, from_pairs, least, most }
 
 fn found_in(pairs: [(Int, Int)], rule: Rule) -> List<Violation> {
-  promise = Promise("x", rule)
-  violations(line(pairs), Check { promise, axis: 0, method: :neighbors }).values()
+  promise = Promise("n", rule)
+  violations(from_pairs(pairs), Check { promise, axis: 0, method: :neighbors }).values()
 }
 
 fn excesses(pairs: [(Int, Int)], rule: Rule) -> List<i128> {

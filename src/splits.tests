@@ -1,9 +1,9 @@
 import ./axis { Positive }
-import ./helpers { at, line }
+import /tests/helpers { at, from_pairs, splitting }
 
 fn found_in(pairs: [(Int, Int)]) -> List<Violation> {
-  values = line(pairs)
-  split_violations(values, Promise("x", :no_gain_from_splitting), 0, Plan.of(values, 0, 0)).values()
+  values = from_pairs(pairs)
+  split_violations(values, splitting, 0, Plan.of(values, 0, 0)).values()
 }
 
 fn times(count: Positive, input: Int, result: Int) -> Part {
@@ -32,7 +32,8 @@ test "a part that's dear itself is split further" {
 
 test "huge quantities with a large common divisor need little search" {
   unit = 1 << 60
-  expect Plan.of(line([(0, 0), (2 * unit, 0), (3 * unit, 0), (7 * unit, 0)]), 0, 0).totals() == 7
+  expect Plan.of(from_pairs([(0, 0), (2 * unit, 0), (3 * unit, 0), (7 * unit, 0)]), 0, 0).totals()
+    == 7
   [found] = found_in([(2 * unit, Int.min_value()), (3 * unit, 0), (7 * unit, Int.max_value())])
     else panic("one violation")
   expect found.excess == i128(Int.max_value()) - i128(Int.min_value()) * 2

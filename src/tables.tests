@@ -1,6 +1,4 @@
-import ./axis { Axis }
-
-fn small_grid() -> Grid { Grid.of([Axis.of("a", [1, 2]), Axis.of("b", [10, 20, 50])]) }
+import /tests/helpers { small_grid }
 
 test "the formula is called once for each point, and for nothing else" {
   var calls = List<List<Int>>()

@@ -1,6 +1,7 @@
 // Checks that are too big are refused, with an error that says how to allow them.
 
 import shapecheck { Axis, Grid, Options, Promise, Report, Table }
+import ./helpers { most, splitting, tabulate }
 
 const trillion = 1_000_000_000_000
 
@@ -46,21 +47,19 @@ test "other faults come before the size, and no limit lifts them" {
   expect Grid.of(flags, max_size) fails :too_many_points
 }
 
-const splitting = [Promise("n", :no_gain_from_splitting)]
-
 // A card fee of 2.9%, rounded, plus 30 cents.
 fn card_fees(up_to: Int) -> Table {
-  Table.of(Grid.of([Axis.range("n", 1, up_to)]), inputs => (29 * inputs[0] + 500) / 1000 + 30)
+  tabulate(Axis.range("n", 1, up_to), n => (29 * n + 500) / 1000 + 30)
 }
 
 test "splitting a card fee on a million amounts is refused at once" {
-  expect Report.of(card_fees(1_000_000), splitting) fails :too_much_work("n", 1_000_000_000_000)
+  expect Report.of(card_fees(1_000_000), [splitting]) fails :too_much_work("n", 1_000_000_000_000)
 }
 
 test "on 5,000 amounts it's clean, and needs 25 million" {
   fees = card_fees(5000)
-  expect Report.of(fees, splitting, Options { max_split_work: 25_000_000 }).is_clean()
-  expect Report.of(fees, splitting, Options { max_split_work: 24_999_999 }) fails :too_much_work(
+  expect Report.of(fees, [splitting], Options { max_split_work: 25_000_000 }).is_clean()
+  expect Report.of(fees, [splitting], Options { max_split_work: 24_999_999 }) fails :too_much_work(
     "n",
     25_000_000,
   )
@@ -74,10 +73,10 @@ const packs: Map<Int, Int> = Map.of_pairs([(2, 5), (4, 8), (6, 14), (10, 20)])
 fn pack_price(quantity: Int) -> Int { packs.get(quantity) else panic("there's no such pack") }
 
 test "work is counted up to the last poor value, in units of the common divisor" {
-  prices = Table.of(Grid.of([Axis.of("n", packs.keys())]), inputs => pack_price(inputs[0]))
-  expect Report.of(prices, splitting, Options { max_split_work: 8 }) fails :too_much_work("n", 9)
+  prices = tabulate(Axis.of("n", packs.keys()), n => pack_price(n))
+  expect Report.of(prices, [splitting], Options { max_split_work: 8 }) fails :too_much_work("n", 9)
   [region] =
-    Report.of(prices, splitting, Options { max_split_work: 9 }).regions else panic("one region")
+    Report.of(prices, [splitting], Options { max_split_work: 9 }).regions else panic("one region")
   expect region.violations.map(found => "{found}")
     == ["f(6) = 14, against 1 of f(4) = 8 and 1 of f(2) = 5"]
 }
@@ -86,63 +85,65 @@ test "a promise's work is the sum over its lines" {
   grid = Grid.of([Axis.of("n", packs.keys()), Axis.range("zone", 1, 3)])
   prices =
     Table.of(grid, inputs => if inputs[1] == 3 { 2 * inputs[0] } else { pack_price(inputs[0]) })
-  expect Report.of(prices, splitting, Options { max_split_work: 17 }) fails :too_much_work("n", 18)
-  report = Report.of(prices, splitting, Options { max_split_work: 18 })
+  expect Report.of(prices, [splitting], Options { max_split_work: 17 }) fails :too_much_work(
+    "n",
+    18,
+  )
+  report = Report.of(prices, [splitting], Options { max_split_work: 18 })
   expect report.regions.map(region => region.violations.size) == [2]
 }
 
 test "a bulk discount needs no work" {
   grid = Grid.of([Axis.range("n", 1, 1_000_000)])
   prices = Table.of(grid, inputs => inputs[0] * if inputs[0] >= 20 { 9 } else { 10 })
-  expect Report.of(prices, splitting, Options { max_split_work: 0 }).is_clean()
+  expect Report.of(prices, [splitting], Options { max_split_work: 0 }).is_clean()
 }
 
 test "each promise has the whole limit, and the error is about the first that's refused" {
   grid = Grid.of([Axis.range("n", 1, 2), Axis.range("m", 1, 3)])
-  squares = Table.of(grid, inputs => inputs.sum() * inputs.sum() * inputs[0] * inputs[1])
-  (n, m) = (splitting[0], Promise("m", :no_gain_from_splitting))
+  prices = Table.of(grid, inputs => inputs.sum() * inputs.sum() * inputs[0] * inputs[1])
+  (n, m) = (splitting, Promise("m", :no_gain_from_splitting))
   unknown = Promise("weight", :never_decreases)
-  expect not Report.of(squares, [n, m, n], Options { max_split_work: 18 }).is_clean()
-  expect Report.of(squares, [n, m], Options { max_split_work: 17 }) fails :too_much_work("m", 18)
+  expect not Report.of(prices, [n, m, n], Options { max_split_work: 18 }).is_clean()
+  expect Report.of(prices, [n, m], Options { max_split_work: 17 }) fails :too_much_work("m", 18)
 
   tight = Options { max_split_totals: 2, max_split_work: 11 }
-  expect Report.of(squares, [n, m, unknown], tight) fails :too_much_work("n", 12)
-  expect Report.of(squares, [m, n], tight) fails :too_many_totals("m", 3)
-  expect Report.of(squares, [unknown, n], tight) fails :unknown_axis("weight")
+  expect Report.of(prices, [n, m, unknown], tight) fails :too_much_work("n", 12)
+  expect Report.of(prices, [m, n], tight) fails :too_many_totals("m", 3)
+  expect Report.of(prices, [unknown, n], tight) fails :unknown_axis("weight")
 }
 
 // A search of the first promise would run out of time.
 test "no promise is searched before a later one is refused" {
   grid = Grid.of([Axis.range("n", 1, 50_000), Axis.of("m", [1, 10_000_000])])
-  squares = Table.of(grid, inputs => inputs[0] * inputs[0] * (2 * inputs[1] - 1))
-  promises = [splitting[0], Promise("m", :no_gain_from_splitting)]
-  expect Report.of(squares, promises) fails :too_much_work("m", 1_000_000_000_000)
+  prices = Table.of(grid, inputs => inputs[0] * inputs[0] * (2 * inputs[1] - 1))
+  promises = [splitting, Promise("m", :no_gain_from_splitting)]
+  expect Report.of(prices, promises) fails :too_much_work("m", 1_000_000_000_000)
 }
 
 // Only the last quantity costs anything, so the work is `count` times that quantity.
 fn one_dear_quantity(count: Int, last: Int) -> Table {
   quantities = List.filled_by(count - 1, i => i + 1) + [last]
-  Table.of(Grid.of([Axis.of("n", quantities)]), inputs => if inputs[0] == last { 1 } else { 0 })
+  tabulate(Axis.of("n", quantities), n => if n == last { 1 } else { 0 })
 }
 
 test "a refusal never asks for more work than the options can hold" {
   options = Options { max_split_totals: (1 << 48) - 1 }
-  most = Int.max_value()
   expect Report.of(
     one_dear_quantity(92_737, most / 92_737),
-    splitting,
+    [splitting],
     options,
   ) fails :too_much_work("n", needed) and needed == most
 
   unlimited = Options { ..options, max_split_work: most }
   beyond = one_dear_quantity(1 << 16, 1 << 47)
-  expect Report.of(beyond, splitting, each(options, unlimited)) fails :work_beyond_any_limit("n")
+  expect Report.of(beyond, [splitting], each(options, unlimited)) fails :work_beyond_any_limit("n")
 }
 
 test "nor does it when only the sum over the lines is too much" {
   grid = Grid.of([Axis.of("n", [1, 1 << 47]), Axis.range("zone", 1, 1 << 15)])
   prices = Table.of(grid, inputs => inputs[0] - 1)
-  expect Report.of(prices, splitting, Options {
+  expect Report.of(prices, [splitting], Options {
     max_split_totals: 1 << 47,
   }) fails :work_beyond_any_limit("n")
 }

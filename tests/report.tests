@@ -4,6 +4,7 @@ import random
 import shapecheck {
   Axis, Change, CheckError, Grid, GridError, Options, Promise, Rate, Region, Report, Span, Table,
 }
+import ./helpers { falls, from_pairs, from_results, rises, splitting, squares, tabulate }
 
 // Each item costs 10 in zone 1 and 20 in zone 2, less a tenth on orders of 20 or more.
 fn bulk_prices() -> Table {
@@ -27,10 +28,11 @@ test "promises that hold make a clean report" {
 }
 
 test "regions follow the order of the promises, and a repeated one is checked once" {
-  falls = Promise("zone", :never_increases)
-  rises = Promise("quantity", :never_decreases)
-  expect Report.of(bulk_prices(), [falls, rises, falls]).regions.map(region => region.promise)
-    == [falls, rises]
+  by_zone = Promise("zone", :never_increases)
+  by_quantity = Promise("quantity", :never_decreases)
+  expect Report.of(bulk_prices(), [by_zone, by_quantity, by_zone]).regions
+      .map(region => region.promise)
+    == [by_zone, by_quantity]
 }
 
 test "a promise about an axis that isn't there is refused" {
@@ -40,30 +42,28 @@ test "a promise about an axis that isn't there is refused" {
 }
 
 test "a sparse axis is only searched for splits if the options allow it" {
-  sparse = Table.of(Grid.of([Axis.of("n", [2, 2000])]), inputs => inputs[0] * inputs[0])
-  splitting = [Promise("n", :no_gain_from_splitting)]
-  expect Report.of(sparse, splitting, Options { max_split_totals: 999 }) fails :too_many_totals(
+  sparse = squares(Axis.of("n", [2, 2000]))
+  expect Report.of(sparse, [splitting], Options { max_split_totals: 999 }) fails :too_many_totals(
     "n",
     1000,
   )
-  expect not Report.of(sparse, splitting, Options { max_split_totals: 1000 }).is_clean()
-  expect Report.of(sparse, [Promise("n", :never_decreases)], Options { max_split_totals: 0 })
-    .is_clean()
+  expect not Report.of(sparse, [splitting], Options { max_split_totals: 1000 }).is_clean()
+  expect Report.of(sparse, [rises], Options { max_split_totals: 0 }).is_clean()
 }
 
 test "prices are corrected downward unless the options say to raise them" {
-  rises = [Promise("quantity", :never_decreases)]
-  lowered = Report.of(bulk_prices(), rises)
+  promises = [Promise("quantity", :never_decreases)]
+  lowered = Report.of(bulk_prices(), promises)
   expect lowered.changes == [
     Change { inputs: [19, 1], original: 190, corrected: 180 },
     Change { inputs: [19, 2], original: 380, corrected: 360 },
   ]
 
-  raised = Report.of(bulk_prices(), rises, Options { correction: :raise })
+  raised = Report.of(bulk_prices(), promises, Options { correction: :raise })
   expect raised.changes.map(change => change.inputs) == [[20, 1], [20, 2], [21, 1], [21, 2]]
   expect raised.corrected.get([21, 2]) == 380 and raised.corrected.get([31, 2]) is none
-  expect Report.of(lowered.corrected, rises).is_clean()
-    and Report.of(raised.corrected, rises).is_clean()
+  expect Report.of(lowered.corrected, promises).is_clean()
+    and Report.of(raised.corrected, promises).is_clean()
 }
 
 test "only reversals are corrected" {
@@ -72,19 +72,17 @@ test "only reversals are corrected" {
 }
 
 test "a report reads as text" {
-  squares = Table.of(Grid.of([Axis.range("n", 1, 3)]), inputs => inputs[0] * inputs[0])
-  expect "{Report.of(squares, [Promise("n", :never_decreases)])}"
-    == "Every promise holds on the grid."
-  expect "{Report.of(squares, [Promise("n", :diminishing_increments), Promise("n", :never_increases)])}"
-    == """
-      Broken: has diminishing increments in n
-        1 violation at n 2
-        worst is off by 1: f(1) = 1, then f(2) = 4, then f(3) = 9
-      Broken: never increases with n
-        2 violations at n 2 to 3
-        worst is off by 5: f(2) = 4, then f(3) = 9
-      Corrected: 2 results, the furthest f(3) from 9 to 1
-      """
+  values = squares(Axis.range("n", 1, 3))
+  expect "{Report.of(values, [rises])}" == "Every promise holds on the grid."
+  expect "{Report.of(values, [Promise("n", :diminishing_increments), falls])}" == """
+    Broken: has diminishing increments in n
+      1 violation at n 2
+      worst is off by 1: f(1) = 1, then f(2) = 4, then f(3) = 9
+    Broken: never increases with n
+      2 violations at n 2 to 3
+      worst is off by 5: f(2) = 4, then f(3) = 9
+    Corrected: 2 results, the furthest f(3) from 9 to 1
+    """
 }
 
 test "a refusal's text says what to change" {
@@ -105,26 +103,23 @@ test "a refusal's text says what to change" {
 }
 
 test "the default options refuse a search of over 10 million totals" {
-  sparse = Table.of(Grid.of([Axis.of("n", [1, 10_000_001])]), _ => 0)
-  splitting = [Promise("n", :no_gain_from_splitting)]
-  expect Report.of(sparse, splitting) fails :too_many_totals("n", 10_000_001)
+  sparse = tabulate(Axis.of("n", [1, 10_000_001]), _ => 0)
+  expect Report.of(sparse, [splitting]) fails :too_many_totals("n", 10_000_001)
 }
 
 test "a refusal never asks for a limit that the options can't hold" {
-  splitting = [Promise("n", :no_gain_from_splitting)]
-  beyond = Table.of(Grid.of([Axis.of("n", [1, each(1 << 48, 1_000_000_000_000_000)])]), _ => 0)
-  expect Report.of(beyond, splitting) fails :too_sparse("n")
+  beyond = tabulate(Axis.of("n", [1, each(1 << 48, 1_000_000_000_000_000)]), _ => 0)
+  expect Report.of(beyond, [splitting]) fails :too_sparse("n")
 
-  most = (1 << 48) - 1
-  within_reach = Table.of(Grid.of([Axis.of("n", [1, most])]), _ => 0)
-  expect Report.of(within_reach, splitting) fails :too_many_totals("n", needed) and needed == most
+  highest = (1 << 48) - 1
+  within_reach = tabulate(Axis.of("n", [1, highest]), _ => 0)
+  expect Report.of(within_reach, [splitting]) fails :too_many_totals("n", needed)
+    and needed == highest
 }
 
 test "a split's text lists each part" {
-  prices = [3, 5, 9]
-  values = Table.of(Grid.of([Axis.range("n", 1, 3)]), inputs => prices[inputs[0] - 1])
-  [region] =
-    Report.of(values, [Promise("n", :no_gain_from_splitting)]).regions else panic("one region")
+  values = from_results([3, 5, 9])
+  [region] = Report.of(values, [splitting]).regions else panic("one region")
   expect "{region.worst}" == "f(3) = 9, against 1 of f(2) = 5 and 1 of f(1) = 3"
 }
 
@@ -153,11 +148,11 @@ test "a grid with no axes has one result, and no axis to promise anything about"
   report = Report.of(seven, [])
   expect "{report}" == "Every promise holds on the grid."
   expect report.changes == [] and report.corrected.get([]) == 7
-  expect Report.of(seven, [Promise("n", :never_decreases)]) fails :unknown_axis("n")
+  expect Report.of(seven, [rises]) fails :unknown_axis("n")
 }
 
 test "equal rates that are written differently are different promises" {
-  values = Table.of(Grid.of([Axis.of("n", [0, 2])]), inputs => if inputs[0] == 0 { 0 } else { 5 })
+  values = from_pairs([(0, 0), (2, 5)])
   one = Promise("n", :no_cliffs(Rate { change: 1, per: 1 }))
   two = Promise("n", :no_cliffs(Rate { change: 2, per: 2 }))
   regions = Report.of(values, [one, two, one]).regions
@@ -196,8 +191,5 @@ test "a wide gap in an axis hides a cliff" {
 }
 
 fn jump_after_500(values: [Int]) -> Table {
-  Table.of(
-    Grid.of([Axis.of("n", values)]),
-    inputs => inputs[0] + if inputs[0] > 500 { 5000 } else { 0 },
-  )
+  tabulate(Axis.of("n", values), n => n + if n > 500 { 5000 } else { 0 })
 }

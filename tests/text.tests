@@ -1,17 +1,11 @@
 // What a report's text says about its corrections.
 
 import shapecheck { Axis, Grid, Options, Promise, Report, Table }
-
-const rises: List<Promise> = [Promise("n", :never_decreases)]
-
-// A table with one axis, n, whose values count from 1.
-fn line(results: [Int]) -> Table {
-  Table.of(Grid.of([Axis.range("n", 1, results.size)]), inputs => results[inputs[0] - 1])
-}
+import ./helpers { from_pairs, from_results, rises, splitting, tabulate, tolerating }
 
 test "one violation that makes every price free is shown to do so" {
-  prices = line(List.filled_by(99, i => 199 * (i + 1)) + [0])
-  expect "{Report.of(prices, rises)}" == """
+  prices = from_results(List.filled_by(99, i => 199 * (i + 1)) + [0])
+  expect "{Report.of(prices, [rises])}" == """
     Broken: never decreases with n
       1 violation at n 100
       worst is off by 19701: f(99) = 19701, then f(100) = 0
@@ -22,32 +16,32 @@ test "one violation that makes every price free is shown to do so" {
 fn last_line(report: Report) -> Text { "{report}".lines().last() else panic("a report has text") }
 
 test "the count and the furthest change are those after any rounding" {
-  prices = line(List.filled_by(100, i => (i + 1) * if i + 1 >= 10 { 8 } else { 10 }))
-  expect last_line(Report.of(prices, rises))
+  prices = from_results(List.filled_by(100, i => (i + 1) * if i + 1 >= 10 { 8 } else { 10 }))
+  expect last_line(Report.of(prices, [rises]))
     == "Corrected: 1 result, the furthest f(9) from 90 to 80"
-  expect last_line(Report.of(prices, rises, Options { correction_multiple: 100 }))
+  expect last_line(Report.of(prices, [rises], Options { correction_multiple: 100 }))
     == "Corrected: 9 results, the furthest f(9) from 90 to 0"
 }
 
 test "a clean report shows its changes too, and the first of those that tie" {
-  tolerant = [Promise("n", :never_decreases, tolerance: 1)]
-  expect "{Report.of(line([5, 5, 4]), tolerant)}" == """
+  tolerant = [tolerating(rises, 1)]
+  expect "{Report.of(from_results([5, 5, 4]), tolerant)}" == """
     Every promise holds on the grid.
     Corrected: 2 results, the furthest f(1) from 5 to 4
     """
-  expect "{Report.of(line([5, 5, 4]), tolerant, Options { correction: :raise })}" == """
+  expect "{Report.of(from_results([5, 5, 4]), tolerant, Options { correction: :raise })}" == """
     Every promise holds on the grid.
     Corrected: 1 result, the furthest f(3) from 4 to 5
     """
 }
 
 test "changes are compared exactly, even across all of 64 bits" {
-  expect last_line(Report.of(line([0, Int.max_value(), Int.min_value()]), rises))
+  expect last_line(Report.of(from_results([0, Int.max_value(), Int.min_value()]), [rises]))
     == "Corrected: 2 results, the furthest f(2) from 9223372036854775807 to -9223372036854775808"
 }
 
 test "changes are counted with commas, as violations are" {
-  expect "{Report.of(line(List.filled_by(1001, i => -i)), rises)}" == """
+  expect "{Report.of(from_results(List.filled_by(1001, i => -i)), [rises])}" == """
     Broken: never decreases with n
       1,000 violations at n 2 to 1001
       worst is off by 1: f(1) = 0, then f(2) = -1
@@ -60,7 +54,7 @@ test "regions come first, then each promise that wasn't tested, and then the cha
   by_zone = Promise("zone", :never_decreases)
   flattens = Promise("n", :diminishing_increments, tolerance: 1)
   report =
-    Report.of(Table.of(grid, inputs => 12 - 2 * inputs[0]), [by_zone, flattens, rises[0], by_zone])
+    Report.of(Table.of(grid, inputs => 12 - 2 * inputs[0]), [by_zone, flattens, rises, by_zone])
   expect report.untested == [by_zone, flattens]
   expect "{report}" == """
     Broken: never decreases with n
@@ -74,7 +68,7 @@ test "regions come first, then each promise that wasn't tested, and then the cha
 
 test "negative inputs and results keep their signs, and have no commas" {
   results = [-5, -1205, -3405]
-  values = Table.of(Grid.of([Axis.range("t", -3, -1)]), inputs => results[inputs[0] + 3])
+  values = tabulate(Axis.range("t", -3, -1), n => results[n + 3])
   expect "{Report.of(values, [Promise("t", :never_decreases)], Options { correction: :raise })}"
     == """
       Broken: never decreases with t
@@ -85,9 +79,8 @@ test "negative inputs and results keep their signs, and have no commas" {
 }
 
 test "a part's count has no commas" {
-  values =
-    Table.of(Grid.of([Axis.of("n", [1, 2000])]), inputs => if inputs[0] == 1 { 1 } else { 5000 })
-  expect "{Report.of(values, [Promise("n", :no_gain_from_splitting)])}" == """
+  values = from_pairs([(1, 1), (2000, 5000)])
+  expect "{Report.of(values, [splitting])}" == """
     Broken: gives no gain from splitting n
       1 violation at n 2000
       worst is off by 3000: f(2000) = 5000, against 2000 of f(1) = 1
