@@ -1,7 +1,8 @@
 // Checks that are too big are refused, with an error that says how to allow them.
 
+import random
 import shapecheck { Axis, Grid, Options, Promise, Report, Table }
-import ./helpers { most, splitting, tabulate }
+import ./helpers { most, rises, splitting, squares, tabulate }
 
 const trillion = 1_000_000_000_000
 
@@ -45,6 +46,31 @@ test "other faults come before the size, and no limit lifts them" {
   expect Axis.range("n", 0, 1 << 48, max_size: max_size) fails :too_many_points
   flags = List.filled_by(49, i => Axis.of("flag {i}", [0, 1]))
   expect Grid.of(flags, max_size) fails :too_many_points
+}
+
+test "a sparse axis is only searched for splits if the options allow it" {
+  sparse = squares(Axis.of("n", [2, 2000]))
+  expect Report.of(sparse, [splitting], Options { max_split_totals: 999 }) fails :too_many_totals(
+    "n",
+    1000,
+  )
+  expect not Report.of(sparse, [splitting], Options { max_split_totals: 1000 }).is_clean()
+  expect Report.of(sparse, [rises], Options { max_split_totals: 0 }).is_clean()
+}
+
+test "the default options refuse a search of over 10 million totals" {
+  sparse = tabulate(Axis.of("n", [1, 10_000_001]), _ => 0)
+  expect Report.of(sparse, [splitting]) fails :too_many_totals("n", 10_000_001)
+}
+
+test "a refusal never asks for a limit that the options can't hold" {
+  beyond = tabulate(Axis.of("n", [1, each(1 << 48, 1_000_000_000_000_000)]), _ => 0)
+  expect Report.of(beyond, [splitting]) fails :too_sparse("n")
+
+  highest = (1 << 48) - 1
+  within_reach = tabulate(Axis.of("n", [1, highest]), _ => 0)
+  expect Report.of(within_reach, [splitting]) fails :too_many_totals("n", needed)
+    and needed == highest
 }
 
 // A card fee of 2.9%, rounded, plus 30 cents.
@@ -93,10 +119,23 @@ test "a promise's work is the sum over its lines" {
   expect report.regions.map(region => region.violations.size) == [2]
 }
 
-test "a bulk discount needs no work" {
-  grid = Grid.of([Axis.range("n", 1, 1_000_000)])
-  prices = Table.of(grid, inputs => inputs[0] * if inputs[0] >= 20 { 9 } else { 10 })
-  expect Report.of(prices, [splitting], Options { max_split_work: 0 }).is_clean()
+test "a bulk discount needs no work, so a million quantities are checked in good time" {
+  prices = tabulate(Axis.range("n", 1, 1_000_000), n => n * if n >= 20 { 9 } else { 10 })
+  expect Report.of(prices, [splitting], each(Options {}, Options { max_split_work: 0 })).is_clean()
+}
+
+// A search of every total would take minutes here.
+test "a fee and falling unit prices are checked in good time, on any quantities" (seed: u64) {
+  var rng = random.new(seed)
+  quantities = List.filled_by(1 + rng.below(20), _ => 1 + rng.below(10_000_000))
+  discounts_from = List.filled_by(rng.below(5), _ => rng.below(10_000_000))
+  fee = rng.below(3) * rng.below(1000)
+  grid = Grid.of([Axis.of("quantity", quantities), Axis.range("list price", 1, 200)])
+  prices = Table.of(grid, inputs => {
+    fee + inputs[0] * (inputs[1] - discounts_from.count(from => from <= inputs[0]))
+  })
+
+  expect Report.of(prices, [Promise("quantity", :no_gain_from_splitting)]).is_clean()
 }
 
 test "each promise has the whole limit, and the error is about the first that's refused" {

@@ -1,7 +1,29 @@
-// What a report's text says about its corrections.
+// The text of reports, promises and refusals.
 
-import shapecheck { Axis, Grid, Options, Promise, Report, Table }
-import ./helpers { from_pairs, from_results, rises, splitting, tabulate, tolerating }
+import shapecheck { Axis, CheckError, Grid, GridError, Options, Promise, Rate, Report, Table }
+import ./helpers {
+  falls, from_pairs, from_results, rises, splitting, squares, tabulate, tolerating,
+}
+
+test "a report reads as text" {
+  values = squares(Axis.range("n", 1, 3))
+  expect "{Report.of(values, [rises])}" == "Every promise holds on the grid."
+  expect "{Report.of(values, [Promise("n", :diminishing_increments), falls])}" == """
+    Broken: has diminishing increments in n
+      1 violation at n 2
+      worst is off by 1: f(1) = 1, then f(2) = 4, then f(3) = 9
+    Broken: never increases with n
+      2 violations at n 2 to 3
+      worst is off by 5: f(2) = 4, then f(3) = 9
+    Corrected: 2 results, the furthest f(3) from 9 to 1
+    """
+}
+
+test "a split's text lists each part" {
+  values = from_results([3, 5, 9])
+  [region] = Report.of(values, [splitting]).regions else panic("one region")
+  expect "{region.worst}" == "f(3) = 9, against 1 of f(2) = 5 and 1 of f(1) = 3"
+}
 
 test "one violation that makes every price free is shown to do so" {
   prices = from_results(List.filled_by(99, i => 199 * (i + 1)) + [0])
@@ -85,4 +107,29 @@ test "a part's count has no commas" {
       1 violation at n 2000
       worst is off by 3000: f(2000) = 5000, against 2000 of f(1) = 1
     """
+}
+
+test "a promise's text ends with its tolerance" {
+  expect "{Promise("n", :never_decreases, tolerance: 0)}" == "never decreases with n, within 0"
+  expect "{Promise("n", :no_cliffs(Rate { change: 5 }), tolerance: 2)}"
+    == "changes by at most 5 per 1 of n, within 2"
+  expect "{Promise("quantity", :no_gain_from_splitting, tolerance: 2)}"
+    == "gives no gain from splitting quantity, within 2 for each extra order"
+}
+
+test "a refusal's text says what to change" {
+  expect "{GridError.empty_axis("zone")}" == `the axis "zone" has no values`
+  expect "{GridError.repeated_axis("zone")}" == `two axes are named "zone"`
+  expect "{GridError.too_many_points}" == "the grid has more points than a list can hold"
+  expect "{GridError.range_too_large("n", 12)}"
+    == `the range "n" has 12 values, so Axis.range needs a max_size of 12`
+  expect "{GridError.grid_too_large(12)}"
+    == "the grid has 12 points, so Grid.of needs a max_size of 12"
+  expect "{CheckError.unknown_axis("weight")}" == `the grid has no axis named "weight"`
+  expect "{CheckError.too_many_totals("n", 1000)}"
+    == `splitting "n" needs a max_split_totals of 1000`
+  expect "{CheckError.too_sparse("n")}" == `splitting "n" needs more totals than a list can hold`
+  expect "{CheckError.too_much_work("n", 9)}" == `splitting "n" needs a max_split_work of 9`
+  expect "{CheckError.work_beyond_any_limit("n")}"
+    == `splitting "n" needs more work than any max_split_work allows`
 }

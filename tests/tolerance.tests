@@ -23,14 +23,6 @@ test "a promise has no tolerance unless it's given one, and that differs from 0"
   expect promise != Promise("n", :never_decreases, tolerance: 0)
 }
 
-test "a promise's text ends with its tolerance" {
-  expect "{Promise("n", :never_decreases, tolerance: 0)}" == "never decreases with n, within 0"
-  expect "{Promise("n", :no_cliffs(Rate { change: 5 }), tolerance: 2)}"
-    == "changes by at most 5 per 1 of n, within 2"
-  expect "{Promise("quantity", :no_gain_from_splitting, tolerance: 2)}"
-    == "gives no gain from splitting quantity, within 2 for each extra order"
-}
-
 test "each step may change by the tolerance more than the rate allows" {
   values = from_pairs([(0, 0), (1, 13), (2, 26), (4, 53), (5, 40)])
   rule: Rule = :no_cliffs(Rate { change: 1275, per: 100 })
