@@ -1,81 +1,13 @@
-// Compares the package with a slow model that's written from the spec, and shares no code with it.
+// A slow model that's written from the spec, and shares no code with the package.
+// against_model.tests compares the two.
 
 import big { Integer }
-import random
-import shapecheck {
-  Axis, CheckError, Correction, Grid, NonNegative, Options, Positive, Promise, Rate, Region, Report,
-  Rule, Sample, Table,
-}
+import shapecheck { CheckError, NonNegative, Options, Promise, Table }
 
 // Each axis's values in ascending order, and the formula's result for every combination of them.
-data World { axes: List<List<Int>>, results: Map<List<Int>, Int> }
+pub data World { axes: List<List<Int>>, results: Map<List<Int>, Int> }
 
-const edges = [Int.min_value(), Int.min_value() + 1, -1, 0, 1, Int.max_value() - 1, Int.max_value()]
-
-// An axis's values are drawn up to `draws` times, and may repeat.
-table Kind  | fewest_axes: Int | most_axes: Int | draws: Int {
-  small     | 1                | 3              | 5
-  crowded   | 2                | 2              | 20
-  many_axes | 4                | 5              | 3
-  // A small world that's scaled to fill 64 bits, where a result that's off by 1 decides a tie.
-  stretched | 1                | 3              | 5
-  // Any inputs and results at all, and often the ends of the integers.
-  extreme   | 1                | 3              | 5
-}
-
-// Makes uneven axes. Unless they're extreme, the results are a slope with some noise.
-fn random_world(seed: u64, kind: Kind) -> World {
-  var rng = random.new(seed), axes = List<List<Int>>(), points: List<List<Int>> = [[]]
-  for _ in 0..kind.fewest_axes + rng.below(kind.most_axes - kind.fewest_axes + 1) {
-    unit = 1 + rng.below(3)
-    drawn = List.filled_by(1 + rng.below(kind.draws), _ => {
-      if kind is :extreme { any_int(edit rng) } else { (rng.below(12) - 2) * unit }
-    })
-
-    values = Set.of(drawn).keys().sorted()
-    points = points.flat_map(point => values.map(value => point + [value]))
-    axes.push(values)
-  }
-
-  if kind is :extreme {
-    return World { axes, results: Map.of(points, point => (point, any_int(edit rng))) }
-  }
-
-  slope = rng.below(5) - 1
-  noise = 1 + rng.below(12)
-  world = World {
-    axes,
-    results: Map.of(points, point => (point, slope * point.sum() + rng.below(noise))),
-  }
-
-  if kind is :stretched { world.stretched(edit rng) } else { world }
-}
-
-fn any_int(edit rng: random.Rng) -> Int {
-  if rng.chance(0.5) { edges[rng.below(edges.size)] } else { Int.wrap(rng.next()) }
-}
-
-// A small world's inputs are at most 27 from zero, and its results at most 254.
-fn World.stretched(self, edit rng: random.Rng) -> World {
-  wider = Int.max_value() / 27 - rng.below(1000)
-  taller = Int.max_value() / 255 - rng.below(1000)
-  var results = Map<List<Int>, Int>()
-  for point, result in @results {
-    results[point.map(input => input * wider)] = result * taller + rng.below(3) - 1
-  }
-
-  World { axes: @axes.map(values => values.map(value => value * wider)), results }
-}
-
-fn World.report(self, promises: [Promise], options: Options) -> Report {
-  grid = Grid.of(List.filled_by(@axes.size, axis => Axis.of("{axis}", @axes[axis]))) catch e {
-    panic("a world's grid is refused: {e}")
-  }
-
-  Report.of(Table.of(grid, inputs => @at(inputs)), promises, options)
-}
-
-fn World.at(self, point: [Int]) -> Int {
+pub fn World.at(self, point: [Int]) -> Int {
   @results.get(point) else panic("{point} is outside the grid")
 }
 
@@ -103,7 +35,7 @@ fn World.around(self, point: [Int], axis: Size, promise: Promise) -> Around {
 }
 
 // Whether a point keeps a promise, once its result has moved by some amount.
-fn World.is_mended(self, point: [Int], axis: Size, promise: Promise, moved: i128) -> Bool {
+pub fn World.is_mended(self, point: [Int], axis: Size, promise: Promise, moved: i128) -> Bool {
   Around { before, after } = @around(point, axis, promise)
   (x, y) = (i128(point[axis]), i128(@at(point)))
   by = moved + (promise.tolerance else 0)
@@ -120,7 +52,7 @@ fn World.is_mended(self, point: [Int], axis: Size, promise: Promise, moved: i128
 }
 
 // The inputs and results that a step or a bend has to show, beside its own point.
-fn World.evidence(self, point: [Int], axis: Size, promise: Promise) -> List<(Int, Int)> {
+pub fn World.evidence(self, point: [Int], axis: Size, promise: Promise) -> List<(Int, Int)> {
   Around { before, after } = @around(point, axis, promise)
   if promise.rule is not :diminishing_increments {
     return [
@@ -165,9 +97,9 @@ fn product(a: i128, b: i128) -> Integer { Integer.from_i128(a).mul(Integer.from_
 
 // The parts are listed one by one, largest first. The cost includes any tolerance for each extra
 // order.
-data Split { parts: List<Int>, cost: i128 }
+pub data Split { parts: List<Int>, cost: i128 }
 
-fn World.splits(self, point: [Int], axis: Size, promise: Promise) -> List<Split> {
+pub fn World.splits(self, point: [Int], axis: Size, promise: Promise) -> List<Split> {
   if point[axis] <= 0 { return [] }
   smaller = @axes[axis].filter(q => 0 < q < point[axis])
   all_splits(smaller.map(q => (q, @at_value(point, axis, q))), point[axis]).map(split => {
@@ -198,12 +130,12 @@ fn World.unit(self, axis: Size) -> Int {
 }
 
 // How many running totals a search for splits needs.
-fn World.totals(self, axis: Size) -> Int {
+pub fn World.totals(self, axis: Size) -> Int {
   if @unit(axis) == 0 { 0 } else { @axes[axis][@axes[axis].size - 1] / @unit(axis) }
 }
 
 // How much work it needs.
-fn World.work(self, axis: Size, tolerance: NonNegative?) -> i128 {
+pub fn World.work(self, axis: Size, tolerance: NonNegative?) -> i128 {
   quantities = @axes[axis].filter(value => value > 0)
   var work: i128 = 0
   for start in @results.keys().filter(point => @position(point, axis) == 0) {
@@ -224,7 +156,7 @@ fn World.touches(self, a: [Int], b: [Int]) -> Bool {
 }
 
 // Each point in turn merges all the groups that it touches.
-fn World.groups(self, points: [List<Int>]) -> List<List<List<Int>>> {
+pub fn World.groups(self, points: [List<Int>]) -> List<List<List<Int>>> {
   var groups = List<List<List<Int>>>()
   for point in points {
     touched = groups.filter(group => group.any(other => @touches(point, other)))
@@ -235,96 +167,11 @@ fn World.groups(self, points: [List<Int>]) -> List<List<List<Int>>> {
   groups.sorted()
 }
 
-fn World.expect_region(self, region: Region, axis: Size) {
-  for violation in region.violations {
-    point = violation.found_at().inputs
-    expect @is_mended(point, axis, region.promise, violation.excess)
-    expect not @is_mended(point, axis, region.promise, violation.excess - 1)
-    samples: List<Sample> = match violation.evidence {
-      :step(a, b) => {
-        expect [(a.inputs[axis], a.result)] == @evidence(point, axis, region.promise)
-        [a, b]
-      }
-      :bend(a, b, c) => {
-        expect [(a.inputs[axis], a.result), (c.inputs[axis], c.result)]
-          == @evidence(point, axis, region.promise)
-        [a, b, c]
-      }
-      :split(whole, parts) => {
-        expect parts.sum(each => each.count * each.sample.inputs[axis]) == whole.inputs[axis]
-        trouble = i128(parts.sum(each => each.count) - 1) * (region.promise.tolerance else 0)
-        expect whole.result - parts.sum(each => i128(each.count) * each.sample.result) - trouble
-          == violation.excess
-        sizes = parts.map(each => each.sample.inputs[axis])
-        expect sizes == Set.of(sizes).keys().sorted().reversed()
-
-        // Of the splits that tie for cheapest, it's the one with the largest parts.
-        ties = @splits(point, axis, region.promise)
-          .filter(split => whole.result - split.cost == violation.excess)
-        listed = parts.flat_map(each => List.filled(each.count, each.sample.inputs[axis]))
-        expect listed == ties.map(split => split.parts).sorted().last()
-        parts.map(each => each.sample) + [whole]
-      }
-    }
-
-    expect samples.all(sample => sample.result == @at(sample.inputs))
-  }
-
-  expect region.worst == region.violations.sorted_by(violation => -violation.excess)[0]
-  for each_axis, span in region.bounds {
-    inputs = region.violations.map(violation => violation.found_at().inputs[each_axis])
-    expect span.axis == "{each_axis}" and inputs.min() == span.low and inputs.max() == span.high
-  }
-}
-
-// A cliff's size is drawn on the same scale as the results.
-fn rules_for(kind: Kind, change: u64, per: u64) -> List<Rule> {
-  rate = if kind is :stretched | :extreme {
-    Rate { change: Int(change / 2), per: max(Int(per / 2), 1) }
-  } else {
-    Rate { change: Int(change % 8), per: 1 + Int(per % 3) }
-  }
-
-  [
-    :never_decreases,
-    :never_increases,
-    :no_cliffs(rate),
-    :diminishing_increments,
-    :no_gain_from_splitting,
-  ]
-}
-
-// So is a tolerance.
-fn random_tolerance(edit rng: random.Rng, kind: Kind) -> NonNegative {
-  match kind {
-    :extreme => max(any_int(edit rng), 0)
-    :stretched => max(Int.max_value() / 255 * rng.below(4) - rng.below(1000), 0)
-    :small | :crowded | :many_axes => rng.below(6)
-  }
-}
-
-// Only an extreme axis needs more totals than this, which the model couldn't try one by one.
-const max_split_totals = 100
-
-// The promises have to be about the world's axes.
-fn World.expect_regions(self, regions: [Region], promises: [Promise]) {
-  var expected = List<(Promise, List<List<Int>>)>()
-  for promise in Set.of(promises) {
-    axis = axis_of(promise)
-    broken = @results.keys().filter(point => not @is_mended(point, axis, promise, 0))
-    for group in @groups(broken) { expected.push((promise, group)) }
-  }
-
-  found = regions.map(region => (region.promise, region.violations.map(v => v.found_at().inputs)))
-  expect found == expected
-  for region in regions { @expect_region(region, axis_of(region.promise)) }
-}
-
-fn axis_of(promise: Promise) -> Size {
+pub fn axis_of(promise: Promise) -> Size {
   Size.of(promise.axis.to_int() else -1) else panic("an axis is named by its number")
 }
 
-fn World.refusal(self, promise: Promise, options: Options) -> CheckError? {
+pub fn World.refusal(self, promise: Promise, options: Options) -> CheckError? {
   axis = axis_of(promise)
   if axis >= @axes.size { return :unknown_axis(promise.axis) }
   if promise.rule is not :no_gain_from_splitting { return none }
@@ -338,62 +185,7 @@ fn World.refusal(self, promise: Promise, options: Options) -> CheckError? {
   if work > options.max_split_work { :too_much_work(promise.axis, Int(work)) } else { none }
 }
 
-test "the regions are the model's" (seed: u64, change: u64, per: u64) {
-  kind = each(Kind.all)
-  world = random_world(seed, kind)
-  var rng = random.stream(seed, 1)
-  tolerance: NonNegative? = each(none, random_tolerance(edit rng, kind))
-  options = Options { max_split_totals }
-  for axis in 0..world.axes.size {
-    for rule in rules_for(kind, change, per) {
-      promise = Promise("{axis}", rule, tolerance)
-      if world.refusal(promise, options) is some(expected) {
-        expect world.report([promise], options) fails reason and reason == expected
-      } else {
-        world.expect_regions(world.report([promise], options).regions, [promise])
-      }
-    }
-  }
-}
-
-test "a search is allowed with the model's work, and with no less" (seed: u64) {
-  kind = each(Kind.all)
-  world = random_world(seed, kind)
-  var rng = random.stream(seed, 1)
-  tolerance: NonNegative? = each(none, random_tolerance(edit rng, kind))
-  for axis in 0..world.axes.size {
-    if world.totals(axis) > max_split_totals { continue }
-    splitting = [Promise("{axis}", :no_gain_from_splitting, tolerance)]
-    work = Int(world.work(axis, tolerance))
-    world.expect_regions(
-      world.report(splitting, Options { max_split_work: work }).regions,
-      splitting,
-    )
-    if work > 0 {
-      expect world.report(splitting, Options { max_split_work: work - 1 }) fails reason
-        and reason == :too_much_work("{axis}", work)
-    }
-  }
-}
-
-// A slowly bending walk has a hull with many points, and many pairs that tie.
-test "a long line with a tolerance has the model's regions" (seed: u64) {
-  var rng = random.new(seed), results = Map<List<Int>, Int>(), x = 0, y = 0, slope = 3
-  for _ in 0..25 {
-    run = 1 + rng.below(2)
-    if rng.chance(0.3) { slope += rng.below(4) - 2 }
-    x += run
-    y += slope * run
-    results[[x]] = y - if rng.chance(0.3) { rng.below(5) } else { 0 }
-  }
-
-  world = World { axes: [results.keys().map(point => point[0])], results }
-  rules: List<Rule> = [:never_decreases, :never_increases, :diminishing_increments]
-  promises = rules.map(rule => Promise("0", rule, tolerance: rng.below(3)))
-  world.expect_regions(world.report(promises, Options {}).regions, promises)
-}
-
-data Promised { rises: Bool, falls: Bool }
+pub data Promised { rises: Bool, falls: Bool }
 
 // Whether the promises say that the result at a is at most the result at b.
 fn is_below(a: [Int], b: [Int], promised: [Promised]) -> Bool {
@@ -422,7 +214,7 @@ fn rounded(value: Int, options: Options) -> Int {
 }
 
 // Corrects and rounds one result at a time, until none needs it.
-fn World.corrected(self, promised: [Promised], options: Options) -> World {
+pub fn World.corrected(self, promised: [Promised], options: Options) -> World {
   points = @results.keys()
   var world = copy self
   loop {
@@ -449,44 +241,8 @@ fn World.corrected(self, promised: [Promised], options: Options) -> World {
   }
 }
 
-fn World.expect_corrections(self, report: Report, promised: [Promised], options: Options) {
-  var changes = List<(List<Int>, Int, Int)>()
-  for point, corrected in @corrected(promised, options).results {
-    expect report.corrected.get(point) == corrected
-    if corrected != @at(point) { changes.push((point, @at(point), corrected)) }
-  }
-
-  expect report.changes.map(change => (change.inputs, change.original, change.corrected)) == changes
-}
-
-// A multiple is drawn on the same scale as the results, or is small.
-fn random_multiple(edit rng: random.Rng, kind: Kind) -> Positive {
-  if kind is not :stretched | :extreme or rng.chance(0.5) { return 2 + rng.below(11) }
-  if kind is :extreme { max(any_int(edit rng), 2) } else { Int.max_value() / (1 + rng.below(255)) }
-}
-
-test "the corrections are the model's" (
-  seed: u64,
-  promised: [Promised; 5],
-  correction: Correction,
-) {
-  kind = each(Kind.all)
-  world = random_world(seed, kind)
-  var promises = List<Promise>()
-  for axis in 0..world.axes.size {
-    if promised[axis].rises { promises.push(Promise("{axis}", :never_decreases)) }
-    if promised[axis].falls { promises.push(Promise("{axis}", :never_increases)) }
-  }
-
-  var rng = random.stream(seed, 1)
-  options = Options { correction, correction_multiple: each(1, random_multiple(edit rng, kind)) }
-  report = world.report(promises, options)
-  world.expect_corrections(report, promised, options)
-  world.expect_text(report, promises)
-}
-
 // The promises that the grid is too small to test.
-fn World.untested(self, promises: [Promise]) -> List<Promise> {
+pub fn World.untested(self, promises: [Promise]) -> List<Promise> {
   Set.of(promises).keys().filter(promise => {
     values = @axes[axis_of(promise)]
     positive = values.filter(value => value > 0)
@@ -499,7 +255,7 @@ fn World.untested(self, promises: [Promise]) -> List<Promise> {
 }
 
 // What the text has to say of a corrected table, which is nothing if no result has moved.
-fn World.correction_lines(self, corrected: Table) -> List<Text> {
+pub fn World.correction_lines(self, corrected: Table) -> List<Text> {
   moves = @results.keys()
     .map(point => (point, @at(point), corrected.get(point) else panic("{point} has no result")))
     .filter(((_, from, to)) => from != to)
@@ -509,59 +265,4 @@ fn World.correction_lines(self, corrected: Table) -> List<Text> {
   count: Text = if moves.size == 1 { "1 result" } else { "{moves.size.with_commas()} results" }
   inputs = point.map(input => "{input}").join(", ")
   ["Corrected: {count}, the furthest f({inputs}) from {from} to {to}"]
-}
-
-// The report's regions and corrected table have to be right already.
-fn World.expect_text(self, report: Report, promises: [Promise]) {
-  untested = @untested(promises)
-  var lines: List<Text> = report.regions.map(region => "{region}")
-  if lines.is_empty() and untested.is_empty() { lines.push("Every promise holds on the grid.") }
-  if lines.is_empty() { lines.push("No promise is broken on the grid.") }
-  for promise in untested { lines.push("Not tested: {promise}") }
-  lines.extend(@correction_lines(report.corrected))
-  expect "{report}" == lines.join("\n")
-}
-
-test "a report on several promises at once is the model's" (seed: u64, correction: Correction) {
-  kind = each(Kind.all)
-  world = random_world(seed, kind)
-
-  // Promises often repeat, or differ only in a rate or a tolerance. A few are about an axis that
-  // isn't there.
-  var rng = random.stream(seed, 1)
-  rules = rules_for(kind, rng.next(), rng.next()) + rules_for(kind, rng.next(), rng.next())
-  tolerances: List<NonNegative?> = [none, none, 0, random_tolerance(edit rng, kind)]
-  promises = List.filled_by(rng.below(9), _ => {
-    axis = if rng.chance(0.02) { world.axes.size } else { rng.below(world.axes.size) }
-    Promise("{axis}", rules[rng.below(rules.size)], tolerances[rng.below(tolerances.size)])
-  })
-
-  limit = if rng.chance(0.2) { rng.below(10) } else { max_split_totals }
-  max_split_work = if rng.chance(0.3) { rng.below(200) } else { Int.max_value() }
-
-  // The model's regions and refusals never look at the multiple.
-  correction_multiple = each(1, random_multiple(edit rng, kind))
-  options = Options { correction, correction_multiple, max_split_totals: limit, max_split_work }
-  if promises.filter_map(promise => world.refusal(promise, options)).first() is some(expected) {
-    expect world.report(promises, options) fails reason and reason == expected
-    return
-  }
-
-  report = world.report(promises, options)
-  world.expect_regions(report.regions, promises)
-  promised = List.filled_by(world.axes.size, axis => Promised {
-    rises: promises.any(promise => axis_of(promise) == axis and promise.rule is :never_decreases),
-    falls: promises.any(promise => axis_of(promise) == axis and promise.rule is :never_increases),
-  })
-
-  world.expect_corrections(report, promised, options)
-  expect report.untested == world.untested(promises)
-  world.expect_text(report, promises)
-
-  // Someone who makes the listed changes to their formula is left with no reversal.
-  var amended = copy world
-  for change in report.changes { amended.results[change.inputs] = change.corrected }
-  directions = promises.filter(promise => promise.rule is :never_decreases | :never_increases)
-  expect amended.report(directions.map(promise => Promise(promise.axis, promise.rule)), options)
-    .is_clean()
 }
