@@ -10,6 +10,10 @@ pub spec fn Line.is_valid(self) -> Bool {
   @axis < @values.grid.axes.size and @from < @values.grid.size()
 }
 
+pub spec fn Line.is_from_start(self) -> Bool {
+  @is_valid() and @values.grid.position(@from, @axis) == 0
+}
+
 pub fn Line.size(self) -> Size {
   proved require @is_valid()
 
@@ -41,6 +45,16 @@ pub fn Line.result(self, position: Size) -> Int {
   claim result == @values.results[@values.grid.moved(@from, @axis, position)]
 
   @values.results[@point(position)]
+}
+
+// The same without a division. This is inline because planning a search for splits is slower
+// otherwise.
+pub inline fn Line.result_by_stride(self, position: Size) -> Int {
+  proved require @is_from_start() and position < @size()
+  claim result == @result(position)
+
+  prove @from + position * @values.grid.stride(@axis) == @point(position)
+  @values.results[@from + position * @values.grid.stride(@axis)]
 }
 
 pub fn Line.sample(self, position: Size) -> Sample {

@@ -176,7 +176,7 @@ fn stretches_to_search(
 // Finds the position of a line's last quantity that costs more for each unit than a smaller one.
 // The positive quantities start at `first`.
 fn last_poor_value(line: Line, tolerance: NonNegative, first: Size) -> Size? {
-  proved require line.is_valid() and first <= line.size()
+  proved require line.is_from_start() and first <= line.size()
   proved require every at in 0..line.size() { (line.input(at) > 0) == (at >= first) }
   claim if result is some(at) { at < line.size() and is_poor_value(line, tolerance, at) }
   claim every at in 0..line.size() {
@@ -195,8 +195,8 @@ fn last_poor_value(line: Line, tolerance: NonNegative, first: Size) -> Size? {
       if is_poor_value(line, tolerance, i) { last is some(end) and i <= end }
     }
 
-    price = line.result(at)
-    best_price = line.result(best)
+    price = line.result_by_stride(at)
+    best_price = line.result_by_stride(best)
 
     // Adding the tolerance to each price first would need wider multiplications, which are slower.
     dearer_by = i128(price) * quantities[best] - i128(best_price) * quantities[at]

@@ -49,16 +49,14 @@ fn Offers.of(values: Table, plan: Plan, stretch: Stretch) -> Offers {
 
   Plan { axis, tolerance, scale, .. } = plan
   Stretch { start, last } = stretch
-
-  // The stretch starts at position 0, so strides find its points without a division.
-  stride = values.grid.stride(axis)
+  line = Line { values, axis, from: start }
   items = List.filled_by(last - scale.first + 1, item => Item {
     size: scale.sizes[item],
-    price: i128(values.results[start + (scale.first + item) * stride]) + tolerance,
+    price: i128(line.result_by_stride(scale.first + item)) + tolerance,
   })
 
   cheapest = Cheapest.of(items, scale.sizes[last - scale.first])
-  Offers { line: Line { values, axis, from: start }, tolerance, scale, cheapest }
+  Offers { line, tolerance, scale, cheapest }
 }
 
 fn Offers.point(self, item: Size) -> Size {
