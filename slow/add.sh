@@ -8,11 +8,13 @@ package=$(cd "$(dirname "$0")/.." && pwd)
 scratch=$(mktemp -d)
 trap 'rm -rf "$scratch"' EXIT
 
-# Each Stet block is an example, and the block after it is what that prints.
+# Each Stet block is an example, and the block after it is what that prints. The shell block is
+# the two commands that this script begins with.
 mkdir "$scratch/examples"
 awk -v folder="$scratch/examples" '
   /^```/ && file { file = ""; next }
   /^```stet$/ { file = folder "/" ++count ".stet"; next }
+  /^```sh$/ { file = "/dev/null"; next }
   /^```/ { file = folder "/" count ".out"; next }
   file { print > file }
 ' "$package/README.md"
@@ -20,8 +22,9 @@ awk -v folder="$scratch/examples" '
 # A user doesn't have this machine's cache, which can keep a proof that a new search would miss.
 export STET_CACHE="$scratch/cache"
 
-stet new "$scratch/empty" tool empty
+mkdir "$scratch/empty"
 cd "$scratch/empty"
+stet new . tool empty
 stet add "$package" local/shapecheck
 
 for example in "$scratch"/examples/*.stet; do
@@ -33,6 +36,9 @@ for example in "$scratch"/examples/*.stet; do
   cp -R "$scratch/empty" "$scratch/user$number"
   cd "$scratch/user$number"
   cp "$example" src/main.stet
+
+  stet run > printed
+  diff "$scratch/examples/$number.out" printed
 
   stet prove
   stet prove --thorough

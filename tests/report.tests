@@ -1,7 +1,7 @@
 // A report's regions and corrections, as another program sees them.
 
 import shapecheck { Axis, Change, Grid, Options, Promise, Rate, Region, Report, Span, Table }
-import ./helpers { from_pairs, rises, tabulate }
+import ./helpers { from_pairs, rises, splitting, tabulate }
 
 // Each item costs 10 in zone 1 and 20 in zone 2, less a tenth on orders of 20 or more.
 fn bulk_prices() -> Table {
@@ -107,4 +107,10 @@ test "a wide gap in an axis hides a cliff" {
 
 fn jump_after_500(values: [Int]) -> Table {
   tabulate(Axis.of("n", values), n => n + if n > 500 { 5000 } else { 0 })
+}
+
+// README.md warns of this too.
+test "two small packs that cost less than a larger one aren't a split of it" {
+  packs = from_pairs([(6, 300), (10, 900), (24, 1100)])
+  expect "{Report.of(packs, [splitting])}" == "Every promise holds on the grid."
 }

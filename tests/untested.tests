@@ -1,4 +1,4 @@
-// Promises that the grid is too small to test.
+// Promises for which the grid has nothing to compare.
 
 import shapecheck { Axis, Grid, Promise, Rate, Report, Rule, Table }
 import ./helpers { splitting, squares }
