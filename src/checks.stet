@@ -54,9 +54,7 @@ pub fn checks_for(values: Table, promises: [Promise], options: Options) -> List<
   var checks = List<Check>(), seen = Set<read Promise>()
   for at, promise in promises {
     invariant every each: Promise { seen.has(each) == promises[..at].has(each) }
-    invariant every i in 0..at { can_check(values, promises[i], options) }
     invariant are_checks_of(checks, promises[..at])
-    invariant every check in checks { check.is_for(values) }
 
     if seen.put(promise) { checks.push(Check.of(values, promise, options)) }
   }

@@ -125,6 +125,7 @@ fn Correction.round_changes(self, originals: [Int], multiple: Positive, edit res
   claim @has_rounded(originals, multiple, old results, results, originals.size)
 
   for point, original in originals {
+    // The changes before this point are rounded.
     invariant @has_rounded(originals, multiple, old results, results, point)
 
     if results[point] != original { results[point] = @rounded(results[point], multiple) }

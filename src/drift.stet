@@ -53,6 +53,7 @@ fn add_reversals(line: Line, promise: Promise, edit found: Map<Size, Violation>)
   proof first_is_unbroken(line, promise)
   var peak: Size = 0
   for at in 1..line.size() {
+    // No earlier point has gone further than the peak.
     invariant is_peak(line, promise.rule, peak, at)
     invariant has_added(old found, found, line, promise, at)
 

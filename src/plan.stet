@@ -190,7 +190,8 @@ fn last_poor_value(line: Line, tolerance: NonNegative, first: Size) -> Size? {
     // No quantity so far is better value than the best.
     invariant first <= best < at
       and every i in first..at { not costs_more(line, tolerance, best, i) }
-    invariant if last is some(end) { end < at and is_poor_value(line, tolerance, end) }
+
+    // Nor is there a poor value after the last that was found.
     invariant every i in 0..at {
       if is_poor_value(line, tolerance, i) { last is some(end) and i <= end }
     }
@@ -201,11 +202,10 @@ fn last_poor_value(line: Line, tolerance: NonNegative, first: Size) -> Size? {
     // Adding the tolerance to each price first would need wider multiplications, which are slower.
     dearer_by = i128(price) * quantities[best] - i128(best_price) * quantities[at]
     if dearer_by <= 0 or dearer_by <= i128(tolerance) * (quantities[at] - quantities[best]) {
-      prove not costs_more(line, tolerance, at, best)
       proof best_value_is_passed_on(line, tolerance, first, best, at)
       best = at
     } else {
-      prove costs_more(line, tolerance, at, best)
+      prove costs_more(line, tolerance, at, best)  // So this one is poor value.
       last = at
     }
   }

@@ -2,7 +2,7 @@
 
 part proofs/violation
 
-import ./axis { NonNegative, Positive, is_ascending }
+import ./axis { NonNegative, Positive }
 import ./grid { Grid }
 import ./line { Line, sample_is_on_line }
 import ./promise { Promise, Rule }

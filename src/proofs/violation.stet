@@ -38,6 +38,8 @@ pub proof fn no_evidence_is_missed(
     }
     :split(whole, parts) => {
       point = grid.point_of(whole.inputs) else 0
+
+      // A part is smaller than the whole, so the whole isn't its line's first point.
       prove grid.position(grid.point_of(parts[0].sample.inputs) else 0, axis)
         < grid.position(point, axis)
     }
