@@ -18,9 +18,7 @@ None.
 - In the grid's order, the last axis varies fastest.
 - A promise that's given twice is checked once. Rates are compared as they're written, so no cliffs at 1 per 1 and at 2 per 2 are different promises.
 - A violation's point is a step's end, a bend's middle or a split's whole.
-- Of splits that tie for cheapest, the one with the largest parts is chosen.
 - If an axis is promised both never to decrease and never to increase, the corrected table is flat along it.
-- If several promises are refused, the error is about the first, so a later one may need a higher limit than it asks for.
 - A splitting promise that would be listed as not tested is still refused if it's over a limit.
 - The text counts violations and changes with commas, as in "1,000 results". Inputs, results and a part's count have none.
 - A new field of a promise, of the options or of a report may make a program that takes one apart field by field need a `..`.
